@@ -4,9 +4,10 @@
 import json { Json }
 import sql
 import server/auth
-import server/http
+import server/http { Staff }
 import server/members_sql
 import server/tables
+import server/verbs
 
 // ## Callers
 
@@ -14,6 +15,17 @@ import server/tables
 // the admins, and not the university's staff, who are users like any student.
 pub type Role = user | help_desk | admin
 pub Role is Json
+
+pub check Admin { pub staff: Staff<Text> }
+
+pub Admin is verbs.Caller<Text> {
+  checks = ["admin"]
+  role = Int(Role.admin)
+
+  fn admit(take by: Staff<Text>, _given: (), edit _tx: verbs.NoDatabase) -> Admin {
+    Admin { staff: by }
+  }
+}
 
 pub const accounts = members_sql.Accounts {}
 
@@ -23,6 +35,10 @@ pub fn sign_in(request: http.SignInRequest) -> auth.SignIn<Text> {
 
 // ## Tables
 
+// This decides which of a term's two quotas a user gets.
+pub type Kind = student | staff
+pub Kind is Json, sql.Row
+
 pub type Users {}
 
 Users is tables.OfMember {
@@ -31,3 +47,16 @@ Users is tables.OfMember {
 }
 
 pub fn profile(user: auth.Owner) -> sql.Writable<Users> { Users.writable(user) }
+
+pub fn profiles_for_staff(staff: Staff<Text>) -> sql.Writable<Users, sql.Everyone> {
+  Users.whole().for_staff(staff)
+}
+
+pub data User is Json, sql.Row { id: Text, name: Text, kind: Kind }
+
+pub fn users(staff: Staff<Text>) -> sql.Rows<User> {
+  """
+    select print_user.id, member.name, print_user.kind from {profiles_for_staff(staff)}
+    join {members_sql.member_names()} member on member.id = print_user.id
+    """
+}

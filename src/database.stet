@@ -1,6 +1,7 @@
 // The tables.
 import server/db
 import server/idempotency_sql
+import server/jobs_sql
 import server/members_sql
 import server/session_sql
 
@@ -22,5 +23,7 @@ pub Migrations is db.Schema {
           kind text not null check (kind in ('student', 'staff')))
         """,
     ),
+    members_sql.create_reset_table,
+    jobs_sql.create_calls_table,
   ]
 }

@@ -1,0 +1,45 @@
+// Steps for the tests that run the real server beside an empty database, on a simulated network and
+// clock.
+import json
+import keys { FakeKeys }
+import server/db { Schema }
+import server/scenarios { Reply, TestClient, anonymous, as_user }
+import server/test_db
+import ./database
+import ./main
+
+// The test database accepts any client, so its password is empty.
+pub fn database_password() -> FakeKeys { FakeKeys.with_keys([("DATABASE_URL", "".bytes)]) }
+
+pub fn with_server(scene: fn()) {
+  settings = ["ADMIN_NAME=root", "ADMIN_PASSWORD={password_of("root")}"]
+  test_db.run(main.main, database.Migrations.steps, settings: settings, scene)
+}
+
+pub fn password_of(name: Str) -> Text { "the password of {name}" }
+
+pub fn try_log_in(name: Str, password: Str) -> Reply {
+  anonymous().post("/login", json.object().put("name", name).put("password", password).finish())
+}
+
+pub fn log_in(name: Str) -> TestClient {
+  as_user(name).with_login(try_log_in(name, password_of(name)))
+}
+
+pub fn use_code(code: Str, password: Str) -> Reply {
+  anonymous().post("/password", json.object().put("code", code).put("password", password).finish())
+}
+
+pub data Person { id: Text, client: TestClient }
+
+pub fn enrol(admin: TestClient, name: Str, kind: Str = "student") -> Person {
+  added = admin.post("/users", json.object().put("name", name).put("kind", kind).finish())
+  expect use_code(added.text_at("code"), password_of(name)).status() == 204
+  Person { id: added.text_at("id"), client: log_in(name) }
+}
+
+pub fn enrol_at_help_desk(admin: TestClient, name: Str) -> Person {
+  person = enrol(admin, name, "staff")
+  expect admin.patch("/users/{person.id}", `{"role": "help_desk"}`).status() == 204
+  person
+}

@@ -1,0 +1,63 @@
+import keys { KeyChecks }
+import server/scenarios { anonymous }
+import ./scenes { use_code, enrol_at_help_desk, password_of, try_log_in, with_server }
+
+with scenarios
+with Keys, KeyChecks = scenes.database_password()
+
+test "the first admin signs in with the password from the settings" {
+  with_server(() => {
+    expect try_log_in("root", "a wrong password").status() == 401
+    admin = scenes.log_in("root")
+    expect admin.get("/users").text_at("items.0.kind") == "staff"
+    expect admin.post("/logout", "").status() == 204
+    expect admin.get("/users").status() == 401
+  })
+}
+
+test "only an admin manages users, and the help desk can find them" {
+  with_server(() => {
+    admin = scenes.log_in("root")
+    (ann, desk) = (scenes.enrol(admin, "ann"), enrol_at_help_desk(admin, "desk"))
+    expect anonymous().get("/users").status() == 401 and ann.client.get("/users").status() == 403
+    found = desk.client.get("/users?name=AN")
+    expect found.int_at("items.size") == 1 and found.text_at("items.0.id") == ann.id
+
+    for client in [ann.client, desk.client] {
+      expect client.post("/users", `{"name": "bo", "kind": "student"}`).status() == 403
+      expect client.patch("/users/{ann.id}", `{"role": "help_desk"}`).status() == 403
+      expect client.post("/users/{ann.id}/code", "").status() == 403
+    }
+
+    expect admin.post("/users", `{"name": "Ann", "kind": "staff"}`).status() == 409
+    expect admin.patch("/users/nobody", `{}`).status() == 404
+    expect admin.patch("/users/{ann.id}", `{"kind": "staff"}`).status() == 204
+    expect admin.get("/users?name=ann").text_at("items.0.kind") == "staff"
+  })
+}
+
+test "a new code ends the old password, and works once" {
+  with_server(() => {
+    admin = scenes.log_in("root")
+    ann = scenes.enrol(admin, "ann")
+    code = admin.post("/users/{ann.id}/code", "").text_at("code")
+    expect ann.client.post("/logout", "").status() == 401
+    expect try_log_in("ann", password_of("ann")).status() == 401
+
+    expect use_code(code, "a second password").status() == 204
+    expect use_code(code, "a third password").status() == 403
+    expect try_log_in("ann", "a second password").status() == 200
+  })
+}
+
+test "a disabled user is kept out until they're enabled" {
+  with_server(() => {
+    admin = scenes.log_in("root")
+    ann = scenes.enrol(admin, "ann")
+    expect admin.patch("/users/{ann.id}", `{"disabled": true}`).status() == 204
+    expect ann.client.post("/logout", "").status() == 401
+    expect try_log_in("ann", password_of("ann")).status() == 403
+    expect admin.patch("/users/{ann.id}", `{"disabled": false}`).status() == 204
+    expect try_log_in("ann", password_of("ann")).status() == 200
+  })
+}
