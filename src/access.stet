@@ -6,6 +6,7 @@ import sql
 import server/auth
 import server/http { Staff }
 import server/members_sql
+import server/row_ids { Id }
 import server/tables
 import server/verbs
 
@@ -59,4 +60,35 @@ pub fn users(staff: Staff<Text>) -> sql.Rows<User> {
     select print_user.id, member.name, print_user.kind from {profiles_for_staff(staff)}
     join {members_sql.member_names()} member on member.id = print_user.id
     """
+}
+
+pub type Allowance = Int where 0 <= it <= 1_000_000
+
+// A term runs from `starts_at` until just before `ends_at`.
+pub data Term is Json, sql.Row {
+  id: Id<Terms>,
+  name: Text,
+  starts_at: Moment,
+  ends_at: Moment,
+  student_pages: Allowance,
+  staff_pages: Allowance,
+}
+
+pub type Terms {}
+
+Terms is tables.Unowned {
+  name = "term"
+  Public = Term
+  fixed = ["student_pages", "staff_pages"]
+}
+
+pub Terms is row_ids.Table {
+  Key = Int
+  fn column() -> row_ids.Column { Terms.whole().ids_in("id") }
+}
+
+pub fn terms() -> sql.Rows<Term> { Terms.readable() }
+
+pub fn terms_for_admin(admin: Admin) -> sql.Writable<Terms, sql.Everyone> {
+  Terms.whole().for_staff(admin.staff)
 }

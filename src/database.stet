@@ -25,5 +25,19 @@ pub Migrations is db.Schema {
     ),
     members_sql.create_reset_table,
     jobs_sql.create_calls_table,
+    db.step(
+      "create_term",
+      """
+        create table term (
+          id bigserial primary key,
+          name text not null,
+          starts_at timestamptz not null,
+          ends_at timestamptz not null,
+          student_pages bigint not null,
+          staff_pages bigint not null,
+          check (starts_at < ends_at),
+          constraint one_term_at_a_time exclude using gist (tstzrange(starts_at, ends_at) with &&))
+        """,
+    ),
   ]
 }

@@ -12,10 +12,12 @@ import server/session
 import server/session_sql
 import ./access { Role }
 import ./database
+import ./terms
 import ./users
 
 fn add_routes(edit router: http.Router<Text>) {
   users.add_routes(edit router)
+  terms.add_routes(edit router)
   router.health("/healthz", () => true)
 }
 

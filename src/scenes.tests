@@ -43,3 +43,16 @@ pub fn enrol_at_help_desk(admin: TestClient, name: Str) -> Person {
   expect admin.patch("/users/{person.id}", `{"role": "help_desk"}`).status() == 204
   person
 }
+
+pub fn add_term(admin: TestClient, starts_on: Str, ends_on: Str, pages: Int = 100) -> Reply {
+  admin.post(
+    "/terms",
+    json.object()
+      .put("name", "From {starts_on}")
+      .put("starts_at", "{starts_on}T00:00:00Z")
+      .put("ends_at", "{ends_on}T00:00:00Z")
+      .put("student_pages", pages)
+      .put("staff_pages", pages * 5)
+      .finish(),
+  )
+}

@@ -1,0 +1,62 @@
+// The terms, each with its quota for students and for staff. A constraint keeps them from
+// overlapping, so at most one is running.
+import error
+import json { Json }
+import server/db { Page, Tx }
+import server/http { Created, SignedIn }
+import server/owned
+import server/row
+import server/verbs { Verbs }
+import ./access { Admin, Allowance, Term }
+
+pub fn add_routes(edit router: http.Router<Text>) {
+  router.read("GET /terms", list_terms)
+  router.change("POST /terms", add_term)
+  router.change("PATCH /terms/:id", edit_term)
+  router.change("DELETE /terms/:id", delete_term)
+}
+
+fn list_terms(_: SignedIn<Text>, paging: owned.Wanted<100>) -> Page<Term> {
+  db.page<Term>(access.terms(), "starts_at", paging.page())
+}
+
+type Name = Text where 1 <= it.char_count() <= 100
+
+data NewTerm is Json {
+  name: Name,
+  starts_at: Moment,
+  ends_at: Moment,
+  student_pages: Allowance,
+  staff_pages: Allowance,
+}
+
+fn check_dates(starts_at: Moment, ends_at: Moment) {
+  error.check(starts_at < ends_at, "a term has to end after it starts", code: "bad_dates")
+}
+
+fn add_term(admin: Admin, edit tx: Tx, new: NewTerm) -> Created<Term> {
+  check_dates(new.starts_at, new.ends_at)
+  Created(row.required(tx.execute_one<Term>("""
+    insert into {access.terms_for_admin(admin)} (name, starts_at, ends_at, student_pages, staff_pages)
+    values ({new.name}, {new.starts_at}, {new.ends_at}, {new.student_pages}, {new.staff_pages})
+    returning *
+    """)))
+}
+
+// The pages can't be edited, since users may have spent them already.
+data Editable is Json { name: Name, starts_at: Moment, ends_at: Moment }
+
+fn edit_term(admin: Admin, edit tx: Tx, id: Int, patch: http.Patch<Editable>) -> Term {
+  terms = access.terms_for_admin(admin)
+  Term { name, starts_at, ends_at, .. } = error.found(tx.find_for_update<Term>(terms, id))
+  edited = patch.applied_to(Editable { name, starts_at, ends_at })
+  check_dates(edited.starts_at, edited.ends_at)
+  row.required(tx.execute_one<Term>("""
+    update {terms} set name = {edited.name}, starts_at = {edited.starts_at}, ends_at = {edited.ends_at}
+    where id = {id} returning *
+    """))
+}
+
+fn delete_term(admin: Admin, edit tx: Tx, id: Int) {
+  tx.must_change("delete from {access.terms_for_admin(admin)} where id = {id}")
+}

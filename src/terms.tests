@@ -1,0 +1,40 @@
+import keys { KeyChecks }
+import tasks
+import server/scenarios
+import ./scenes { enrol_at_help_desk, log_in, with_server }
+
+with scenarios
+with Keys, KeyChecks = scenes.database_password()
+
+test "terms may touch, but not overlap" {
+  with_server(() => {
+    admin = log_in("root")
+    spring = scenes.add_term(admin, "2027-01-10", "2027-04-01").int_at("id")
+    expect scenes.add_term(admin, "2027-03-31", "2027-07-01").status() == 409
+    expect scenes.add_term(admin, "2027-07-01", "2027-07-01").status() == 400
+    expect scenes.add_term(admin, "2027-04-01", "2027-07-01", -1).status() == 400
+    expect scenes.add_term(admin, "2027-04-01", "2027-07-01").status() == 201
+
+    expect admin.patch("/terms/{spring}", `{"ends_at": "2027-04-02T00:00:00Z"}`).status() == 409
+    expect admin.patch("/terms/{spring}", `{"ends_at": "2027-01-01T00:00:00Z"}`).status() == 400
+    expect admin.patch("/terms/{spring}", `{"student_pages": 1}`).status() == 400
+    expect admin.patch("/terms/{spring}", `{"name": "Spring"}`).text_at("name") == "Spring"
+
+    statuses = tasks.map_index(2, _ => scenes.add_term(admin, "2027-09-01", "2027-12-20").status())
+    expect statuses.sorted() == [201, 409]
+  })
+}
+
+test "any user sees the terms, and only an admin changes them" {
+  with_server(() => {
+    admin = log_in("root")
+    desk = enrol_at_help_desk(admin, "desk").client
+    id = scenes.add_term(admin, "2027-01-10", "2027-04-01").int_at("id")
+    expect scenes.enrol(admin, "ann").client.get("/terms").int_at("items.0.student_pages") == 100
+    expect scenes.add_term(desk, "2027-04-01", "2027-07-01").status() == 403
+    expect desk.patch("/terms/{id}", `{"name": "Spring"}`).status() == 403
+    expect desk.delete("/terms/{id}").status() == 403
+    expect admin.delete("/terms/{id}").status() == 204
+    expect admin.get("/terms").int_at("items.size") == 0
+  })
+}
