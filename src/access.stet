@@ -3,8 +3,9 @@
 
 import json { Json }
 import sql
+import server/api_keys_sql
 import server/auth
-import server/http { Staff }
+import server/http { SignedIn, Staff }
 import server/members_sql
 import server/row_ids { Id }
 import server/tables
@@ -30,8 +31,25 @@ pub Admin is verbs.Caller<Text> {
 
 pub const accounts = members_sql.Accounts {}
 
+// A printer's key only works on the routes under `for_printers`, and a session doesn't work there.
+pub const for_printers = http.Options { caller_kinds: ["device"] }
+
+pub check SignedInPrinter { pub readonly id: Int }
+
+pub fn signed_in_printer(caller: SignedIn<Text>) -> SignedInPrinter {
+  printer_of_device(api_keys_sql.device_of(caller))
+}
+
+fn printer_of_device(device_id: Str) -> SignedInPrinter {
+  SignedInPrinter { id: device_id.to_int() else panic("every device's id is a printer's") }
+}
+
 pub fn sign_in(request: http.SignInRequest) -> auth.SignIn<Text> {
-  members_sql.identify_caller(request, accounts)
+  by_session = members_sql.identify_caller(request, accounts)
+  match by_session {
+    :unknown | :expired => api_keys_sql.by_api_key(request.bearer(), members_sql.account_of)
+    else => by_session
+  }
 }
 
 // ## Tables
@@ -91,4 +109,26 @@ pub fn terms() -> sql.Rows<Term> { Terms.readable() }
 
 pub fn terms_for_admin(admin: Admin) -> sql.Writable<Terms, sql.Everyone> {
   Terms.whole().for_staff(admin.staff)
+}
+
+pub data Printer is Json, sql.Row { id: Id<Printers>, name: Text }
+
+// A retired printer is hidden. Its row stays for the jobs that name it.
+pub type Printers {}
+
+Printers is tables.Unowned {
+  name = "printer"
+  Public = Printer
+  shown_if = "not is_retired"
+}
+
+pub Printers is row_ids.Table {
+  Key = Int
+  fn column() -> row_ids.Column { Printers.whole().ids_in("id") }
+}
+
+pub fn printers() -> sql.Rows<Printer> { Printers.readable() }
+
+pub fn printers_for_admin(admin: Admin) -> sql.Writable<Printers, sql.Everyone> {
+  Printers.whole().for_staff(admin.staff)
 }

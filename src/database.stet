@@ -1,4 +1,5 @@
 // The tables.
+import server/api_keys_sql
 import server/db
 import server/idempotency_sql
 import server/jobs_sql
@@ -37,6 +38,17 @@ pub Migrations is db.Schema {
           staff_pages bigint not null,
           check (starts_at < ends_at),
           constraint one_term_at_a_time exclude using gist (tstzrange(starts_at, ends_at) with &&))
+        """,
+    ),
+    api_keys_sql.create_table,
+    db.step(
+      "create_printer",
+      """
+        create table printer (
+          id bigserial primary key,
+          name text not null,
+          is_retired boolean not null default false);
+        create unique index printer_by_name on printer (name) where not is_retired
         """,
     ),
   ]

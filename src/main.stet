@@ -12,12 +12,14 @@ import server/session
 import server/session_sql
 import ./access { Role }
 import ./database
+import ./printers
 import ./terms
 import ./users
 
 fn add_routes(edit router: http.Router<Text>) {
   users.add_routes(edit router)
   terms.add_routes(edit router)
+  printers.add_routes(edit router)
   router.health("/healthz", () => true)
 }
 

@@ -56,3 +56,22 @@ pub fn add_term(admin: TestClient, starts_on: Str, ends_on: Str, pages: Int = 10
       .finish(),
   )
 }
+
+pub fn try_new_key(
+  admin: TestClient,
+  printer_id: Int,
+  password: Str = "the password of root",
+) -> Reply {
+  admin.post("/printers/{printer_id}/key", json.object().put("password", password).finish())
+}
+
+pub fn with_key(name: Str, issued: Reply) -> TestClient {
+  as_user(name).with_header("authorization", "Bearer {issued.text_at("key")}")
+}
+
+pub data Device { id: Int, client: TestClient }
+
+pub fn add_printer(admin: TestClient, name: Str) -> Device {
+  id = admin.post("/printers", json.object().put("name", name).finish()).int_at("id")
+  Device { id, client: with_key(name, try_new_key(admin, id)) }
+}
