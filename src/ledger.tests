@@ -1,0 +1,30 @@
+const noon = Moment.from_seconds(1_803_902_400)
+
+fn with_quota(allowance: Pages) -> Ledger { Ledger { quota: Quota { allowance } } }
+
+fn essay(pages: Count, copies: Count = 1) -> NewJob {
+  NewJob { printer_id: 1, title: "Essay", pages, copies }
+}
+
+test "a job holds pages times copies, down to the last page" {
+  var ledger = with_quota(100)
+  ledger.send(1, essay(30, 3), noon)
+  expect ledger.quota.held == 90 and ledger.quota.available() == 10
+  expect ledger.send(2, essay(11), noon) fails error.Error { code: "over_quota", .. }
+  ledger.send(2, essay(5, 2), noon)
+  expect ledger.quota.available() == 0 and ledger.is_sound()
+}
+
+test "the largest job is refused, and doesn't overflow" {
+  var ledger = with_quota(max_pages)
+  expect ledger.send(1, essay(1_000_000, 1_000_000), noon) fails error.Error {
+    code: "over_quota",
+    ..,
+  }
+}
+
+test "a term has room for only so many jobs" {
+  var ledger = with_quota(max_pages)
+  for id in 0..max_jobs { ledger.send(id, essay(1), noon) }
+  expect ledger.send(max_jobs, essay(1), noon) fails error.Error { code: "too_many_jobs", .. }
+}
