@@ -1,11 +1,13 @@
 // Who is calling, and which rows they may reach. A statement takes each table from one of these
 // functions, and the library adds the owner's condition, so a handler can't forget it.
 
+import error
 import json { Json }
 import sql
 import server/api_keys_sql
 import server/auth
-import server/http { SignedIn, Staff }
+import server/db { Tx }
+import server/http { MaybeStaff, SignedIn, Staff }
 import server/members_sql
 import server/row_ids { Id }
 import server/tables
@@ -132,3 +134,36 @@ pub fn printers() -> sql.Rows<Printer> { Printers.readable() }
 pub fn printers_for_admin(admin: Admin) -> sql.Writable<Printers, sql.Everyone> {
   Printers.whole().for_staff(admin.staff)
 }
+
+// The help desk may act for any user who exists.
+pub fn user_for_staff(edit tx: Tx, staff: Staff<Text>, id: Str) -> auth.Owner {
+  _ = error.found(tx.find<User>(users(staff), id))
+  http.owner_for(staff, id)
+}
+
+pub type Quotas {}
+
+Quotas is tables.OfMember {
+  name = "quota"
+  member_column = "user_id"
+}
+
+pub type Jobs {}
+
+Jobs is tables.OfMember {
+  name = "print_job"
+  member_column = "user_id"
+  outlives = ["printer_id"]
+}
+
+pub Jobs is row_ids.Table {
+  Key = Int
+  fn column() -> row_ids.Column { Jobs.whole().ids_in("id") }
+}
+
+pub fn quotas(user: auth.Owner) -> sql.Rows<Quotas> { Quotas.readable(user) }
+pub fn jobs(user: auth.Owner) -> sql.Rows<Jobs> { Jobs.readable(user) }
+
+// package.stet lets only ledger_store.stet call these.
+pub fn writable_quotas(user: auth.Owner) -> sql.Writable<Quotas> { Quotas.writable(user) }
+pub fn writable_jobs(user: auth.Owner) -> sql.Writable<Jobs> { Jobs.writable(user) }

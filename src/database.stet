@@ -1,6 +1,7 @@
 // The tables.
 import server/api_keys_sql
 import server/db
+import server/db_group
 import server/idempotency_sql
 import server/jobs_sql
 import server/members_sql
@@ -49,6 +50,40 @@ pub Migrations is db.Schema {
           name text not null,
           is_retired boolean not null default false);
         create unique index printer_by_name on printer (name) where not is_retired
+        """,
+    ),
+    db_group.create_table,
+    db.step(
+      "create_quota",
+      """
+        create table quota (
+          user_id text not null references print_user,
+          term_id bigint not null references term,
+          allowance bigint not null,
+          used bigint not null default 0 check (used >= 0),
+          held bigint not null default 0 check (held >= 0),
+          primary key (user_id, term_id),
+          constraint within_quota check (used + held <= allowance));
+        create index quota_by_term on quota (term_id)
+        """,
+    ),
+    db.step(
+      "create_print_job",
+      """
+        create table print_job (
+          id bigserial primary key,
+          user_id text not null,
+          term_id bigint not null,
+          printer_id bigint not null references printer,
+          title text not null,
+          pages bigint not null,
+          copies bigint not null,
+          hold bigint not null check (hold = pages * copies),
+          printed bigint not null check (printed between 0 and hold),
+          state text not null,
+          sent_at timestamptz not null,
+          foreign key (user_id, term_id) references quota);
+        create index print_job_by_quota on print_job (user_id, term_id, id)
         """,
     ),
   ]

@@ -25,7 +25,7 @@ pub State is Json, Row
 pub data NewJob is Json { printer_id: Int, title: Title, pages: Count, copies: Count = 1 }
 
 // `hold` is what was held for the job when it was sent. It only counts while the job is open.
-pub data Job is Row {
+pub data Job is Json, Row {
   printer_id: Int,
   title: Text,
   pages: Count,

@@ -12,7 +12,9 @@ import server/session
 import server/session_sql
 import ./access { Role }
 import ./database
+import ./jobs
 import ./printers
+import ./quotas
 import ./terms
 import ./users
 
@@ -20,6 +22,8 @@ fn add_routes(edit router: http.Router<Text>) {
   users.add_routes(edit router)
   terms.add_routes(edit router)
   printers.add_routes(edit router)
+  quotas.add_routes(edit router)
+  jobs.add_routes(edit router)
   router.health("/healthz", () => true)
 }
 

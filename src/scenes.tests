@@ -75,3 +75,43 @@ pub fn add_printer(admin: TestClient, name: Str) -> Device {
   id = admin.post("/printers", json.object().put("name", name).finish()).int_at("id")
   Device { id, client: with_key(name, try_new_key(admin, id)) }
 }
+
+pub data Campus { admin: TestClient, term_id: Int, printer: Device, ann: Person }
+
+// The clock starts on 2027-03-01, in a term that gives Ann, a student, 100 pages.
+pub fn with_campus(scene: fn(Campus)) {
+  with_server(() => {
+    admin = log_in("root")
+    term_id = add_term(admin, "2027-01-10", "2027-04-01").int_at("id")
+    scene(Campus {
+      term_id,
+      printer: add_printer(admin, "Library"),
+      ann: enrol(admin, "ann"),
+      admin,
+    })
+  })
+}
+
+pub fn send(client: TestClient, printer_id: Int, pages: Int, copies: Int = 1) -> Reply {
+  client.post(
+    "/jobs",
+    json.object()
+      .put("printer_id", printer_id)
+      .put("title", "Essay")
+      .put("pages", pages)
+      .put("copies", copies)
+      .finish(),
+  )
+}
+
+pub fn used_and_held(client: TestClient) -> (Int, Int) {
+  quota = client.get("/quota")
+  (quota.int_at("used"), quota.int_at("held"))
+}
+
+// Time passes quickest while the server is off.
+pub fn sleep_through(time: Duration) {
+  scenarios.kill()
+  scenarios.wait(time)
+  scenarios.start([])
+}

@@ -2,12 +2,13 @@
 // overlapping, so at most one is running.
 import error
 import json { Json }
+import server/auth
 import server/db { Page, Tx }
 import server/http { Created, SignedIn }
 import server/owned
 import server/row
 import server/verbs { Verbs }
-import ./access { Admin, Allowance, Term }
+import ./access { Admin, Allowance, Kind, Term }
 
 pub fn add_routes(edit router: http.Router<Text>) {
   router.read("GET /terms", list_terms)
@@ -57,6 +58,20 @@ fn edit_term(admin: Admin, edit tx: Tx, id: Int, patch: http.Patch<Editable>) ->
     """))
 }
 
+// A foreign key refuses this, with a 409, once anyone has a quota in the term.
 fn delete_term(admin: Admin, edit tx: Tx, id: Int) {
   tx.must_change("delete from {access.terms_for_admin(admin)} where id = {id}")
+}
+
+pub fn running_at(edit tx: Tx, now: Moment) -> Term {
+  tx.one<Term>("select * from {access.terms()} where starts_at <= {now} and {now} < ends_at")
+    else fail error.conflict("no term is running", code: "no_term")
+}
+
+// What the user's quota for this term starts at.
+pub fn allowance(edit tx: Tx, user: auth.Owner, term: Term) -> Allowance {
+  match row.required(tx.one<Kind>("select kind from {access.profile(user)}")) {
+    :student => term.student_pages
+    :staff => term.staff_pages
+  }
 }
