@@ -167,3 +167,10 @@ pub fn jobs(user: auth.Owner) -> sql.Rows<Jobs> { Jobs.readable(user) }
 // package.stet lets only ledger_store.stet call these.
 pub fn writable_quotas(user: auth.Owner) -> sql.Writable<Quotas> { Quotas.writable(user) }
 pub fn writable_jobs(user: auth.Owner) -> sql.Writable<Jobs> { Jobs.writable(user) }
+
+// Whose job this is, if the caller may act on it. Anyone else gets 404, as if it didn't exist.
+pub fn job_owner(edit tx: Tx, user: MaybeStaff<Text>, id: Int) -> auth.Owner {
+  staff = user.staff else return user.caller.owner()
+  owner = tx.one<Text>("select user_id from {Jobs.whole().for_staff(staff)} where id = {id}")
+  http.owner_for(staff, error.found(owner))
+}

@@ -86,5 +86,6 @@ pub Migrations is db.Schema {
         create index print_job_by_quota on print_job (user_id, term_id, id)
         """,
     ),
+    db.step("index_print_job_by_user", "create index print_job_by_user on print_job (user_id, id)"),
   ]
 }

@@ -2,19 +2,36 @@
 import error
 import format { Flat }
 import json { Json }
-import server/db { Tx }
+import server/auth
+import server/db { Page, Tx }
 import server/db_group
-import server/http { Created, SignedIn }
+import server/http { Created, MaybeStaff, SignedIn, Staff }
+import server/owned
 import server/row_ids { Id }
 import server/verbs { Verbs }
 import ./access { Jobs, Printer }
 import ./ledger { Job, NewJob }
-import ./ledger_store
+import ./ledger_store { StoredJob }
 import ./terms
 
-pub fn add_routes(edit router: http.Router<Text>) { router.change("POST /jobs", send) }
+pub fn add_routes(edit router: http.Router<Text>) {
+  router.change("POST /jobs", send)
+  router.query("GET /jobs", list_own_jobs)
+  router.query("GET /users/:id/jobs", list_users_jobs)
+  router.query("GET /jobs/:id", show_job)
+  router.change("POST /jobs/:id/cancel", cancel)
+}
 
-pub data JobView is Json { id: Id<Jobs>, term_id: Int, job: Flat<Job> }
+pub data JobView is Json { id: Id<Jobs>, term_id: Int, job: Flat<Job>, refund: Int? }
+
+pub fn view(stored: StoredJob) -> JobView {
+  StoredJob { id, term_id, job } = stored
+  JobView { id: Id(id), term_id, job: Flat(job), refund: job.refund() }
+}
+
+pub fn view_page(page: Page<StoredJob>) -> Page<JobView> {
+  Page { items: page.items.map(view), next: page.next }
+}
 
 fn send(user: SignedIn<Text>, edit tx: Tx, new: NewJob) -> Created<JobView> {
   printer = tx.find<Printer>(access.printers(), new.printer_id)
@@ -23,5 +40,30 @@ fn send(user: SignedIn<Text>, edit tx: Tx, new: NewJob) -> Created<JobView> {
   term = terms.running_at(edit tx, now)
   id = db_group.next_id(edit tx, "print_job (id)")
   saved = ledger_store.update_term(edit tx, user.owner(), term, book => book.send(id, new, now))
-  Created(JobView { id: Id(id), term_id: term.id.value, job: Flat(saved.jobs[id]) })
+  Created(view(StoredJob { id, term_id: term.id.value, job: saved.jobs[id] }))
+}
+
+pub type Paging = owned.Wanted<100>
+
+fn list_jobs(edit tx: Tx, user: auth.Owner, paging: Paging) -> Page<JobView> {
+  view_page(tx.page<StoredJob>(access.jobs(user), "id desc", paging.page()))
+}
+
+fn list_own_jobs(user: SignedIn<Text>, edit tx: Tx, paging: Paging) -> Page<JobView> {
+  list_jobs(edit tx, user.owner(), paging)
+}
+
+fn list_users_jobs(staff: Staff<Text>, edit tx: Tx, id: Str, paging: Paging) -> Page<JobView> {
+  user = access.user_for_staff(edit tx, staff, id)
+  list_jobs(edit tx, user, paging)
+}
+
+fn show_job(user: MaybeStaff<Text>, edit tx: Tx, id: Int) -> JobView {
+  owner = access.job_owner(edit tx, user, id)
+  view(error.found(tx.find<StoredJob>(access.jobs(owner), id)))
+}
+
+fn cancel(user: MaybeStaff<Text>, edit tx: Tx, id: Int) -> JobView {
+  owner = access.job_owner(edit tx, user, id)
+  view(ledger_store.update_job(edit tx, owner, id, book => book.cancel(id)))
 }

@@ -1,7 +1,7 @@
 import keys { KeyChecks }
 import tasks
 import server/scenarios
-import ./scenes { Campus, used_and_held, with_campus }
+import ./scenes { Campus, enrol_at_help_desk, used_and_held, with_campus }
 
 with scenarios
 with Keys, KeyChecks = scenes.database_password()
@@ -32,5 +32,43 @@ test "jobs that are sent at once can't squeeze into the same pages" {
     statuses = tasks.map_index(5, _ => scenes.send(ann.client, printer.id, 40).status())
     expect statuses.sorted() == [201, 201, 409, 409, 409]
     expect used_and_held(ann.client) == (0, 80)
+  })
+}
+
+test "cancelling a queued job refunds all of it, once" {
+  with_campus((Campus { ann, printer, .. }) => {
+    id = scenes.send(ann.client, printer.id, 30, copies: 2).int_at("id")
+    _ = scenes.send(ann.client, printer.id, 5)
+    for cancelled in tasks.map_index(2, _ => ann.client.post("/jobs/{id}/cancel", "")) {
+      expect cancelled.text_at("state") == "cancelled" and cancelled.int_at("refund") == 60
+    }
+
+    expect used_and_held(ann.client) == (0, 5)
+  })
+}
+
+test "only its owner and the help desk see or cancel a job" {
+  with_campus((Campus { admin, ann, printer, .. }) => {
+    (bo, desk) = (scenes.enrol(admin, "bo").client, enrol_at_help_desk(admin, "desk").client)
+    id = scenes.send(ann.client, printer.id, 30).int_at("id")
+    expect bo.get("/jobs").int_at("items.size") == 0
+    expect bo.get("/jobs/{id}").status() == 404
+    expect bo.get("/users/{ann.id}/jobs").status() == 403
+    expect bo.post("/jobs/{id}/cancel", "").status() == 404
+    expect ann.client.get("/jobs/{id}").text_at("state") == "queued"
+
+    expect desk.get("/users/{ann.id}/jobs").int_at("items.0.id") == id
+    expect desk.post("/jobs/{id}/cancel", "").int_at("refund") == 30
+    expect desk.post("/jobs/{id + 1}/cancel", "").status() == 404
+    expect used_and_held(ann.client) == (0, 0)
+  })
+}
+
+test "jobs are listed newest first, a page at a time" {
+  with_campus((Campus { ann, printer, .. }) => {
+    for pages in 1..=3 { _ = scenes.send(ann.client, printer.id, pages) }
+    first = ann.client.get("/jobs?limit=2")
+    expect first.int_at("items.0.pages") == 3 and first.int_at("items.size") == 2
+    expect ann.client.get("/jobs?after={first.text_at("next")}").int_at("items.0.pages") == 1
   })
 }

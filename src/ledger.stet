@@ -18,6 +18,7 @@ pub type Title = Text where 1 <= it.char_count() <= 200
 
 pub table State | is_open: Bool {
   queued        | true
+  cancelled     | false
 }
 
 pub State is Json, Row
@@ -34,6 +35,10 @@ pub data Job is Json, Row {
   printed: Pages,
   state: State,
   sent_at: Moment,
+}
+
+pub fn Job.refund(self) -> Int? {
+  if @state.is_open { none } else { @hold - @printed }
 }
 
 // ## The ledger
@@ -79,4 +84,26 @@ pub fn Ledger.send(edit self, id: Int, new: NewJob, now: Moment) {
   job = Job { printer_id, title, pages, copies, hold, printed: 0, state: :queued, sent_at: now }
   maps.insert(edit @jobs, id, job)
   @quota.held += hold
+}
+
+// The one way for a job to end. Its hold is released, and its printed pages are charged.
+fn Ledger.close(edit self, id: Int, ending: State) {
+  require not ending.is_open, @jobs.get(id) is some(open) and open.state.is_open
+
+  edit job = @jobs[id]
+  job.state = ending
+  @quota.held -= job.hold
+  @quota.used += job.printed
+}
+
+// Cancelling twice is harmless, so a client can retry.
+pub fn Ledger.cancel(edit self, id: Int) {
+  claim if (old @jobs).get(id) is some(job) and job.state is :queued {
+    succeeds and @jobs[id] == Job { ..job, state: :cancelled }
+  }
+
+  match error.found(@jobs.get(id)).state {
+    :queued => @close(id, :cancelled)
+    :cancelled => {}
+  }
 }

@@ -1,16 +1,31 @@
 // Loads and saves a ledger, under its lock. Every change to a quota or a job passes through
 // `keep_rules`, so its claims are proved for each route and job, including any that's added later.
 import error
+import sql { Row }
 import server/auth
 import server/db { Tx }
 import server/db_group
 import ./access { Term }
-import ./ledger { Ledger, Quota }
+import ./ledger { Job, Ledger, Quota }
 import ./terms
 
 fn keep_rules(edit book: Ledger, change: pure fn(edit Ledger) fails error.Error) {
   // The totals agree with the jobs, and stay within the quota.
   claim if succeeds and (old book).is_sound() { book.is_sound() }
+
+  // A job is never lost, and keeps its hold and its printer.
+  claim every id: Int {
+    if succeeds and (old book).jobs.get(id) is some(was) {
+      book.jobs.get(id) is some(job) and job.hold == was.hold and job.printer_id == was.printer_id
+    }
+  }
+
+  // A job that has ended never changes.
+  claim every id: Int {
+    if succeeds and (old book).jobs.get(id) is some(was) and not was.state.is_open {
+      book.jobs.get(id) == some(was)
+    }
+  }
 
   // A new table won't compile until it's listed here. Decide what its rules are then.
   Ledger { quota: _, jobs: _ } = book
@@ -56,4 +71,17 @@ pub fn update_term(
     on conflict (user_id, term_id) do nothing
     """)
   update(edit tx, user, term.id.value, change)
+}
+
+pub data StoredJob is Row { id: Int, term_id: Int, job: Job }
+
+// Changes the ledger that has this job of the user's, and returns the job as it then is.
+pub fn update_job(
+  edit tx: Tx,
+  user: auth.Owner,
+  id: Int,
+  change: pure fn(edit Ledger) fails error.Error,
+) -> StoredJob {
+  term_id = error.found(tx.find<StoredJob>(access.jobs(user), id)).term_id
+  StoredJob { id, term_id, job: update(edit tx, user, term_id, change).jobs[id] }
 }
