@@ -2,7 +2,7 @@
 
 ## Open questions
 - **When is a job cancelled, if its printer has already begun?** A refund at once would give away the pages that are out but not yet reported, since a report for a cancelled job changes nothing. So such a job is `cancelling`, and still open, until the printer's last report. A job that's still queued is cancelled at once.
-- **What if a printer reports more pages than the job holds?** Charging them would make the refund negative, and could pass the quota. The report is refused, so a printer has to stop at the hold. The page count is the sender's word: this service never sees the document.
+- **What if a printer reports more pages than the job holds?** Charging them would make the refund negative, and could pass the quota, and refusing the report would leave a printed job unpaid. So the job costs its whole hold, and the rest is recorded as its `overrun` and isn't charged. The page count is the sender's word, since this service never sees the document, so a printer should stop at the hold.
 - **How long may a job wait for its printer?** The spec gives no time. It's 24 hours, and the same for a printer that picks a job up and then reports no new page.
 - **Do students and staff get the same quota?** Each term has a number for each.
 

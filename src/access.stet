@@ -42,6 +42,11 @@ pub fn signed_in_printer(caller: SignedIn<Text>) -> SignedInPrinter {
   printer_of_device(api_keys_sql.device_of(caller))
 }
 
+// Like `signed_in_printer`, for a change. Revoking the key then waits for the change to end.
+pub fn lock_printer(edit tx: Tx, caller: SignedIn<Text>) -> SignedInPrinter {
+  printer_of_device(api_keys_sql.lock_device(edit tx, caller))
+}
+
 fn printer_of_device(device_id: Str) -> SignedInPrinter {
   SignedInPrinter { id: device_id.to_int() else panic("every device's id is a printer's") }
 }
@@ -173,4 +178,15 @@ pub fn job_owner(edit tx: Tx, user: MaybeStaff<Text>, id: Int) -> auth.Owner {
   staff = user.staff else return user.caller.owner()
   owner = tx.one<Text>("select user_id from {Jobs.whole().for_staff(staff)} where id = {id}")
   http.owner_for(staff, error.found(owner))
+}
+
+pub fn jobs_at(printer: SignedInPrinter) -> sql.Rows<Jobs> {
+  Jobs.whole().shared().where("printer_id = {printer.id}").read_only()
+}
+
+// Whose job this is, if it was sent to this printer. Any other printer gets 404.
+pub fn job_owner_at(edit tx: Tx, printer: SignedInPrinter, id: Int) -> auth.Owner {
+  http.any_owner(
+    error.found(tx.one<Text>("select user_id from {jobs_at(printer)} where id = {id}"))
+  )
 }

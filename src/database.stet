@@ -87,5 +87,13 @@ pub Migrations is db.Schema {
         """,
     ),
     db.step("index_print_job_by_user", "create index print_job_by_user on print_job (user_id, id)"),
+    db.step(
+      "add_printing",
+      """
+        alter table print_job add column overrun bigint not null default 0;
+        create index print_job_by_printer on print_job (printer_id, id)
+          where state in ('queued', 'printing', 'cancelling')
+        """,
+    ),
   ]
 }

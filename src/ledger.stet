@@ -16,8 +16,14 @@ pub type Title = Text where 1 <= it.char_count() <= 200
 
 // ## Jobs
 
+// A job is `cancelling` if its user has cancelled it and its printer has yet to say how far it got.
+// It's `stopped` if its printer gave up partway, as after a jam.
 pub table State | is_open: Bool {
   queued        | true
+  printing      | true
+  cancelling    | true
+  completed     | false
+  stopped       | false
   cancelled     | false
 }
 
@@ -26,6 +32,8 @@ pub State is Json, Row
 pub data NewJob is Json { printer_id: Int, title: Title, pages: Count, copies: Count = 1 }
 
 // `hold` is what was held for the job when it was sent. It only counts while the job is open.
+// `overrun` is the pages that came out beyond the hold. They aren't in `printed`, and aren't
+// charged.
 pub data Job is Json, Row {
   printer_id: Int,
   title: Text,
@@ -33,6 +41,7 @@ pub data Job is Json, Row {
   copies: Count,
   hold: Pages,
   printed: Pages,
+  overrun: Pages = 0,
   state: State,
   sent_at: Moment,
 }
@@ -86,9 +95,27 @@ pub fn Ledger.send(edit self, id: Int, new: NewJob, now: Moment) {
   @quota.held += hold
 }
 
+// If this job has just ended, its user got back its held pages minus the pages printed, and that's
+// the refund that it shows. Otherwise they got nothing back. No other job has changed.
+spec fn is_refund_exact(before: Ledger, after: Ledger, id: Int) -> Bool {
+  was = before.jobs.get(id) else return identical(before, after)
+  job = after.jobs.get(id) else return false
+  returned = (before.quota.used + before.quota.held) - (after.quota.used + after.quota.held)
+  is_exact = if was.state.is_open and not job.state.is_open {
+    returned == was.hold - job.printed and job.refund() is some(shown) and shown == returned
+  } else {
+    returned == 0
+  }
+
+  is_exact and every other: Int {
+    other == id or after.jobs.get(other) == before.jobs.get(other)
+  }
+}
+
 // The one way for a job to end. Its hold is released, and its printed pages are charged.
 fn Ledger.close(edit self, id: Int, ending: State) {
   require not ending.is_open, @jobs.get(id) is some(open) and open.state.is_open
+  claim if (old self).is_sound() { @is_sound() }
 
   edit job = @jobs[id]
   job.state = ending
@@ -96,14 +123,77 @@ fn Ledger.close(edit self, id: Int, ending: State) {
   @quota.used += job.printed
 }
 
+// A printer that has begun may be ahead of its reports, so that job stays open until its last one.
 // Cancelling twice is harmless, so a client can retry.
 pub fn Ledger.cancel(edit self, id: Int) {
+  claim is_refund_exact(old self, self, id)
   claim if (old @jobs).get(id) is some(job) and job.state is :queued {
     succeeds and @jobs[id] == Job { ..job, state: :cancelled }
   }
 
+  // Cancelling doesn't refund pages that may be coming out.
+  claim if (old @jobs).get(id) is some(job) and job.state is :printing {
+    succeeds and @jobs[id] == Job { ..job, state: :cancelling } and @quota == old @quota
+  }
+
   match error.found(@jobs.get(id)).state {
     :queued => @close(id, :cancelled)
-    :cancelled => {}
+    :printing => @jobs[id].state = :cancelling
+    :cancelling | :cancelled => {}
+    :completed | :stopped => fail error.conflict("that job has ended", code: "ended")
+  }
+}
+
+// A printer may print a job only if this succeeds.
+pub fn Ledger.pick_up(edit self, id: Int) {
+  claim is_refund_exact(old self, self, id)
+  claim succeeds == ((old @jobs).get(id) is some(job) and job.state is :queued | :printing)
+
+  edit job = @jobs.get(id) else fail error.not_found()
+  match job.state {
+    :queued => job.state = :printing
+    :printing => {}
+    else => fail error.conflict("that job is no longer to be printed", code: "not_wanted")
+  }
+}
+
+// `printed` counts all of the job's pages that have come out so far, so a report can be repeated,
+// or arrive after a later one. `is_final` says that no more will come out.
+pub data Report is Json { printed: Pages, is_final: Bool = false }
+
+pub fn Ledger.report(edit self, id: Int, report: Report) {
+  claim is_refund_exact(old self, self, id)
+  claim succeeds == (old @jobs).has(id)
+  claim if (old self).is_sound() { @is_sound() }
+
+  // A report for a job that has ended changes nothing at all.
+  claim if (old @jobs).get(id) is some(was) and not was.state.is_open { identical(self, old self) }
+
+  // Nobody pays for a page that wasn't reported, and each reported page of the hold is counted.
+  claim if (old @jobs).get(id) is some(was) and was.state.is_open {
+    @jobs[id].printed <= max(was.printed, report.printed)
+      and @jobs[id].printed >= min(report.printed, was.hold)
+  }
+
+  // The job ends just when its printer is done, or its hold is used up.
+  claim if (old @jobs).get(id) is some(was) and was.state.is_open {
+    @jobs[id].state.is_open == (not report.is_final and @jobs[id].printed < was.hold)
+  }
+
+  edit job = @jobs.get(id) else fail error.not_found()
+  if not job.state.is_open { return }
+  if job.state is :queued { job.state = :printing }
+
+  if report.printed > job.hold {
+    job.overrun = report.printed - job.hold
+    job.printed = job.hold
+  } else if report.printed > job.printed {
+    job.printed = report.printed
+  }
+
+  if job.printed >= job.hold {
+    @close(id, :completed)
+  } else if report.is_final {
+    @close(id, if job.state is :cancelling { :cancelled } else { :stopped })
   }
 }

@@ -28,3 +28,19 @@ test "a term has room for only so many jobs" {
   for id in 0..max_jobs { ledger.send(id, essay(1), noon) }
   expect ledger.send(max_jobs, essay(1), noon) fails error.Error { code: "too_many_jobs", .. }
 }
+
+test "a count that's lower than an earlier one doesn't lower the charge" {
+  var ledger = with_quota(100)
+  ledger.send(1, essay(20), noon)
+  ledger.report(1, Report { printed: 9 })
+  ledger.report(1, Report { printed: 4, is_final: each(false, true) })
+  expect ledger.jobs[1].printed == 9 and ledger.is_sound()
+}
+
+test "pages beyond the hold are recorded, and not charged" {
+  var ledger = with_quota(20)
+  ledger.send(1, essay(20), noon)
+  ledger.report(1, Report { printed: 23 })
+  expect ledger.jobs[1].overrun == 3 and ledger.jobs[1].refund() == some(0)
+  expect ledger.quota == Quota { allowance: 20, used: 20, held: 0 }
+}

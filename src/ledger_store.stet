@@ -20,6 +20,13 @@ fn keep_rules(edit book: Ledger, change: pure fn(edit Ledger) fails error.Error)
     }
   }
 
+  // A page that was printed stays counted.
+  claim every id: Int {
+    if succeeds and (old book).is_sound() and (old book).jobs.get(id) is some(was) {
+      book.jobs.get(id) is some(job) and job.printed >= was.printed
+    }
+  }
+
   // A job that has ended never changes.
   claim every id: Int {
     if succeeds and (old book).jobs.get(id) is some(was) and not was.state.is_open {

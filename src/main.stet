@@ -14,6 +14,7 @@ import ./access { Role }
 import ./database
 import ./jobs
 import ./printers
+import ./printing
 import ./quotas
 import ./terms
 import ./users
@@ -24,6 +25,7 @@ fn add_routes(edit router: http.Router<Text>) {
   printers.add_routes(edit router)
   quotas.add_routes(edit router)
   jobs.add_routes(edit router)
+  printing.add_routes(edit router)
   router.health("/healthz", () => true)
 }
 

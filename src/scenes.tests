@@ -115,3 +115,12 @@ pub fn sleep_through(time: Duration) {
   scenarios.wait(time)
   scenarios.start([])
 }
+
+pub fn pick_up(printer: Device, id: Int) -> Reply {
+  printer.client.post("/printer/jobs/{id}/pickup", "")
+}
+
+pub fn report(printer: Device, id: Int, printed: Int, is_final: Bool = false) -> Reply {
+  body = json.object().put("printed", printed).put("is_final", is_final).finish()
+  printer.client.post("/printer/jobs/{id}/report", body)
+}
