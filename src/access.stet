@@ -8,6 +8,7 @@ import server/api_keys_sql
 import server/auth
 import server/db { Tx }
 import server/http { MaybeStaff, SignedIn, Staff }
+import server/jobs_sql
 import server/members_sql
 import server/row_ids { Id }
 import server/tables
@@ -189,4 +190,8 @@ pub fn job_owner_at(edit tx: Tx, printer: SignedInPrinter, id: Int) -> auth.Owne
   http.any_owner(
     error.found(tx.one<Text>("select user_id from {jobs_at(printer)} where id = {id}"))
   )
+}
+
+pub fn job_expiries() -> jobs_sql.Times<Jobs, auth.MemberMarker> {
+  jobs_sql.times(Jobs.whole(), "expires_at", key: "id")
 }

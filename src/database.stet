@@ -95,5 +95,14 @@ pub Migrations is db.Schema {
           where state in ('queued', 'printing', 'cancelling')
         """,
     ),
+    db.step(
+      "add_expiry",
+      """
+        alter table print_job add column expires_at timestamptz;
+        update print_job set expires_at = now() + interval '24 hours'
+          where state in ('queued', 'printing', 'cancelling');
+        create index print_job_by_expiry on print_job (expires_at, id) where expires_at is not null
+        """,
+    ),
   ]
 }

@@ -8,6 +8,9 @@ import sql { Row }
 // A cancelled job costs no pages but is kept, and each change loads all of the term's jobs.
 pub const max_jobs = 5_000
 
+// How long a job waits to be picked up, and then for each report of a new page.
+pub const patience = 24h
+
 pub const max_pages = 1_000_000_000
 
 pub type Pages = Int where 0 <= it <= max_pages
@@ -17,7 +20,7 @@ pub type Title = Text where 1 <= it.char_count() <= 200
 // ## Jobs
 
 // A job is `cancelling` if its user has cancelled it and its printer has yet to say how far it got.
-// It's `stopped` if its printer gave up partway, as after a jam.
+// It's `stopped` if its printer gave up partway, as after a jam, and `expired` if it went silent.
 pub table State | is_open: Bool {
   queued        | true
   printing      | true
@@ -25,6 +28,7 @@ pub table State | is_open: Bool {
   completed     | false
   stopped       | false
   cancelled     | false
+  expired       | false
 }
 
 pub State is Json, Row
@@ -44,10 +48,16 @@ pub data Job is Json, Row {
   overrun: Pages = 0,
   state: State,
   sent_at: Moment,
+  expires_at: Moment?,
 }
 
 pub fn Job.refund(self) -> Int? {
   if @state.is_open { none } else { @hold - @printed }
+}
+
+fn Job.begin(edit self, now: Moment) {
+  @state = :printing
+  @expires_at = now + patience
 }
 
 // ## The ledger
@@ -64,6 +74,7 @@ pub fn Ledger.is_sound(self) -> Bool {
     and @quota.held == maps.sum(@jobs, job => if job.state.is_open { job.hold } else { 0 })
     and @quota.used == maps.sum(@jobs, job => if job.state.is_open { 0 } else { job.printed })
     and every _, job in @jobs { job.printed <= job.hold == job.pages * job.copies }
+    and every _, job in @jobs { job.state.is_open == (job.expires_at is not none) }
 }
 
 pub fn Ledger.send(edit self, id: Int, new: NewJob, now: Moment) {
@@ -90,7 +101,18 @@ pub fn Ledger.send(edit self, id: Int, new: NewJob, now: Moment) {
     fail error.conflict("a user can send {max_jobs} jobs in a term", code: "too_many_jobs")
   }
 
-  job = Job { printer_id, title, pages, copies, hold, printed: 0, state: :queued, sent_at: now }
+  job = Job {
+    printer_id,
+    title,
+    pages,
+    copies,
+    hold,
+    printed: 0,
+    state: :queued,
+    sent_at: now,
+    expires_at: now + patience,
+  }
+
   maps.insert(edit @jobs, id, job)
   @quota.held += hold
 }
@@ -119,6 +141,7 @@ fn Ledger.close(edit self, id: Int, ending: State) {
 
   edit job = @jobs[id]
   job.state = ending
+  job.expires_at = none
   @quota.held -= job.hold
   @quota.used += job.printed
 }
@@ -128,7 +151,7 @@ fn Ledger.close(edit self, id: Int, ending: State) {
 pub fn Ledger.cancel(edit self, id: Int) {
   claim is_refund_exact(old self, self, id)
   claim if (old @jobs).get(id) is some(job) and job.state is :queued {
-    succeeds and @jobs[id] == Job { ..job, state: :cancelled }
+    succeeds and @jobs[id] == Job { ..job, state: :cancelled, expires_at: none }
   }
 
   // Cancelling doesn't refund pages that may be coming out.
@@ -140,18 +163,18 @@ pub fn Ledger.cancel(edit self, id: Int) {
     :queued => @close(id, :cancelled)
     :printing => @jobs[id].state = :cancelling
     :cancelling | :cancelled => {}
-    :completed | :stopped => fail error.conflict("that job has ended", code: "ended")
+    :completed | :stopped | :expired => fail error.conflict("that job has ended", code: "ended")
   }
 }
 
 // A printer may print a job only if this succeeds.
-pub fn Ledger.pick_up(edit self, id: Int) {
+pub fn Ledger.pick_up(edit self, id: Int, now: Moment) {
   claim is_refund_exact(old self, self, id)
   claim succeeds == ((old @jobs).get(id) is some(job) and job.state is :queued | :printing)
 
   edit job = @jobs.get(id) else fail error.not_found()
   match job.state {
-    :queued => job.state = :printing
+    :queued => job.begin(now)
     :printing => {}
     else => fail error.conflict("that job is no longer to be printed", code: "not_wanted")
   }
@@ -161,7 +184,7 @@ pub fn Ledger.pick_up(edit self, id: Int) {
 // or arrive after a later one. `is_final` says that no more will come out.
 pub data Report is Json { printed: Pages, is_final: Bool = false }
 
-pub fn Ledger.report(edit self, id: Int, report: Report) {
+pub fn Ledger.report(edit self, id: Int, report: Report, now: Moment) {
   claim is_refund_exact(old self, self, id)
   claim succeeds == (old @jobs).has(id)
   claim if (old self).is_sound() { @is_sound() }
@@ -182,18 +205,32 @@ pub fn Ledger.report(edit self, id: Int, report: Report) {
 
   edit job = @jobs.get(id) else fail error.not_found()
   if not job.state.is_open { return }
-  if job.state is :queued { job.state = :printing }
+  if job.state is :queued { job.begin(now) }
 
   if report.printed > job.hold {
     job.overrun = report.printed - job.hold
     job.printed = job.hold
   } else if report.printed > job.printed {
     job.printed = report.printed
+    job.expires_at = now + patience
   }
 
   if job.printed >= job.hold {
     @close(id, :completed)
   } else if report.is_final {
     @close(id, if job.state is :cancelling { :cancelled } else { :stopped })
+  }
+}
+
+// Ends a job whose `expires_at` has come. It pays for the pages that were reported.
+pub fn Ledger.expire(edit self, id: Int) {
+  claim is_refund_exact(old self, self, id)
+  claim if (old @jobs).get(id) is some(was) {
+    succeeds and not @jobs[id].state.is_open and @jobs[id].printed == was.printed
+  }
+
+  state = error.found(@jobs.get(id)).state
+  if state.is_open {
+    @close(id, if state is :cancelling { :cancelled } else { :expired })
   }
 }

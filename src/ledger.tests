@@ -32,15 +32,15 @@ test "a term has room for only so many jobs" {
 test "a count that's lower than an earlier one doesn't lower the charge" {
   var ledger = with_quota(100)
   ledger.send(1, essay(20), noon)
-  ledger.report(1, Report { printed: 9 })
-  ledger.report(1, Report { printed: 4, is_final: each(false, true) })
+  ledger.report(1, Report { printed: 9 }, noon)
+  ledger.report(1, Report { printed: 4, is_final: each(false, true) }, noon)
   expect ledger.jobs[1].printed == 9 and ledger.is_sound()
 }
 
 test "pages beyond the hold are recorded, and not charged" {
   var ledger = with_quota(20)
   ledger.send(1, essay(20), noon)
-  ledger.report(1, Report { printed: 23 })
+  ledger.report(1, Report { printed: 23 }, noon)
   expect ledger.jobs[1].overrun == 3 and ledger.jobs[1].refund() == some(0)
   expect ledger.quota == Quota { allowance: 20, used: 20, held: 0 }
 }

@@ -89,6 +89,8 @@ pub fn update_job(
   id: Int,
   change: pure fn(edit Ledger) fails error.Error,
 ) -> StoredJob {
-  term_id = error.found(tx.find<StoredJob>(access.jobs(user), id)).term_id
+  // Expiry locks a job's row before its ledger, so everything else does too, or they could
+  // deadlock.
+  term_id = error.found(tx.find_for_update<StoredJob>(access.writable_jobs(user), id)).term_id
   StoredJob { id, term_id, job: update(edit tx, user, term_id, change).jobs[id] }
 }

@@ -12,6 +12,7 @@ import server/session
 import server/session_sql
 import ./access { Role }
 import ./database
+import ./expiry
 import ./jobs
 import ./printers
 import ./printing
@@ -26,6 +27,7 @@ fn add_routes(edit router: http.Router<Text>) {
   quotas.add_routes(edit router)
   jobs.add_routes(edit router)
   printing.add_routes(edit router)
+  router.background(expiry.run)
   router.health("/healthz", () => true)
 }
 

@@ -26,11 +26,13 @@ fn list_open_jobs(caller: SignedIn<Text>, paging: Paging) -> Page<JobView> {
 fn pick_up(caller: SignedIn<Text>, edit tx: Tx, id: Int) -> JobView {
   printer = access.lock_printer(edit tx, caller)
   owner = access.job_owner_at(edit tx, printer, id)
-  jobs.view(ledger_store.update_job(edit tx, owner, id, book => book.pick_up(id)))
+  now = Clock.now()
+  jobs.view(ledger_store.update_job(edit tx, owner, id, book => book.pick_up(id, now)))
 }
 
 fn report(caller: SignedIn<Text>, edit tx: Tx, id: Int, sent: Report) -> JobView {
   printer = access.lock_printer(edit tx, caller)
   owner = access.job_owner_at(edit tx, printer, id)
-  jobs.view(ledger_store.update_job(edit tx, owner, id, book => book.report(id, sent)))
+  now = Clock.now()
+  jobs.view(ledger_store.update_job(edit tx, owner, id, book => book.report(id, sent, now)))
 }
