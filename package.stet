@@ -8,6 +8,7 @@ limits src/main.stet
   // One file says which rows a statement can reach. Plain SQL can reach any (stet doc POSTGRES).
   only src/access may use server/tables
 
-  // Quotas and jobs are only written through the function whose claims cover every change.
-  only src/ledger_store may use src/access.writable_quotas, src/access.writable_jobs
+  // Quotas, jobs and grants are only written through the function whose claims cover every change.
+  only src/ledger_store may use src/access.writable_quotas, src/access.writable_jobs, src/access.writable_grants
+  only src/grants may use src/ledger.Ledger.grant
   nobody may use db.unchecked

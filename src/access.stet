@@ -167,12 +167,26 @@ pub Jobs is row_ids.Table {
   fn column() -> row_ids.Column { Jobs.whole().ids_in("id") }
 }
 
+pub type Grants {}
+
+Grants is tables.OfMember {
+  name = "page_grant"
+  member_column = "user_id"
+}
+
+pub Grants is row_ids.Table {
+  Key = Int
+  fn column() -> row_ids.Column { Grants.whole().ids_in("id") }
+}
+
 pub fn quotas(user: auth.Owner) -> sql.Rows<Quotas> { Quotas.readable(user) }
 pub fn jobs(user: auth.Owner) -> sql.Rows<Jobs> { Jobs.readable(user) }
+pub fn grants(user: auth.Owner) -> sql.Rows<Grants> { Grants.readable(user) }
 
 // package.stet lets only ledger_store.stet call these.
 pub fn writable_quotas(user: auth.Owner) -> sql.Writable<Quotas> { Quotas.writable(user) }
 pub fn writable_jobs(user: auth.Owner) -> sql.Writable<Jobs> { Jobs.writable(user) }
+pub fn writable_grants(user: auth.Owner) -> sql.Writable<Grants> { Grants.writable(user) }
 
 // Whose job this is, if the caller may act on it. Anyone else gets 404, as if it didn't exist.
 pub fn job_owner(edit tx: Tx, user: MaybeStaff<Text>, id: Int) -> auth.Owner {

@@ -104,5 +104,24 @@ pub Migrations is db.Schema {
         create index print_job_by_expiry on print_job (expires_at, id) where expires_at is not null
         """,
     ),
+    db.step(
+      "create_page_grant",
+      """
+        create table page_grant (
+          id bigserial primary key,
+          user_id text not null,
+          term_id bigint not null,
+          pages bigint not null check (pages > 0),
+          reason text not null,
+          granted_by text not null,
+          granted_at timestamptz not null,
+          foreign key (user_id, term_id) references quota);
+        create index page_grant_by_quota on page_grant (user_id, term_id, id);
+        alter table quota
+          add column granted bigint not null default 0,
+          drop constraint within_quota,
+          add constraint within_quota check (used + held <= allowance + granted)
+        """,
+    ),
   ]
 }

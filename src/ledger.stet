@@ -1,5 +1,5 @@
-// One user's quota and jobs for one term, and each change that can be made to them. Nothing here
-// reads the database or the clock.
+// One user's quota, jobs and grants for one term, and each change that can be made to them. Nothing
+// here reads the database or the clock.
 import error
 import json { Json }
 import maps
@@ -62,19 +62,35 @@ fn Job.begin(edit self, now: Moment) {
 
 // ## The ledger
 
-pub data Quota is Row { allowance: Pages, used: Pages = 0, held: Pages = 0 }
+pub data Quota is Row { allowance: Pages, granted: Pages = 0, used: Pages = 0, held: Pages = 0 }
 
-pub fn Quota.total(self) -> Int { @allowance }
+pub fn Quota.total(self) -> Int { @allowance + @granted }
 pub fn Quota.available(self) -> Int { @total() - @used - @held }
 
-pub data Ledger { quota: Quota, jobs: Map<Int, Job> = Map() }
+pub data Grant is Json, Row { pages: Count, reason: Text, granted_by: Text, granted_at: Moment }
+
+pub data Ledger { quota: Quota, jobs: Map<Int, Job> = Map(), grants: Map<Int, Grant> = Map() }
 
 pub fn Ledger.is_sound(self) -> Bool {
-  @quota.used + @quota.held <= @quota.allowance
+  @quota.used + @quota.held <= @quota.allowance + @quota.granted
+    and @quota.granted == maps.sum(@grants, grant => grant.pages)
     and @quota.held == maps.sum(@jobs, job => if job.state.is_open { job.hold } else { 0 })
     and @quota.used == maps.sum(@jobs, job => if job.state.is_open { 0 } else { job.printed })
     and every _, job in @jobs { job.printed <= job.hold == job.pages * job.copies }
     and every _, job in @jobs { job.state.is_open == (job.expires_at is not none) }
+}
+
+pub fn Ledger.grant(edit self, id: Int, grant: Grant) {
+  claim succeeds == ((old @quota).total() + grant.pages <= max_pages and not (old @grants).has(id))
+  claim if succeeds { @quota.available() == (old @quota).available() + grant.pages }
+  claim identical(@jobs, old @jobs)
+
+  if @quota.total() + grant.pages > max_pages {
+    fail error.conflict("a quota can't be over {max_pages} pages", code: "quota_too_large")
+  }
+
+  maps.insert(edit @grants, id, grant)
+  @quota.granted += grant.pages
 }
 
 pub fn Ledger.send(edit self, id: Int, new: NewJob, now: Moment) {

@@ -44,3 +44,11 @@ test "pages beyond the hold are recorded, and not charged" {
   expect ledger.jobs[1].overrun == 3 and ledger.jobs[1].refund() == some(0)
   expect ledger.quota == Quota { allowance: 20, used: 20, held: 0 }
 }
+
+test "grants stop at the largest quota" {
+  var ledger = with_quota(max_pages - 5)
+  grant = Grant { pages: 5, reason: "Thesis", granted_by: "desk", granted_at: noon }
+  ledger.grant(1, grant)
+  expect ledger.grant(2, grant) fails error.Error { code: "quota_too_large", .. }
+  expect ledger.quota.available() == max_pages and ledger.is_sound()
+}

@@ -34,14 +34,25 @@ fn keep_rules(edit book: Ledger, change: pure fn(edit Ledger) fails error.Error)
     }
   }
 
+  // A quota never shrinks, and only grows by a grant, which is final.
+  claim if succeeds {
+    book.quota.allowance == (old book).quota.allowance
+      and book.quota.granted >= (old book).quota.granted
+  }
+
+  claim every id: Int {
+    if succeeds and (old book).grants.get(id) is some(grant) { book.grants.get(id) == some(grant) }
+  }
+
   // A new table won't compile until it's listed here. Decide what its rules are then.
-  Ledger { quota: _, jobs: _ } = book
+  Ledger { quota: _, jobs: _, grants: _ } = book
   change(edit book)
 }
 
 fn tables(edit book: Ledger, edit all: db_group.Tables) {
   all.required_row("quota (user_id, term_id)", edit book.quota)
   all.rows("print_job (user_id, term_id, id)", edit book.jobs)
+  all.rows("page_grant (user_id, term_id, id)", edit book.grants)
 }
 
 fn update(
@@ -52,6 +63,7 @@ fn update(
 ) -> Ledger {
   key = db_group.owned_tables(access.writable_quotas(user))
     .with_table(access.writable_jobs(user))
+    .with_table(access.writable_grants(user))
     .key(["{term_id}"])
   empty = Ledger { quota: Quota { allowance: 0 } }
   (_, saved) = db_group.update(

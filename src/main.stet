@@ -13,6 +13,7 @@ import server/session_sql
 import ./access { Role }
 import ./database
 import ./expiry
+import ./grants
 import ./jobs
 import ./printers
 import ./printing
@@ -28,6 +29,7 @@ fn add_routes(edit router: http.Router<Text>) {
   jobs.add_routes(edit router)
   printing.add_routes(edit router)
   router.background(expiry.run)
+  grants.add_routes(edit router)
   router.health("/healthz", () => true)
 }
 

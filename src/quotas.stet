@@ -1,5 +1,4 @@
 // What a user has, has used and has held in a term.
-import error
 import json { Json }
 import server/auth
 import server/db { Tx }
@@ -14,12 +13,21 @@ pub fn add_routes(edit router: http.Router<Text>) {
   router.query("GET /users/:id/quota", show_users_quota)
 }
 
-data QuotaView is Json { term_id: Int, quota: Int, used: Int, held: Int, available: Int }
+// `quota` includes the pages that were `granted`.
+data QuotaView is Json {
+  term_id: Int,
+  quota: Int,
+  granted: Int,
+  used: Int,
+  held: Int,
+  available: Int,
+}
 
 fn view(term: Term, quota: Quota) -> QuotaView {
   QuotaView {
     term_id: term.id.value,
     quota: quota.total(),
+    granted: quota.granted,
     used: quota.used,
     held: quota.held,
     available: quota.available(),
@@ -28,14 +36,9 @@ fn view(term: Term, quota: Quota) -> QuotaView {
 
 data InTerm is http.Query { term_id: Int? }
 
-fn named_or_running_term(edit tx: Tx, term_id: Int?) -> Term {
-  id = term_id else return terms.running_at(edit tx, Clock.now())
-  error.found(tx.find<Term>(access.terms(), id))
-}
-
 // A quota has no row until its first change.
 fn show_quota(edit tx: Tx, user: auth.Owner, wanted: InTerm) -> QuotaView {
-  term = named_or_running_term(edit tx, wanted.term_id)
+  term = terms.named_or_running(edit tx, wanted.term_id)
   stored = tx.one<Quota>("select * from {access.quotas(user)} where term_id = {term.id}")
   view(term, stored else Quota { allowance: terms.allowance(edit tx, user, term) })
 }

@@ -124,3 +124,8 @@ pub fn report(printer: Device, id: Int, printed: Int, is_final: Bool = false) ->
   body = json.object().put("printed", printed).put("is_final", is_final).finish()
   printer.client.post("/printer/jobs/{id}/report", body)
 }
+
+pub fn grant(client: TestClient, user_id: Str, pages: Int) -> Reply {
+  body = json.object().put("pages", pages).put("reason", "Thesis").finish()
+  client.post("/users/{user_id}/grants", body)
+}

@@ -68,6 +68,11 @@ pub fn running_at(edit tx: Tx, now: Moment) -> Term {
     else fail error.conflict("no term is running", code: "no_term")
 }
 
+pub fn named_or_running(edit tx: Tx, term_id: Int?) -> Term {
+  id = term_id else return running_at(edit tx, Clock.now())
+  error.found(tx.find<Term>(access.terms(), id))
+}
+
 // What the user's quota for this term starts at.
 pub fn allowance(edit tx: Tx, user: auth.Owner, term: Term) -> Allowance {
   match row.required(tx.one<Kind>("select kind from {access.profile(user)}")) {
