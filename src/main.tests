@@ -1,0 +1,207 @@
+// Tests of the whole service, across its routes.
+import json
+import keys { KeyChecks }
+import tasks
+import server/access_test { Customer }
+import server/request_search
+import server/scenarios { TestClient }
+import ./scenes {
+  Campus, grant, pick_up, report, send, sleep_through, used_and_held, with_campus, with_server,
+}
+
+with scenarios
+with Keys, KeyChecks = scenes.database_password()
+
+// ## A plain model
+
+type Slot = Int where 0 <= it <= 2
+type Tens = Int where 0 <= it <= 5
+type Copies = Int where 1 <= it <= 3
+
+// A slot counts back from the latest job.
+type Action =
+  | sends(Tens, Copies)
+  | cancels(Slot)
+  | picks_up(Slot)
+  | reports(Slot, Tens, Bool)
+  | grants(Tens)
+  | waits_a_day
+
+type Actions = List<Action> where it.size <= 12
+
+data ModelJob {
+  id: Int,
+  hold: Int,
+  printed: Int = 0,
+  has_begun: Bool = false,
+  is_open: Bool = true,
+}
+
+data Model { quota: Int = 100, jobs: List<ModelJob> = [] }
+
+fn Model.used(self) -> Int { @jobs.filter(job => not job.is_open).sum(job => job.printed) }
+fn Model.held(self) -> Int { @jobs.filter(job => job.is_open).sum(job => job.hold) }
+
+fn Model.act(edit self, campus: Campus, action: Action) {
+  Campus { admin, ann, printer, .. } = campus
+  match action {
+    :sends(tens, copies) => {
+      sent = send(ann.client, printer.id, (tens + 1) * 10, copies)
+      hold = (tens + 1) * 10 * copies
+      fits = @used() + @held() + hold <= @quota
+      expect sent.status() == if fits { 201 } else { 409 }
+      if fits { @jobs.push(ModelJob { id: sent.int_at("id"), hold }) }
+    }
+    :cancels(slot) => if edit @jobs.get(@jobs.size - 1 - slot) is some(job) {
+      _ = ann.client.post("/jobs/{job.id}/cancel", "")
+      if not job.has_begun { job.is_open = false }
+    }
+    :picks_up(slot) => if edit @jobs.get(@jobs.size - 1 - slot) is some(job) {
+      _ = pick_up(printer, job.id)
+      job.has_begun = true
+    }
+    :reports(slot, tens, is_final) => if edit @jobs.get(@jobs.size - 1 - slot) is some(job) {
+      expect report(printer, job.id, tens * 10, is_final).status() == 200
+      if job.is_open {
+        job.has_begun = true
+        job.printed = min(max(job.printed, tens * 10), job.hold)
+        job.is_open = not is_final and job.printed < job.hold
+      }
+    }
+    :grants(tens) => {
+      expect grant(admin, ann.id, (tens + 1) * 10).status() == 201
+      @quota += (tens + 1) * 10
+    }
+    :waits_a_day => {
+      sleep_through(25h)
+      scenarios.wait(5s)
+      for edit job in @jobs { job.is_open = false }
+    }
+  }
+}
+
+test "the service agrees with a plain list of jobs" (actions: Actions) {
+  set_time_limit(5m)
+  with_campus(campus => {
+    var model = Model {}
+    model.act(campus, :sends(1, 2))
+    for action in actions {
+      model.act(campus, action)
+      quota = campus.ann.client.get("/quota")
+      expect (quota.int_at("quota"), quota.int_at("used"), quota.int_at("held"))
+        == (model.quota, model.used(), model.held())
+    }
+
+    for job in model.jobs.filter(job => not job.is_open) {
+      expect campus.ann.client.get("/jobs/{job.id}").int_at("refund") == job.hold - job.printed
+    }
+  })
+}
+
+// ## Races and failures
+
+test "a cancel, two reports, a grant and a new job at once leave the totals right" {
+  set_time_limit(5m)
+  with_campus((Campus { admin, ann, printer, .. }) => {
+    id = send(ann.client, printer.id, 60).int_at("id")
+    _ = pick_up(printer, id)
+    statuses = simulate(only: [], () => tasks.map_index(5, turn => match turn {
+      0 => report(printer, id, 10).status()
+      1 => report(printer, id, 25, is_final: true).status()
+      2 => send(ann.client, printer.id, 40).status()
+      3 => grant(admin, ann.id, 5).status()
+      else => ann.client.post("/jobs/{id}/cancel", "").status()
+    }))
+
+    job = ann.client.get("/jobs/{id}")
+    was_cancelled_first = job.text_at("state") == "cancelled"
+    expect statuses == [200, 200, 201, 201, if was_cancelled_first { 200 } else { 409 }]
+    expect job.int_at("refund") == 35 and used_and_held(ann.client) == (25, 40)
+    expect ann.client.get("/quota").int_at("available") == 40
+  })
+}
+
+fn with_idempotency_key(client: TestClient) -> TestClient {
+  client.with_header("idempotency-key", "the same key")
+}
+
+test "whatever fails, a retry doesn't hold, grant or refund twice" {
+  set_time_limit(5m)
+  with_campus((Campus { admin, ann, printer, .. }) => {
+    id = send(ann.client, printer.id, 20).int_at("id")
+    (sender, granter) = (with_idempotency_key(ann.client), with_idempotency_key(admin))
+    simulate(() => {
+      _ = send(sender, printer.id, 30)
+      _ = report(printer, id, 7, is_final: true)
+      _ = grant(granter, ann.id, 5)
+    })
+
+    expect send(sender, printer.id, 30).status() == 201
+    expect report(printer, id, 7, is_final: true).int_at("refund") == 13
+    expect grant(granter, ann.id, 5).status() == 201
+    expect used_and_held(ann.client) == (7, 30)
+    expect ann.client.get("/quota").int_at("quota") == 105
+  })
+}
+
+test "a last report that races with expiry settles the job once" {
+  with_campus((Campus { ann, printer, .. }) => {
+    ids = List.filled_by(10, _ => send(ann.client, printer.id, 10).int_at("id"))
+    sleep_through(24h - 1s)
+
+    // These arrive from a second before the jobs expire until over a second after.
+    ended = tasks.map_index(ids.size, turn => {
+      scenarios.wait(250ms * turn)
+      job = report(printer, ids[turn], 7, is_final: true)
+      (job.text_at("state"), job.int_at("refund"))
+    })
+
+    scenarios.wait(5s)
+    in_time = ended.count(job => job == ("stopped", 3))
+    too_late = ended.count(job => job == ("expired", 10))
+    expect in_time > 0 and too_late > 0 and in_time + too_late == ids.size
+    expect used_and_held(ann.client) == (7 * in_time, 0)
+  })
+}
+
+// ## Access
+
+fn with_term(scene: fn()) {
+  with_server(() => {
+    _ = scenes.add_term(scenes.log_in("root"), "2027-01-10", "2027-04-01")
+    scene()
+  })
+}
+
+// The two users share a term. Each has their own printer, whose name everyone may see.
+fn set_up_user(name: Str) -> Customer {
+  admin = scenes.log_in("root")
+  (user, printer) = (scenes.enrol(admin, name), scenes.add_printer(admin, "Printer {name.size}"))
+  body = json.object().put("printer_id", printer.id).put("title", name).put("pages", 9).finish()
+  ids = [1, 2, 3].map(_ => user.client.post("/jobs", body).int_at("id"))
+  _ = pick_up(printer, ids[0])
+  _ = report(printer, ids[0], 2)
+  _ = admin.delete("/terms/{scenes.add_term(admin, "2028-01-10", "2028-04-01").int_at("id")}")
+  for _ in 0..2 { _ = grant(admin, user.id, 5) }
+  for path in ["/jobs", "/grants"] {
+    _ = user.client.get("{path}?after={user.client.get("{path}?limit=1").text_at("next")}")
+  }
+
+  Customer { people: [user.client, printer.client], staff: [admin], staff_only: ["/users/*"] }
+}
+
+test "each route keeps users apart" {
+  set_time_limit(5m)
+  access_test.run(with_term, set_up_user, [
+    :shared("/terms/*"),
+    :shared("/printers/*"),
+    :shared_input("POST /password", "code"),
+    :shared_input("POST /jobs", "printer_id"),
+    :shared_input("GET /quota", "term_id"),  // Terms are everyone's, and the quota is the caller's.
+  ])
+}
+
+test "no request breaks a rule or gets a 500" (seed: request_search.Seed) {
+  set_time_limit(5m)
+  request_search.run(with_term, seed, set_up_user, requests: 300)
+}
