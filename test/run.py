@@ -1,0 +1,157 @@
+#!/usr/bin/env python3
+# Runs two copies of the built server on one database, races them, and fills a term to its limit.
+# It's given the program in PROGRAM, a free port in PORT, and an empty database in DATABASE_URL.
+import http.client
+import json
+import os
+import socket
+import subprocess
+import time
+from concurrent.futures import ThreadPoolExecutor
+from datetime import datetime, timedelta, timezone
+
+PORTS = [int(os.environ["PORT"]), int(os.environ["PORT"]) + 1]
+PASSWORD = "a password for this test"
+MAX_JOBS = 5000
+LONGEST_TITLE = "\N{PRINTER}" * 200
+servers = []
+
+
+def start(port):
+    settings = {"PORT": str(port), "ADMIN_NAME": "root", "ADMIN_PASSWORD": PASSWORD}
+    server = subprocess.Popen([os.environ["PROGRAM"]], env={**os.environ, **settings})
+    servers.append(server)
+    while server.poll() is None:
+        try:
+            socket.create_connection(("127.0.0.1", port)).close()
+            return
+        except ConnectionRefusedError:
+            time.sleep(0.05)
+    raise AssertionError("the server didn't start")
+
+
+def kill_all():
+    while servers:
+        server = servers.pop()
+        server.kill()
+        server.wait()
+
+
+def call(token, method, path, body=None, turn=0):
+    """Returns the reply's status and JSON. Odd turns go to the second copy."""
+    headers = {"Content-Type": "application/json"}
+    if token:
+        headers["Authorization"] = f"Bearer {token}"
+    connection = http.client.HTTPConnection("127.0.0.1", PORTS[turn % 2], timeout=60)
+    connection.request(method, path, None if body is None else json.dumps(body), headers)
+    reply = connection.getresponse()
+    text = reply.read()
+    connection.close()
+    return reply.status, json.loads(text) if text else None
+
+
+def ok(*args, **options):
+    status, body = call(*args, **options)
+    assert 200 <= status < 300, (args[1:3], status, body)
+    return body
+
+
+def at_once(count, step):
+    with ThreadPoolExecutor(count) as pool:
+        return list(pool.map(step, range(count)))
+
+
+def log_in(name):
+    return ok(None, "POST", "/login", {"name": name, "password": PASSWORD})["token"]
+
+
+def enrol(name, kind):
+    added = ok(admin, "POST", "/users", {"name": name, "kind": kind})
+    ok(None, "POST", "/password", {"code": added["code"], "password": PASSWORD})
+    return added["id"], log_in(name)
+
+
+def send(user, pages, title="Essay", turn=0):
+    return call(user, "POST", "/jobs", {"printer_id": printer_id, "title": title, "pages": pages}, turn)
+
+
+def report(job, printed, turn=0):
+    return ok(printer, "POST", f"/printer/jobs/{job['id']}/report", {"printed": printed, "is_final": True}, turn)
+
+
+def used_and_held(user):
+    quota = ok(user, "GET", "/quota")
+    return quota["used"], quota["held"]
+
+
+def psql(statement):
+    command = ["psql", os.environ["DATABASE_URL"], "-qc", statement]
+    return subprocess.run(command, capture_output=True, text=True)
+
+
+def race_two_copies():
+    _, ann = enrol("ann", "student")
+    replies = at_once(40, lambda turn: send(ann, 7, turn=turn))
+    assert sorted(status for status, _ in replies) == [201] * 14 + [409] * 26, replies
+    assert used_and_held(ann) == (0, 98)
+
+    # Each job's last report goes to both copies, and only one of them counts.
+    jobs = [job for status, job in replies if status == 201]
+    ended = at_once(28, lambda turn: report(jobs[turn // 2], 2 + turn % 2, turn))
+    assert ended[0::2] == ended[1::2], ended
+    used = sum(7 - job["refund"] for job in ended[0::2])
+    assert used_and_held(ann) == (used, 0)
+
+    kill_all()
+    for port in PORTS:
+        start(port)
+    assert used_and_held(ann) == (used, 0)
+
+
+def refuse_bad_rows():
+    assert "within_quota" in psql("update quota set held = allowance + granted + 1").stderr
+    assert "check constraint" in psql("update print_job set printed = hold + 1").stderr
+
+
+def fill_a_term():
+    user_id, bo = enrol("bo", "staff")
+    ok(admin, "POST", f"/users/{user_id}/grants", {"pages": 1_000_000, "reason": LONGEST_TITLE})
+    assert send(bo, 1, LONGEST_TITLE)[0] == 201
+
+    # Sending them all would take minutes, so most are copies of the first.
+    copies = MAX_JOBS - 11
+    columns = "user_id, term_id, printer_id, title, pages, copies, hold, printed, state, sent_at, expires_at"
+    filled = psql(f"""
+        insert into print_job ({columns})
+        select {columns} from print_job, generate_series(1, {copies}) where user_id = '{user_id}';
+        update quota set held = held + {copies} where user_id = '{user_id}'""")
+    assert filled.returncode == 0, filled.stderr
+
+    began = time.monotonic()
+    replies = at_once(12, lambda turn: send(bo, 100_000, LONGEST_TITLE, turn))
+    print(f"12 jobs at once in a full term took {time.monotonic() - began:.2f} s")
+    jobs = [job for status, job in replies if status == 201]
+    assert len(jobs) == 10, replies
+    assert [body["code"] for status, body in replies if status != 201] == ["too_many_jobs"] * 2, replies
+
+    assert report(jobs[0], 1)["refund"] == 99_999
+    assert ok(bo, "POST", f"/jobs/{jobs[1]['id']}/cancel")["refund"] == 100_000
+    assert used_and_held(bo) == (1, MAX_JOBS - 10 + 800_000)
+    assert len(ok(bo, "GET", "/jobs")["items"]) == len(ok(printer, "GET", "/printer/jobs")["items"]) == 100
+
+
+try:
+    for port in PORTS:
+        start(port)
+    admin = log_in("root")
+    now = datetime.now(timezone.utc)
+    dates = {"starts_at": (now - timedelta(1)).isoformat(), "ends_at": (now + timedelta(90)).isoformat()}
+    ok(admin, "POST", "/terms", {"name": "Spring", **dates, "student_pages": 100, "staff_pages": 1_000_000})
+    printer_id = ok(admin, "POST", "/printers", {"name": "Library"})["id"]
+    printer = ok(admin, "POST", f"/printers/{printer_id}/key", {"password": PASSWORD})["key"]
+
+    race_two_copies()
+    refuse_bad_rows()
+    fill_a_term()
+finally:
+    kill_all()
