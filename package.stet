@@ -1,14 +1,22 @@
 stet 55 sha384:26ddffcae810c9e652173bd82c143449b901fbec22662ef3d37be99e9c436ea6b13803723d2f2c6d0cbd96cded67af8a
 
-// All that this program may access. If its code needs more, stet check says what to add.
+// All that this program may access.
 limits src/main.stet
   may listen on ($HOST or 127.0.0.1):($PORT or 8080)
   may connect to $DATABASE_URL
 
-  // One file says which rows a statement can reach. Plain SQL can reach any (stet doc POSTGRES).
+  // One file says which rows a statement can reach.
   only src/access may use server/tables
 
   // Quotas, jobs and grants are only written through the function whose claims cover every change.
   only src/ledger_store may use src/access.writable_quotas, src/access.writable_jobs, src/access.writable_grants
   only src/grants may use src/ledger.Ledger.grant
-  nobody may use db.unchecked
+
+  // Each opt-out is kept to the module that needs it.
+  only src/access may use http.any_owner, http.owner_for, owned.Whole.shared, members_sql.member_names
+  only src/access may use api_keys_sql.by_api_key
+  only src/expiry may use jobs_sql.Times.when_due_as_owner
+  only src/printers may use api_keys_sql.device_key_rights, api_keys_sql.revoke_device_keys
+  only src/printers may use idempotency_sql.write
+  only src/users may use password_reset.invite_by_hand
+  nobody may use other opt-outs

@@ -33,6 +33,11 @@ pub table State | is_open: Bool {
 
 pub State is Json, Row
 
+// The other claims go by this column, so it has one of its own.
+claim every state: State {
+  state.is_open == (state is :queued | :printing | :cancelling)
+}
+
 pub data NewJob is Json { printer_id: Int, title: Title, pages: Count, copies: Count = 1 }
 
 // `hold` is what was held for the job when it was sent. It only counts while the job is open.
@@ -65,7 +70,13 @@ fn Job.begin(edit self, now: Moment) {
 pub data Quota is Row { allowance: Pages, granted: Pages = 0, used: Pages = 0, held: Pages = 0 }
 
 pub fn Quota.total(self) -> Int { @allowance + @granted }
-pub fn Quota.available(self) -> Int { @total() - @used - @held }
+
+pub fn Quota.available(self) -> Int {
+  // Each page of the quota is used, held or available.
+  claim @used + @held + result == @allowance + @granted
+
+  @total() - @used - @held
+}
 
 pub data Grant is Json, Row { pages: Count, reason: Text, granted_by: Text, granted_at: Moment }
 
