@@ -14,3 +14,16 @@
 5. My quota only ever grows, and only by what the help desk grants.
 6. Only I and the help desk can see my quota or cancel my jobs, and only the printer that I chose can report on one.
 7. My pages aren't held for ever by a job that no printer is working on.
+
+## Other rules
+- A job counts against the term in which it was sent, even if it's printed after that has ended. Nothing carries over to the next term.
+- Terms can't overlap. Between them, sending a job gets 409 `no_term`, and so does asking for a quota without naming a term.
+- A user's starting quota is fixed by their first job or grant in a term. Changing them from student to staff doesn't alter it.
+- A term can be deleted only until someone has a job or a grant in it.
+- A grant is final, and can't be for a term that has ended. The help desk can grant pages to themselves, and each grant records who made it.
+- A report that's lower than an earlier one doesn't lower the charge, though a final one still ends the job. A report for a queued job counts as its pickup.
+- An expired job pays for the pages that were reported. If it was `cancelling`, it ends as `cancelled`.
+- Cancelling a job twice is harmless. Cancelling one that ended in another way gets 409 `ended`.
+- Deleting a printer or disabling a user leaves their open jobs as they are, to end or expire in the usual way.
+- A password code works once, within a week. An admin can't reset, demote or disable another admin.
+- A user can send 5,000 jobs in a term, counting cancelled ones. A job's pages and copies, a grant and a term's starting quota can each be up to 1,000,000, and a whole quota up to 1,000,000,000. A title or a reason can have 200 characters.

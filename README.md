@@ -1,3 +1,84 @@
 # Print job page quotas
 
-An HTTP service on Postgres that holds print jobs against each user's page quota.
+An HTTP service on Postgres that holds print jobs against each user's page quota for the term. Sending a job holds pages × copies at once. Printers report what came out, and when a job ends, its unprinted pages go back to the user. The help desk can grant extra pages. The service counts pages, and never sees the documents.
+
+## Running it
+
+It needs Postgres 14 or later to be installed. This serves it on port 8080, with a development database and a first admin:
+
+    ADMIN_NAME=root ADMIN_PASSWORD='choose a long one' stet run
+
+`stet release` builds it into out/. That runs on the database that `DATABASE_URL` names, and any number of copies can share it. `HOST`, `PORT` and `HOSTS` say where it listens and which names it answers to.
+
+With curl and jq, set up a term, a printer and a student, and then print a job that jams:
+
+```sh
+call() { curl -s "127.0.0.1:8080$2" -H "Authorization: Bearer $1" ${3:+--json "$3"}; }
+log_in() { curl -s 127.0.0.1:8080/login --json "$1" | jq -r .token; }
+
+admin=$(log_in '{"name": "root", "password": "choose a long one"}')
+call $admin /terms '{"name": "Trial", "starts_at": "2027-01-01T00:00:00Z",
+  "ends_at": "2037-01-01T00:00:00Z", "student_pages": 100, "staff_pages": 500}'
+call $admin /printers '{"name": "Library"}'
+printer=$(call $admin /printers/1/key '{"password": "choose a long one"}' | jq -r .key)
+code=$(call $admin /users '{"name": "ann", "kind": "student"}' | jq -r .code)
+curl -s 127.0.0.1:8080/password --json '{"code": "'$code'", "password": "a secret of ann"}'
+ann=$(log_in '{"name": "ann", "password": "a secret of ann"}')
+
+call $ann /jobs '{"printer_id": 1, "title": "Essay", "pages": 10, "copies": 2}'  # "hold":20
+call $printer /printer/jobs/1/pickup '{}'
+call $printer /printer/jobs/1/report '{"printed": 7, "is_final": true}'          # "refund":13
+call $ann /quota                                       # "used":7,"held":0,"available":93
+```
+
+## Routes
+
+Bodies are JSON, and callers send a bearer token. An admin may do all that the help desk does, and both are users too. A list takes `limit` and `after`, which is the last page's `next`. To retry a job or a grant safely, send an `Idempotency-Key` header.
+
+| Who | Route | Body or query |
+|-|-|-|
+| Anyone | `POST /login` | `name`, `password` |
+| | `POST /password` | `code` from an admin, `password` |
+| | `GET /healthz` | |
+| A user | `GET /quota` | `?term_id=`, or else the running term |
+| | `POST /jobs` | `printer_id`, `title`, `pages`, `copies` (1 if left out). It's 409 `over_quota` if they don't fit |
+| | `GET /jobs`, `GET /jobs/:id`, `POST /jobs/:id/cancel` | |
+| | `GET /grants`, `GET /terms`, `GET /printers`, `POST /logout` | |
+| A printer | `GET /printer`, `GET /printer/jobs` | The list has its open jobs, oldest first |
+| | `POST /printer/jobs/:id/pickup` | Print only if this succeeds |
+| | `POST /printer/jobs/:id/report` | `printed`, the job's count so far over all copies, and `is_final` if no more will come out |
+| The help desk | `GET /users` | `?name=`, any part of one |
+| | `GET /users/:id/quota`, `/jobs` and `/grants` | It can also see or cancel any job by its id |
+| | `POST /users/:id/grants` | `pages`, `reason`, and `term_id` if it isn't the running term |
+| An admin | `POST /users` | `name`, `kind` (`student` or `staff`). The reply has their `code` |
+| | `PATCH /users/:id` | Any of `kind`, `role` (`user`, `help_desk` or `admin`) and `disabled` |
+| | `POST /users/:id/code` | Ends a forgotten password, and gives a new `code` |
+| | `POST /terms` | `name`, `starts_at`, `ends_at`, `student_pages`, `staff_pages` |
+| | `PATCH /terms/:id`, `DELETE /terms/:id` | Only the name and the dates can change |
+| | `POST /printers`, `DELETE /printers/:id` | `name` |
+| | `POST /printers/:id/key` | The admin's `password`. The printer's old key stops working |
+
+A job is open, and keeps its whole hold, while it's `queued`, `printing` or `cancelling`. A printer that sees `cancelling` in a reply should stop and send its final report. An ended job shows its `refund`, and is one of these:
+
+| State | Why it ended |
+|-|-|
+| `completed` | Every page came out |
+| `stopped` | The printer's final report came short, as after a jam |
+| `cancelled` | It was cancelled before its last page |
+| `expired` | For 24 hours, its printer didn't pick it up, or reported no new page |
+
+## What's proved, and what's tested
+
+These are proved of every change that a route or a timer makes to a user's quota and jobs for a term, if those kept the rules before it:
+- The pages used plus the pages held never exceed the quota.
+- The held total is the sum of the open jobs' holds, and the used total is the sum of the ended jobs' printed pages.
+- A job's hold is its pages × copies, and it's never charged more, so no refund is negative.
+- A job that has ended never changes, and an open one always has a time at which it expires.
+- A quota never shrinks, and grows only by its recorded grants.
+
+These are proved of each step:
+- A job is accepted exactly if its pages fit, and the user has sent fewer than 5,000 jobs that term.
+- When a cancel, a report or an expiry ends a job, the user gets back exactly its hold minus its printed pages.
+- A report for a job that has ended changes nothing. One for an open job counts the reported pages up to the hold, and no others.
+
+The rest is only tested: the locking and saving, across two servers and through crashes; who may call what; which term and starting quota a user gets; that jobs expire on time; retries; and the JSON of the replies. The first three rules are also checked each time that a change is saved, and the database has constraints for the first and the third.
