@@ -2,6 +2,7 @@
 // overlapping, so at most one is running.
 import error
 import json { Json }
+import sql
 import server/auth
 import server/db { Page, Tx }
 import server/http { Created, SignedIn }
@@ -35,13 +36,22 @@ fn check_dates(starts_at: Moment, ends_at: Moment) {
   error.check(starts_at < ends_at, "a term has to end after it starts", code: "bad_dates")
 }
 
+// Sends a statement that writes one term, and explains the constraint if that refuses it.
+fn save_term(edit tx: Tx, statement: sql.Statement<sql.Returning<Term>>) -> Term {
+  saved = tx.try_execute_all<Term>(statement) catch error.Error { status: 409, .. } {
+    fail error.conflict("that overlaps another term", code: "terms_overlap")
+  }
+
+  saved.first() else panic("the statement writes one term")
+}
+
 fn add_term(admin: Admin, edit tx: Tx, new: NewTerm) -> Created<Term> {
   check_dates(new.starts_at, new.ends_at)
-  Created(row.required(tx.execute_one<Term>("""
+  Created(save_term(edit tx, """
     insert into {access.terms_for_admin(admin)} (name, starts_at, ends_at, student_pages, staff_pages)
     values ({new.name}, {new.starts_at}, {new.ends_at}, {new.student_pages}, {new.staff_pages})
     returning *
-    """)))
+    """))
 }
 
 // The pages can't be edited, since users may have spent them already.
@@ -52,10 +62,10 @@ fn edit_term(admin: Admin, edit tx: Tx, id: Int, patch: http.Patch<Editable>) ->
   Term { name, starts_at, ends_at, .. } = error.found(tx.find_for_update<Term>(terms, id))
   edited = patch.applied_to(Editable { name, starts_at, ends_at })
   check_dates(edited.starts_at, edited.ends_at)
-  row.required(tx.execute_one<Term>("""
+  save_term(edit tx, """
     update {terms} set name = {edited.name}, starts_at = {edited.starts_at}, ends_at = {edited.ends_at}
     where id = {id} returning *
-    """))
+    """)
 }
 
 // A foreign key refuses this, with a 409, once anyone has a quota in the term.

@@ -10,12 +10,13 @@ test "terms may touch, but not overlap" {
   with_server(() => {
     admin = log_in("root")
     spring = scenes.add_term(admin, "2027-01-10", "2027-04-01").int_at("id")
-    expect scenes.add_term(admin, "2027-03-31", "2027-07-01").status() == 409
+    expect scenes.add_term(admin, "2027-03-31", "2027-07-01").text_at("code") == "terms_overlap"
     expect scenes.add_term(admin, "2027-07-01", "2027-07-01").status() == 400
     expect scenes.add_term(admin, "2027-04-01", "2027-07-01", -1).status() == 400
     expect scenes.add_term(admin, "2027-04-01", "2027-07-01").status() == 201
 
-    expect admin.patch("/terms/{spring}", `{"ends_at": "2027-04-02T00:00:00Z"}`).status() == 409
+    extended = admin.patch("/terms/{spring}", `{"ends_at": "2027-04-02T00:00:00Z"}`)
+    expect extended.status() == 409 and extended.text_at("code") == "terms_overlap"
     expect admin.patch("/terms/{spring}", `{"ends_at": "2027-01-01T00:00:00Z"}`).status() == 400
     expect admin.patch("/terms/{spring}", `{"student_pages": 1}`).status() == 400
     expect admin.patch("/terms/{spring}", `{"name": "Spring"}`).text_at("name") == "Spring"
