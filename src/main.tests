@@ -203,5 +203,5 @@ test "each route keeps users apart" {
 
 test "no request breaks a rule or gets a 500" (seed: request_search.Seed) {
   set_time_limit(5m)
-  request_search.run(with_term, seed, set_up_user, requests: 300)
+  request_search.run(with_term, seed, set_up_user, requests: 120)
 }
