@@ -108,15 +108,21 @@ pub fn Ledger.send(edit self, id: Int, new: NewJob, now: Moment) {
   // A job is taken exactly if its pages fit, and they're all held at once.
   claim succeeds
     == (new.pages * new.copies <= (old @quota).available()
-      and (old @jobs).size < max_jobs
+      and (old @jobs).size < 5_000
       and not (old @jobs).has(id))
   claim if succeeds {
     @quota.held == old @quota.held + new.pages * new.copies and @quota.used == old @quota.used
   }
 
   claim if succeeds {
-    @jobs.get(id) is some(job) and job.state is :queued and job.printed == 0
+    @jobs.get(id) is some(job)
+      and job.state is :queued
+      and job.printed == 0
+      and (job.printer_id, job.pages, job.copies) == (new.printer_id, new.pages, new.copies)
   }
+
+  claim @quota.total() == (old @quota).total()
+  claim every other: Int { other == id or @jobs.get(other) == (old @jobs).get(other) }
 
   NewJob { printer_id, title, pages, copies } = new
   (hold, available) = (pages * copies, @quota.available())
@@ -145,7 +151,8 @@ pub fn Ledger.send(edit self, id: Int, new: NewJob, now: Moment) {
 }
 
 // If this job has just ended, its user got back its held pages minus the pages printed, and that's
-// the refund that it shows. Otherwise they got nothing back. No other job has changed.
+// the refund that it shows. Otherwise they got nothing back. No other job has changed, and nor has
+// the size of the quota.
 spec fn is_refund_exact(before: Ledger, after: Ledger, id: Int) -> Bool {
   was = before.jobs.get(id) else return identical(before, after)
   job = after.jobs.get(id) else return false
@@ -156,7 +163,7 @@ spec fn is_refund_exact(before: Ledger, after: Ledger, id: Int) -> Bool {
     returned == 0
   }
 
-  is_exact and every other: Int {
+  is_exact and after.quota.total() == before.quota.total() and every other: Int {
     other == id or after.jobs.get(other) == before.jobs.get(other)
   }
 }
@@ -186,6 +193,11 @@ pub fn Ledger.cancel(edit self, id: Int) {
     succeeds and @jobs[id] == Job { ..job, state: :cancelling } and @quota == old @quota
   }
 
+  // Otherwise nothing changes, and it's refused unless the job had been cancelled already.
+  claim if (old @jobs).get(id) is some(job) and job.state is not :queued | :printing {
+    identical(self, old self) and succeeds == (job.state is :cancelling | :cancelled)
+  }
+
   match error.found(@jobs.get(id)).state {
     :queued => @close(id, :cancelled)
     :printing => @jobs[id].state = :cancelling
@@ -198,6 +210,9 @@ pub fn Ledger.cancel(edit self, id: Int) {
 pub fn Ledger.pick_up(edit self, id: Int, now: Moment) {
   claim is_refund_exact(old self, self, id)
   claim succeeds == ((old @jobs).get(id) is some(job) and job.state is :queued | :printing)
+  claim if succeeds {
+    @jobs[id].state is :printing and @jobs[id].printed == (old @jobs)[id].printed
+  }
 
   edit job = @jobs.get(id) else fail error.not_found()
   match job.state {
@@ -210,6 +225,16 @@ pub fn Ledger.pick_up(edit self, id: Int, now: Moment) {
 // `printed` counts all of the job's pages that have come out so far, so a report can be repeated,
 // or arrive after a later one. `is_final` says that no more will come out.
 pub data Report is Json { printed: Pages, is_final: Bool = false }
+
+spec fn state_after_report(was: Job, report: Report) -> State {
+  if max(was.printed, report.printed) >= was.hold { return :completed }
+  match (was.state, report.is_final) {
+    (:cancelling, false) => :cancelling
+    (:cancelling, true) => :cancelled
+    (_, false) => :printing
+    (_, true) => :stopped
+  }
+}
 
 pub fn Ledger.report(edit self, id: Int, report: Report, now: Moment) {
   claim is_refund_exact(old self, self, id)
@@ -228,6 +253,17 @@ pub fn Ledger.report(edit self, id: Int, report: Report, now: Moment) {
   // The job ends just when its printer is done, or its hold is used up.
   claim if (old @jobs).get(id) is some(was) and was.state.is_open {
     @jobs[id].state.is_open == (not report.is_final and @jobs[id].printed < was.hold)
+  }
+
+  // The state that it's left in.
+  claim if (old @jobs).get(id) is some(was) and was.state.is_open {
+    @jobs[id].state == state_after_report(was, report)
+  }
+
+  // Pages beyond the hold are recorded.
+  claim if (old @jobs).get(id) is some(was) and was.state.is_open {
+    @jobs[id].overrun
+      == if report.printed > was.hold { report.printed - was.hold } else { was.overrun }
   }
 
   edit job = @jobs.get(id) else fail error.not_found()
@@ -254,6 +290,14 @@ pub fn Ledger.expire(edit self, id: Int) {
   claim is_refund_exact(old self, self, id)
   claim if (old @jobs).get(id) is some(was) {
     succeeds and not @jobs[id].state.is_open and @jobs[id].printed == was.printed
+  }
+
+  claim if (old @jobs).get(id) is some(was) {
+    @jobs[id].state == match was.state {
+      :queued | :printing => :expired
+      :cancelling => :cancelled
+      :completed | :stopped | :cancelled | :expired => was.state
+    }
   }
 
   state = error.found(@jobs.get(id)).state

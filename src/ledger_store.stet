@@ -6,8 +6,25 @@ import server/auth
 import server/db { Tx }
 import server/db_group
 import ./access { Term }
-import ./ledger { Job, Ledger, Quota }
+import ./ledger { Job, Ledger, Quota, State }
 import ./terms
+
+// A job that a printer has is never queued again, or cancelled before that printer has been told.
+// One that its user has cancelled is never given back to be printed.
+spec fn may_become(was: State, next: State) -> Bool {
+  match was {
+    :queued => true
+    :printing => next is not :queued | :cancelled
+    :cancelling => next is :cancelling | :cancelled | :completed
+    :completed | :stopped | :cancelled | :expired => next == was
+  }
+}
+
+// A job is `completed` just if all of its pages came out, and none of a queued one's have.
+spec fn is_state_true(job: Job) -> Bool {
+  (job.state is :completed) == (job.printed >= job.hold)
+    and (job.state is not :queued or job.printed == 0)
+}
 
 fn keep_rules(edit book: Ledger, change: pure fn(edit Ledger) fails error.Error) {
   // The totals agree with the jobs, and stay within the quota.
@@ -31,6 +48,22 @@ fn keep_rules(edit book: Ledger, change: pure fn(edit Ledger) fails error.Error)
   claim every id: Int {
     if succeeds and (old book).jobs.get(id) is some(was) and not was.state.is_open {
       book.jobs.get(id) == some(was)
+    }
+  }
+
+  // A job starts in the queue, and only moves forward.
+  claim every id: Int {
+    if succeeds and book.jobs.get(id) is some(job) {
+      match (old book).jobs.get(id) {
+        some(was) => may_become(was.state, job.state)
+        none => job.state is :queued and is_state_true(job)
+      }
+    }
+  }
+
+  claim every id: Int {
+    if succeeds and (old book).jobs.get(id) is some(was) and is_state_true(was) {
+      book.jobs.get(id) is some(job) and is_state_true(job)
     }
   }
 
