@@ -39,7 +39,8 @@ fn send(user: SignedIn<Text>, edit tx: Tx, new: NewJob) -> Created<JobView> {
   now = Clock.now()
   term = terms.running_at(edit tx, now)
   id = db_group.next_id(edit tx, "print_job (id)")
-  saved = ledger_store.update_term(edit tx, user.owner(), term, book => book.send(id, new, now))
+  saved =
+    ledger_store.update_term(edit tx, user.owner(), term, now, (book, at) => book.send(id, new, at))
   Created(view(StoredJob { id, term_id: term.id.value, job: saved.jobs[id] }))
 }
 
@@ -65,5 +66,5 @@ fn show_job(user: MaybeStaff<Text>, edit tx: Tx, id: Int) -> JobView {
 
 fn cancel(user: MaybeStaff<Text>, edit tx: Tx, id: Int) -> JobView {
   owner = access.job_owner(edit tx, user, id)
-  view(ledger_store.update_job(edit tx, owner, id, book => book.cancel(id)))
+  view(ledger_store.update_job(edit tx, owner, id, Clock.now(), (book, _) => book.cancel(id)))
 }

@@ -214,6 +214,11 @@ pub fn Ledger.pick_up(edit self, id: Int, now: Moment) {
     @jobs[id].state is :printing and @jobs[id].printed == (old @jobs)[id].printed
   }
 
+  // The first pickup gives the printer a day, and a repeat gives it nothing.
+  claim if (old @jobs).get(id) is some(was) {
+    @jobs[id].expires_at == if was.state is :queued { some(now + 24h) } else { was.expires_at }
+  }
+
   edit job = @jobs.get(id) else fail error.not_found()
   match job.state {
     :queued => job.begin(now)
@@ -286,13 +291,14 @@ pub fn Ledger.report(edit self, id: Int, report: Report, now: Moment) {
 }
 
 // Ends a job whose `expires_at` has come. It pays for the pages that were reported.
-pub fn Ledger.expire(edit self, id: Int) {
+pub fn Ledger.expire(edit self, id: Int, now: Moment) {
   claim is_refund_exact(old self, self, id)
+  claim if fails { identical(self, old self) }
   claim if (old @jobs).get(id) is some(was) {
-    succeeds and not @jobs[id].state.is_open and @jobs[id].printed == was.printed
+    fails == (was.expires_at is some(due) and now < due) and @jobs[id].printed == was.printed
   }
 
-  claim if (old @jobs).get(id) is some(was) {
+  claim if succeeds and (old @jobs).get(id) is some(was) {
     @jobs[id].state == match was.state {
       :queued | :printing => :expired
       :cancelling => :cancelled
@@ -300,7 +306,8 @@ pub fn Ledger.expire(edit self, id: Int) {
     }
   }
 
-  state = error.found(@jobs.get(id)).state
+  Job { state, expires_at, .. } = error.found(@jobs.get(id))
+  if expires_at is some(due) and now < due { fail error.other("job {id} isn't due to expire") }
   if state.is_open {
     @close(id, if state is :cancelling { :cancelled } else { :expired })
   }

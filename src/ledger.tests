@@ -45,6 +45,15 @@ test "pages beyond the hold are recorded, and not charged" {
   expect ledger.quota == Quota { allowance: 20, used: 20, held: 0 }
 }
 
+test "a job expires at its time, and not a moment before" {
+  var ledger = with_quota(100)
+  ledger.send(1, essay(20), noon)
+  ledger.report(1, Report { printed: 3 }, noon + 5h)
+  expect ledger.expire(1, noon + 29h - 1us) fails error.Error { status: 500, .. }
+  ledger.expire(1, noon + 29h)
+  expect ledger.jobs[1].state == :expired and ledger.jobs[1].refund() == some(17)
+}
+
 test "grants stop at the largest quota" {
   var ledger = with_quota(max_pages - 5)
   grant = Grant { pages: 5, reason: "Thesis", granted_by: "desk", granted_at: noon }

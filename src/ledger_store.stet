@@ -26,7 +26,17 @@ spec fn is_state_true(job: Job) -> Bool {
     and (job.state is not :queued or job.printed == 0)
 }
 
-fn keep_rules(edit book: Ledger, change: pure fn(edit Ledger) fails error.Error) {
+// A job can be picked up once, and has only so many pages, so this can't go on for ever.
+spec fn has_advanced(was: Job, job: Job) -> Bool {
+  (was.state is :queued and job.state is not :queued) or job.printed > was.printed
+}
+
+// A change that needs the time has to use the one that it's given, since the claims go by that.
+fn keep_rules(
+  edit book: Ledger,
+  now: Moment,
+  change: pure fn(edit Ledger, Moment) fails error.Error,
+) {
   // The totals agree with the jobs, and stay within the quota.
   claim if succeeds and (old book).is_sound() { book.is_sound() }
 
@@ -67,6 +77,27 @@ fn keep_rules(edit book: Ledger, change: pure fn(edit Ledger) fails error.Error)
     }
   }
 
+  // An open job expires a day after it was sent, was picked up or last had a new page. Nothing else
+  // moves that time.
+  claim every id: Int {
+    if succeeds and book.jobs.get(id) is some(job) and job.state.is_open {
+      job.expires_at == match (old book).jobs.get(id) {
+        some(was) if not has_advanced(was, job) => was.expires_at
+        else => some(now + 24h)
+      }
+    }
+  }
+
+  // No job expires before its time.
+  claim every id: Int {
+    if succeeds
+        and (old book).jobs.get(id) is some(was)
+        and was.expires_at is some(due)
+        and now < due {
+      book.jobs.get(id) is some(job) and (job.state is not :expired or was.state is :expired)
+    }
+  }
+
   // A quota never shrinks, and only grows by a grant, which is final.
   claim if succeeds {
     book.quota.allowance == (old book).quota.allowance
@@ -79,7 +110,7 @@ fn keep_rules(edit book: Ledger, change: pure fn(edit Ledger) fails error.Error)
 
   // A new table won't compile until it's listed here. Decide what its rules are then.
   Ledger { quota: _, jobs: _, grants: _ } = book
-  change(edit book)
+  change(edit book, now)
 }
 
 fn tables(edit book: Ledger, edit all: db_group.Tables) {
@@ -92,7 +123,8 @@ fn update(
   edit tx: Tx,
   user: auth.Owner,
   term_id: Int,
-  change: pure fn(edit Ledger) fails error.Error,
+  now: Moment,
+  change: pure fn(edit Ledger, Moment) fails error.Error,
 ) -> Ledger {
   key = db_group.owned_tables(access.writable_quotas(user))
     .with_table(access.writable_jobs(user))
@@ -105,7 +137,7 @@ fn update(
     empty,
     tables,
     Ledger.is_sound,
-    book => keep_rules(edit book, change),
+    book => keep_rules(edit book, now, change),
   )
   saved
 }
@@ -115,14 +147,15 @@ pub fn update_term(
   edit tx: Tx,
   user: auth.Owner,
   term: Term,
-  change: pure fn(edit Ledger) fails error.Error,
+  now: Moment,
+  change: pure fn(edit Ledger, Moment) fails error.Error,
 ) -> Ledger {
   allowance = terms.allowance(edit tx, user, term)
   tx.execute("""
     insert into {access.writable_quotas(user)} (term_id, allowance) values ({term.id}, {allowance})
     on conflict (user_id, term_id) do nothing
     """)
-  update(edit tx, user, term.id.value, change)
+  update(edit tx, user, term.id.value, now, change)
 }
 
 pub data StoredJob is Row { id: Int, term_id: Int, job: Job }
@@ -132,10 +165,11 @@ pub fn update_job(
   edit tx: Tx,
   user: auth.Owner,
   id: Int,
-  change: pure fn(edit Ledger) fails error.Error,
+  now: Moment,
+  change: pure fn(edit Ledger, Moment) fails error.Error,
 ) -> StoredJob {
   // Expiry locks a job's row before its ledger, so everything else does too, or they could
   // deadlock.
   term_id = error.found(tx.find_for_update<StoredJob>(access.writable_jobs(user), id)).term_id
-  StoredJob { id, term_id, job: update(edit tx, user, term_id, change).jobs[id] }
+  StoredJob { id, term_id, job: update(edit tx, user, term_id, now, change).jobs[id] }
 }

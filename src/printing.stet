@@ -27,12 +27,14 @@ fn pick_up(caller: SignedIn<Text>, edit tx: Tx, id: Int) -> JobView {
   printer = access.lock_printer(edit tx, caller)
   owner = access.job_owner_at(edit tx, printer, id)
   now = Clock.now()
-  jobs.view(ledger_store.update_job(edit tx, owner, id, book => book.pick_up(id, now)))
+  jobs.view(ledger_store.update_job(edit tx, owner, id, now, (book, at) => book.pick_up(id, at)))
 }
 
 fn report(caller: SignedIn<Text>, edit tx: Tx, id: Int, sent: Report) -> JobView {
   printer = access.lock_printer(edit tx, caller)
   owner = access.job_owner_at(edit tx, printer, id)
   now = Clock.now()
-  jobs.view(ledger_store.update_job(edit tx, owner, id, book => book.report(id, sent, now)))
+  jobs.view(
+    ledger_store.update_job(edit tx, owner, id, now, (book, at) => book.report(id, sent, at))
+  )
 }
