@@ -2,6 +2,7 @@
 import server/api_keys_sql
 import server/db
 import server/db_group
+import server/db_rules
 import server/idempotency_sql
 import server/jobs_sql
 import server/members_sql
@@ -123,5 +124,61 @@ pub Migrations is db.Schema {
           add constraint within_quota check (used + held <= allowance + granted)
         """,
     ),
+
+    // The proofs in ledger_store.stet don't cover a migration, an operator or a lost lock, so the
+    // database checks the main rules too. Earlier builds keep them all, so it's safe to go back.
+    db.step(
+      "check_job_state",
+      """
+        alter table print_job
+          add constraint known_state check (state in
+            ('queued', 'printing', 'cancelling', 'completed', 'stopped', 'cancelled', 'expired')),
+          add constraint open_jobs_expire check (
+            (state in ('queued', 'printing', 'cancelling')) = (expires_at is not null))
+        """,
+    ).ignorable(),
+    db_rules.always(
+      "held_adds_up",
+      "quota",
+      """
+        held = (select coalesce(sum(hold), 0) from print_job
+          where user_id = quota.user_id and term_id = quota.term_id
+            and state in ('queued', 'printing', 'cancelling'))
+        """,
+    ).ignorable(),
+    db_rules.always(
+      "used_adds_up",
+      "quota",
+      """
+        used = (select coalesce(sum(printed), 0) from print_job
+          where user_id = quota.user_id and term_id = quota.term_id
+            and state not in ('queued', 'printing', 'cancelling'))
+        """,
+    ).ignorable(),
+    db_rules.always(
+      "granted_adds_up",
+      "quota",
+      """
+        granted = (select coalesce(sum(pages), 0) from page_grant
+          where user_id = quota.user_id and term_id = quota.term_id)
+        """,
+    ).ignorable(),
+    db_rules.on_update("allowance_is_fixed", "quota", "new.allowance = old.allowance").ignorable(),
+    db_rules.on_update(
+      "ended_job_is_final",
+      "print_job",
+      "old.state in ('queued', 'printing', 'cancelling')",
+    ).ignorable(),
+    db_rules.on_update(
+      "job_keeps_its_pages",
+      "print_job",
+      """
+        new.user_id = old.user_id and new.term_id = old.term_id and new.printer_id = old.printer_id
+          and new.hold = old.hold and new.printed >= old.printed
+        """,
+    ).ignorable(),
+    db_rules.on_delete("job_is_kept", "print_job", "false").ignorable(),
+    db_rules.on_update("grant_is_final", "page_grant", "false").ignorable(),
+    db_rules.on_delete("grant_is_kept", "page_grant", "false").ignorable(),
   ]
 }

@@ -111,6 +111,8 @@ def race_two_copies():
 def refuse_bad_rows():
     assert "within_quota" in psql("update quota set held = allowance + granted + 1").stderr
     assert "check constraint" in psql("update print_job set printed = hold + 1").stderr
+    assert "known_state" in psql("update print_job set state = 'paused'").stderr
+    assert "open_jobs_expire" in psql("update print_job set state = 'queued'").stderr
 
 
 def fill_a_term():
