@@ -1,6 +1,9 @@
 import keys { KeyChecks }
 import server/scenarios { becomes_true, wait }
-import ./scenes { Campus, pick_up, report, send, sleep_through, used_and_held, with_campus }
+import ./scenes {
+  Campus, pick_up, quota_used_and_held, report, send, skip, sleep_through, used_and_held,
+  with_campus,
+}
 
 with scenarios
 with Keys, KeyChecks = scenes.database_password()
@@ -41,5 +44,51 @@ test "a pickup or a new page gives the printer another day, and a repeat doesn't
     sleep_through(5h)
     expect becomes_true(10s, () => used_and_held(ann.client) == (7, 0))
     expect ann.client.get("/jobs/{advanced}").text_at("state") == "cancelled"
+  })
+}
+
+test "a deleted printer's jobs can be cancelled, and the rest expire" {
+  with_campus((Campus { admin, ann, printer, .. }) => {
+    for pages in [10, 20, 30, 40] { _ = send(ann.client, printer.id, pages) }
+    for id in [3, 4] { _ = report(printer, id, id) }
+    expect admin.delete("/printers/{printer.id}").status() == 204
+    expect report(printer, 3, 30).status() == 401
+    expect used_and_held(ann.client) == (0, 100)
+
+    expect ann.client.post("/jobs/1/cancel", "").int_at("refund") == 10
+    expect ann.client.post("/jobs/4/cancel", "").text_at("state") == "cancelling"
+    expect send(ann.client, printer.id, 1).text_at("field") == "printer_id"
+
+    // One that takes its name doesn't take its jobs.
+    expect report(scenes.add_printer(admin, "Library"), 3, 30).status() == 404
+
+    skip(25h)
+    jobs = [2, 3, 4].map(id => ann.client.get("/jobs/{id}"))
+    expect jobs.map(job => (job.text_at("state"), job.int_at("refund")))
+      == [("expired", 20), ("expired", 27), ("cancelled", 36)]
+    expect used_and_held(ann.client) == (7, 0)
+  })
+}
+
+test "a disabled user's jobs can be printed or cancelled, and the rest expire" {
+  with_campus((Campus { admin, ann, printer, .. }) => {
+    for pages in [10, 20, 30, 40] { _ = send(ann.client, printer.id, pages) }
+    _ = report(printer, 4, 4)
+    expect admin.patch("/users/{ann.id}", `{"disabled": true}`).status() == 204
+    expect send(ann.client, printer.id, 1).status() == 401
+    expect quota_used_and_held(admin, "/users/{ann.id}/quota") == (100, 0, 100)
+
+    expect pick_up(printer, 1).status() == 200
+    expect report(printer, 1, 3, is_final: true).int_at("refund") == 7
+    expect admin.post("/jobs/2/cancel", "").int_at("refund") == 20
+
+    skip(25h)
+    jobs = [3, 4].map(id => admin.get("/jobs/{id}"))
+    expect jobs.map(job => (job.text_at("state"), job.int_at("refund")))
+      == [("expired", 30), ("expired", 36)]
+    expect quota_used_and_held(admin, "/users/{ann.id}/quota") == (100, 7, 0)
+
+    expect admin.patch("/users/{ann.id}", `{"disabled": false}`).status() == 204
+    expect used_and_held(scenes.log_in("ann")) == (7, 0)
   })
 }

@@ -43,3 +43,13 @@ test "a retired printer loses its key, and frees its name" {
     expect admin.post("/printers", `{"name": "Library"}`).status() == 201
   })
 }
+
+test "a key outlasts the session that made it" {
+  with_server(() => {
+    admin = log_in("root")
+    library = scenes.add_printer(admin, "Library")
+    expect admin.post("/logout", "").status() == 204
+    scenes.skip(24h * 400)
+    expect library.client.get("/printer").status() == 200
+  })
+}

@@ -129,3 +129,24 @@ pub fn grant(client: TestClient, user_id: Str, pages: Int) -> Reply {
   body = json.object().put("pages", pages).put("reason", "Thesis").finish()
   client.post("/users/{user_id}/grants", body)
 }
+
+// The date jumps, and the server has a few seconds to expire whatever is then due.
+pub fn skip(time: Duration) {
+  scenarios.move_clock(time)
+  scenarios.wait(3s)
+}
+
+// Ends the running term at this time, and starts one of 70 pages then. Returns the new one's id.
+pub fn change_terms_at(campus: Campus, time: Str) -> Int {
+  ending = json.object().put("ends_at", time).finish()
+  expect campus.admin.patch("/terms/{campus.term_id}", ending).status() == 200
+  next = add_term(campus.admin, "2027-04-01", "2027-07-01", pages: 70).int_at("id")
+  starting = json.object().put("starts_at", time).finish()
+  expect campus.admin.patch("/terms/{next}", starting).status() == 200
+  next
+}
+
+pub fn quota_used_and_held(client: TestClient, path: Str) -> (Int, Int, Int) {
+  quota = client.get(path)
+  (quota.int_at("quota"), quota.int_at("used"), quota.int_at("held"))
+}

@@ -61,3 +61,31 @@ test "a disabled user is kept out until they're enabled" {
     expect try_log_in("ann", password_of("ann")).status() == 200
   })
 }
+
+test "a code stops working after a week" {
+  with_server(() => {
+    admin = scenes.log_in("root")
+    [early, late] = [`{"name": "ann", "kind": "student"}`, `{"name": "bo", "kind": "student"}`].map(
+      user => admin.post("/users", user).text_at("code")
+    ) else panic("there are two")
+    scenes.skip(24h * 7 - 1m)
+    expect use_code(early, "a first password").status() == 204
+    scenes.skip(2m)
+    expect use_code(late, "a first password").status() == 403
+  })
+}
+
+test "nobody can reset, demote or disable an admin" {
+  with_server(() => {
+    root = scenes.log_in("root")
+    other = scenes.enrol(root, "other", "staff")
+    expect root.patch("/users/{other.id}", `{"role": "admin"}`).status() == 204
+    for admin in [root, other.client] {
+      expect admin.post("/users/{other.id}/code", "").status() == 403
+      expect admin.patch("/users/{other.id}", `{"role": "user"}`).status() == 403
+      expect admin.patch("/users/{other.id}", `{"disabled": true}`).status() == 403
+    }
+
+    expect other.client.post("/printers", `{"name": "Library"}`).status() == 201
+  })
+}
