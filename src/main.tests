@@ -12,92 +12,6 @@ import ./scenes {
 with scenarios
 with Keys, KeyChecks = scenes.database_password()
 
-// ## A plain model
-
-type Slot = Int where 0 <= it <= 2
-type Tens = Int where 0 <= it <= 5
-type Copies = Int where 1 <= it <= 3
-
-// A slot counts back from the latest job.
-type Action =
-  | sends(Tens, Copies)
-  | cancels(Slot)
-  | picks_up(Slot)
-  | reports(Slot, Tens, Bool)
-  | grants(Tens)
-  | waits_a_day
-
-type Actions = List<Action> where it.size <= 12
-
-data ModelJob {
-  id: Int,
-  hold: Int,
-  printed: Int = 0,
-  has_begun: Bool = false,
-  is_open: Bool = true,
-}
-
-data Model { quota: Int = 100, jobs: List<ModelJob> = [] }
-
-fn Model.used(self) -> Int { @jobs.filter(job => not job.is_open).sum(job => job.printed) }
-fn Model.held(self) -> Int { @jobs.filter(job => job.is_open).sum(job => job.hold) }
-
-fn Model.act(edit self, campus: Campus, action: Action) {
-  Campus { admin, ann, printer, .. } = campus
-  match action {
-    :sends(tens, copies) => {
-      sent = send(ann.client, printer.id, (tens + 1) * 10, copies)
-      hold = (tens + 1) * 10 * copies
-      fits = @used() + @held() + hold <= @quota
-      expect sent.status() == if fits { 201 } else { 409 }
-      if fits { @jobs.push(ModelJob { id: sent.int_at("id"), hold }) }
-    }
-    :cancels(slot) => if edit @jobs.get(@jobs.size - 1 - slot) is some(job) {
-      _ = ann.client.post("/jobs/{job.id}/cancel", "")
-      if not job.has_begun { job.is_open = false }
-    }
-    :picks_up(slot) => if edit @jobs.get(@jobs.size - 1 - slot) is some(job) {
-      _ = pick_up(printer, job.id)
-      job.has_begun = true
-    }
-    :reports(slot, tens, is_final) => if edit @jobs.get(@jobs.size - 1 - slot) is some(job) {
-      expect report(printer, job.id, tens * 10, is_final).status() == 200
-      if job.is_open {
-        job.has_begun = true
-        job.printed = min(max(job.printed, tens * 10), job.hold)
-        job.is_open = not is_final and job.printed < job.hold
-      }
-    }
-    :grants(tens) => {
-      expect grant(admin, ann.id, (tens + 1) * 10).status() == 201
-      @quota += (tens + 1) * 10
-    }
-    :waits_a_day => {
-      sleep_through(25h)
-      scenarios.wait(5s)
-      for edit job in @jobs { job.is_open = false }
-    }
-  }
-}
-
-test "the service agrees with a plain list of jobs" (actions: Actions) {
-  set_time_limit(5m)
-  with_campus(campus => {
-    var model = Model {}
-    model.act(campus, :sends(1, 2))
-    for action in actions {
-      model.act(campus, action)
-      quota = campus.ann.client.get("/quota")
-      expect (quota.int_at("quota"), quota.int_at("used"), quota.int_at("held"))
-        == (model.quota, model.used(), model.held())
-    }
-
-    for job in model.jobs.filter(job => not job.is_open) {
-      expect campus.ann.client.get("/jobs/{job.id}").int_at("refund") == job.hold - job.printed
-    }
-  })
-}
-
 // ## Races and failures
 
 test "a cancel, two reports, a grant and a new job at once leave the totals right" {

@@ -1,0 +1,342 @@
+// A plain model of the service, written from SPEC.md and NOTES.md, and the same actions on the real
+// one. It has two users, two printers and two terms, and shares no code with the ledger.
+import json
+import keys { KeyChecks }
+import random
+import server/scenarios { Reply, TestClient }
+import ./scenes { Campus, Device, Person, with_campus }
+
+with scenarios
+with Keys, KeyChecks = scenes.database_password()
+
+pub type User = ann | bo
+pub type Printer = library | lab
+pub type Term = spring | summer
+pub type Tens = Int where 0 <= it <= 8
+pub type Copies = Int where 1 <= it <= 3
+
+// A slot counts back from the latest job.
+pub type Slot = Int where 0 <= it <= 3
+
+// The clock moves five hours at a time, so it never lands on a deadline.
+pub type Shifts = Int where 1 <= it <= 5
+
+// A job's `rightful` caller is its user or its printer, and a `stranger` is the other one.
+pub type Caller = rightful | stranger
+
+pub type Action =
+  | sends(User, Printer, Tens, Copies)
+  | cancels(Caller, Slot)
+  | desk_cancels(Slot)
+  | picks_up(Caller, Slot)
+  | reports(Caller, Slot, Tens, Bool)
+  | grants(User, Term, Tens)
+  | sets_staff(User, Bool)
+  | sets_disabled(User, Bool)
+  | deletes_lab
+  | waits(Shifts)
+  | restarts
+
+// ## The model
+
+data ModelJob {
+  user: User,
+  printer: Printer,
+  term: Term,
+  hold: Int,
+  printed: Int = 0,
+  has_begun: Bool = false,
+  is_unwanted: Bool = false,
+  active_at: Int,
+  ending: Text? = none,
+}
+
+fn ModelJob.state(self) -> Text {
+  @ending else if @is_unwanted { "cancelling" } else if @has_begun { "printing" } else { "queued" }
+}
+
+fn ModelJob.cancel(edit self) -> Int {
+  if @ending is some(ending) {
+    return if ending == "cancelled" { 200 } else { 409 }
+  }
+
+  @is_unwanted = true
+  if not @has_begun { @ending = "cancelled" }
+  200
+}
+
+fn ModelJob.pick_up(edit self, hour: Int) -> Int {
+  if @ending is not none or @is_unwanted { return 409 }
+  if not @has_begun { @active_at = hour }
+  @has_begun = true
+  200
+}
+
+fn ModelJob.report(edit self, hour: Int, printed: Int, is_final: Bool) -> Int {
+  if @ending is not none { return 200 }
+  if not @has_begun or printed > @printed { @active_at = hour }
+  @has_begun = true
+  @printed = min(max(@printed, printed), @hold)
+  if is_final {
+    @ending = if @is_unwanted { "cancelled" } else { "stopped" }
+  }
+
+  if @printed == @hold { @ending = "completed" }
+  200
+}
+
+pub data Model {
+  hour: Int = 0,
+  jobs: List<ModelJob> = [],
+  quotas: Map<(User, Term), Int> = Map(),  // Only those that a job or a grant has fixed.
+  staff: Set<User> = Set(),
+  disabled: Set<User> = Set(),
+  is_lab_deleted: Bool = false,
+}
+
+fn Model.term(self) -> Term {
+  if @hour < 27 { :spring } else { :summer }
+}
+
+fn Model.totals(self, user: User, term: Term) -> (Int, Int, Int) {
+  starting = (if term is :spring { 100 } else { 70 }) * (if @staff.has(user) { 5 } else { 1 })
+  jobs = @jobs.filter(job => job.user == user and job.term == term)
+  used = jobs.filter(job => job.ending is not none).sum(job => job.printed)
+  held = jobs.filter(job => job.ending is none).sum(job => job.hold)
+  (@quotas.get((user, term)) else starting, used, held)
+}
+
+fn Model.printer_refusal(self, caller: Caller, job: ModelJob) -> Int? {
+  is_lab = (job.printer is :lab) == (caller is :rightful)
+  if is_lab and @is_lab_deleted { 401 } else if caller is :stranger { 404 } else { none }
+}
+
+// Returns the reply's status, or none if the action makes no request.
+pub fn Model.act(edit self, action: Action) -> Int? {
+  last = @jobs.size - 1
+  match action {
+    :sends(user, printer, tens, copies) => {
+      if @disabled.has(user) { return 401 }
+      if tens == 0 or (printer is :lab and @is_lab_deleted) { return 400 }
+      (term, hold) = (@term(), tens * 10 * copies)
+      (quota, used, held) = @totals(user, term)
+      if used + held + hold > quota { return 409 }
+      @quotas[(user, term)] = quota
+      @jobs.push(ModelJob { user, printer, term, hold, active_at: @hour })
+      201
+    }
+    :cancels(caller, slot) => {
+      is_bo = ((try @jobs.get(last - slot)).user is :bo) == (caller is :rightful)
+      if @disabled.has(if is_bo { User.bo } else { :ann }) { return 401 }
+      if caller is :stranger { 404 } else { @jobs[last - slot].cancel() }
+    }
+    :desk_cancels(slot) => if slot <= last { @jobs[last - slot].cancel() } else { none }
+    :picks_up(caller, slot) =>
+      @printer_refusal(caller, try @jobs.get(last - slot)) else @jobs[last - slot].pick_up(@hour)
+    :reports(caller, slot, tens, is_final) => @printer_refusal(caller, try @jobs.get(last - slot))
+      else @jobs[last - slot].report(@hour, tens * 10, is_final)
+    :grants(user, term, tens) => {
+      if tens == 0 { return 400 }
+      if term is :spring and @term() is :summer { return 409 }
+      @quotas[(user, term)] = @totals(user, term).0 + tens * 10
+      201
+    }
+    :sets_staff(user, is_staff) => {
+      if is_staff { @staff.add(user) } else { _ = @staff.swap_remove(user) }
+      204
+    }
+    :sets_disabled(user, is_disabled) => {
+      if is_disabled { @disabled.add(user) } else { _ = @disabled.swap_remove(user) }
+      204
+    }
+    :deletes_lab => if replace(edit @is_lab_deleted, true) { 404 } else { 204 }
+    :waits(shifts) => {
+      @hour += shifts * 5
+      for edit job in @jobs {
+        if job.ending is none and @hour >= job.active_at + 24 {
+          job.ending = if job.is_unwanted { "cancelled" } else { "expired" }
+        }
+      }
+
+      none
+    }
+    :restarts => none
+  }
+}
+
+// What the help desk should see of this user, in the form of `World.account`.
+pub fn Model.account(self, user: User) -> List<Text> {
+  quotas = Term.all.map(term => {
+    (quota, used, held) = @totals(user, term)
+    "{term}: quota {quota}, used {used}, held {held}, available {quota - used - held}"
+  })
+
+  jobs = @jobs.filter(job => job.user == user).map(job => {
+    refund = if job.ending is none { "none" } else { "{job.hold - job.printed}" }
+    "{job.term} at {job.printer}: {job.state()}, {job.printed} of {job.hold}, refund {refund}"
+  })
+
+  quotas + jobs.sorted()
+}
+
+// ## The real service
+
+data SentJob { id: Int, user: User, printer: Printer }
+
+pub data World {
+  admin: TestClient,
+  users: List<Person>,
+  printers: List<Device>,
+  term_ids: List<Int>,
+  jobs: List<SentJob> = [],
+}
+
+// The scene starts at 09:00, so summer begins 27 hours later.
+pub fn with_world(scene: fn(edit World)) {
+  with_campus(campus => {
+    var world = World {
+      users: [campus.ann, scenes.enrol(campus.admin, "bo")],
+      printers: [campus.printer, scenes.add_printer(campus.admin, "Lab")],
+      term_ids: [campus.term_id, scenes.change_terms_at(campus, "2027-03-02T12:00:00Z")],
+      admin: campus.admin,
+    }
+
+    scene(edit world)
+  })
+}
+
+// The reply is none if the action makes no request.
+pub fn World.request(self, action: Action) -> Reply? {
+  last = @jobs.size - 1
+  match action {
+    :sends(user, printer, tens, copies) =>
+      scenes.send(@users[Int(user)].client, @printers[Int(printer)].id, tens * 10, copies)
+    :cancels(caller, slot) => {
+      job = try @jobs.get(last - slot)
+      @users[(Int(job.user) + Int(caller)) % 2].client.post("/jobs/{job.id}/cancel", "")
+    }
+    :desk_cancels(slot) => @admin.post("/jobs/{(try @jobs.get(last - slot)).id}/cancel", "")
+    :picks_up(caller, slot) => {
+      job = try @jobs.get(last - slot)
+      scenes.pick_up(@printers[(Int(job.printer) + Int(caller)) % 2], job.id)
+    }
+    :reports(caller, slot, tens, is_final) => {
+      job = try @jobs.get(last - slot)
+      scenes.report(@printers[(Int(job.printer) + Int(caller)) % 2], job.id, tens * 10, is_final)
+    }
+    :grants(user, term, tens) => {
+      body = json.object()
+        .put("pages", tens * 10)
+        .put("reason", "Thesis")
+        .put("term_id", @term_ids[Int(term)])
+      @admin.post("/users/{@users[Int(user)].id}/grants", body.finish())
+    }
+    :sets_staff(user, is_staff) =>
+      @edit_user(user, if is_staff { `{"kind": "staff"}` } else { `{"kind": "student"}` })
+    :sets_disabled(user, is_disabled) =>
+      @edit_user(user, json.object().put("disabled", is_disabled).finish())
+    :deletes_lab => @admin.delete("/printers/{@printers[Int(Printer.lab)].id}")
+    :waits(shifts) => {
+      scenes.skip(5h * shifts)
+      none
+    }
+    :restarts => {
+      scenes.sleep_through(1s)
+      none
+    }
+  }
+}
+
+fn World.edit_user(self, user: User, body: Str) -> Reply {
+  @admin.patch("/users/{@users[Int(user)].id}", body)
+}
+
+// Takes the action here and in the model, which have to give the same status.
+pub fn World.act(edit self, edit model: Model, action: Action) {
+  reply = @request(action)
+  expect reply.map(sent => sent.status()) == model.act(action)
+  if action is :sends(user, printer, _, _) and reply is some(sent) and sent.status() == 201 {
+    @jobs.push(SentJob { id: sent.int_at("id"), user, printer })
+  }
+
+  if action is :sets_disabled(user, false) { @users[Int(user)].client = scenes.log_in(user.name) }
+}
+
+data ShownJob is json.Json {
+  term_id: Int,
+  printer_id: Int,
+  state: Text,
+  printed: Int,
+  hold: Int,
+  refund: Int?,
+}
+
+// What the help desk sees of this user: their quota in each term, and their jobs.
+pub fn World.account(self, user: User) -> List<Text> {
+  path = "/users/{@users[Int(user)].id}"
+  quotas = Term.all.map(term => {
+    shown = @admin.get("{path}/quota?term_id={@term_ids[Int(term)]}")
+    "{term}: "
+      + ["quota", "used", "held", "available"].map(name => "{name} {shown.int_at(name)}").join(", ")
+  })
+
+  shown = json.try_decode<List<ShownJob>>(@admin.get("{path}/jobs").json_at("items"))
+  jobs = (shown else panic("those aren't jobs")).map(job => {
+    term = Term.all[@term_ids.find(job.term_id) else panic("that's no term")]
+    printer = Printer.all[
+      @printers.find_where(it => it.id == job.printer_id) else panic("that's no printer")
+    ]
+    refund = job.refund.map(pages => "{pages}") else "none"
+    "{term} at {printer}: {job.state}, {job.printed} of {job.hold}, refund {refund}"
+  })
+
+  quotas + jobs.sorted()
+}
+
+// ## Tests
+
+fn compare(actions: [Action]) {
+  with_world(world => {
+    var model = Model {}
+    world.act(edit model, :sends(:ann, :library, 2, 2))
+    for action in actions {
+      world.act(edit model, action)
+      for user in User.all { expect world.account(user) == model.account(user) }
+    }
+  })
+}
+
+type Actions = List<Action> where it.size <= 12
+
+test "the service agrees with a plain list of jobs" (actions: Actions) {
+  set_time_limit(5m)
+  compare(actions)
+}
+
+fn pick<T: Copy>(edit rng: random.Rng, choices: [T]) -> T { choices[rng.below(choices.size)] }
+
+// Most of these are a job's ordinary steps, so that many jobs get far.
+fn likely_action(edit rng: random.Rng) -> Action {
+  user = pick(edit rng, User.all)
+  caller = if rng.below(8) == 0 { Caller.stranger } else { :rightful }
+  slot = pick<Slot>(edit rng, [0, 0, 1, 1, 2, 3])
+  tens = pick<Tens>(edit rng, [0, 1, 1, 2, 2, 3, 4, 6])
+  match rng.below(40) {
+    0..=9 => :sends(user, pick(edit rng, Printer.all), tens, pick<Copies>(edit rng, [1, 1, 2]))
+    10..=13 => :cancels(caller, slot)
+    14 => :desk_cancels(slot)
+    15..=19 => :picks_up(caller, slot)
+    20..=27 => :reports(caller, slot, tens, rng.below(3) == 0)
+    28..=30 => :grants(user, pick(edit rng, Term.all), tens)
+    31 => :sets_staff(user, rng.below(3) > 0)
+    32 | 33 => :sets_disabled(user, rng.below(3) == 0)
+    34 => if rng.below(2) == 0 { :deletes_lab } else { :restarts }
+    else => :waits(pick<Shifts>(edit rng, [1, 1, 2, 3, 4]))
+  }
+}
+
+test "it agrees over several busy days" (seed: u64) {
+  set_time_limit(5m)
+  var rng = random.new(seed)
+  compare(List.filled_by(50, _ => likely_action(edit rng)))
+}
