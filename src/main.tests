@@ -16,15 +16,19 @@ with Keys, KeyChecks = scenes.database_password()
 
 test "a cancel, two reports, a grant and a new job at once leave the totals right" {
   set_time_limit(5m)
+  leader = each(0..=5)  // The last of these is nobody, so they all start together.
   with_campus((Campus { admin, ann, printer, .. }) => {
     id = send(ann.client, printer.id, 60).int_at("id")
     _ = pick_up(printer, id)
-    statuses = simulate(only: [], () => tasks.map_index(5, turn => match turn {
-      0 => report(printer, id, 10).status()
-      1 => report(printer, id, 25, is_final: true).status()
-      2 => send(ann.client, printer.id, 40).status()
-      3 => grant(admin, ann.id, 5).status()
-      else => ann.client.post("/jobs/{id}/cancel", "").status()
+    statuses = simulate(only: [], () => tasks.map_index(5, turn => {
+      if turn != leader { scenarios.wait(10ms) }
+      match turn {
+        0 => report(printer, id, 10).status()
+        1 => report(printer, id, 25, is_final: true).status()
+        2 => send(ann.client, printer.id, 40).status()
+        3 => grant(admin, ann.id, 5).status()
+        else => ann.client.post("/jobs/{id}/cancel", "").status()
+      }
     }))
 
     job = ann.client.get("/jobs/{id}")

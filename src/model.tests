@@ -111,9 +111,10 @@ fn Model.printer_refusal(self, caller: Caller, job: ModelJob) -> Int? {
   if is_lab and @is_lab_deleted { 401 } else if caller is :stranger { 404 } else { none }
 }
 
-// Returns the reply's status, or none if the action makes no request.
-pub fn Model.act(edit self, action: Action) -> Int? {
-  last = @jobs.size - 1
+// Returns the reply's status, or none if the action makes no request. `latest` is the position of
+// the job in slot 0, if others have been sent since the caller looked.
+pub fn Model.act(edit self, action: Action, latest: Int? = none) -> Int? {
+  last = latest else (@jobs.size - 1)
   match action {
     :sends(user, printer, tens, copies) => {
       if @disabled.has(user) { return 401 }

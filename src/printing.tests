@@ -54,10 +54,17 @@ test "a job that's cancelled while it prints pays for what came out" {
 }
 
 test "if a cancel and a pickup race, the job is either refunded or printed" {
+  head_start = each(0ms, 5ms, 10ms, 20ms)  // A pickup has more to do before it takes the lock.
   with_campus((Campus { ann, printer, .. }) => {
     id = send(ann.client, printer.id, 20).int_at("id")
     (cancelled, picked_up) = simulate(only: [], () => {
-      tasks.all(() => ann.client.post("/jobs/{id}/cancel", ""), () => scenes.pick_up(printer, id))
+      tasks.all(
+        () => {
+          scenarios.wait(head_start)
+          ann.client.post("/jobs/{id}/cancel", "")
+        },
+        () => scenes.pick_up(printer, id),
+      )
     })
 
     outcome = (cancelled.text_at("state"), picked_up.status(), used_and_held(ann.client))
