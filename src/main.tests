@@ -4,9 +4,10 @@ import keys { KeyChecks }
 import tasks
 import server/access_test { Customer }
 import server/request_search
-import server/scenarios { TestClient }
+import server/scenarios
 import ./scenes {
-  Campus, grant, pick_up, report, send, sleep_through, used_and_held, with_campus, with_server,
+  Campus, grant, pick_up, report, send, sleep_through, used_and_held, with_campus,
+  with_idempotency_key, with_server,
 }
 
 with scenarios
@@ -37,10 +38,6 @@ test "a cancel, two reports, a grant and a new job at once leave the totals righ
     expect job.int_at("refund") == 35 and used_and_held(ann.client) == (25, 40)
     expect ann.client.get("/quota").int_at("available") == 40
   })
-}
-
-fn with_idempotency_key(client: TestClient) -> TestClient {
-  client.with_header("idempotency-key", "the same key")
 }
 
 test "whatever fails, a retry doesn't hold, grant or refund twice" {

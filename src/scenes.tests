@@ -150,3 +150,7 @@ pub fn quota_used_and_held(client: TestClient, path: Str) -> (Int, Int, Int) {
   quota = client.get(path)
   (quota.int_at("quota"), quota.int_at("used"), quota.int_at("held"))
 }
+
+pub fn with_idempotency_key(client: TestClient) -> TestClient {
+  client.with_header("idempotency-key", "the same key")
+}

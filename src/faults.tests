@@ -1,0 +1,94 @@
+// Each change to a ledger, under each single fault. A simulation tries only so many faults, so each
+// of these has one step, and tries the lost messages apart from the other faults.
+import keys { KeyChecks }
+import sim { FaultKind }
+import server/scenarios { Reply, becomes_true }
+import server/test_db
+import ./scenes { Campus, grant, pick_up, report, send, with_campus }
+
+with scenarios
+with Keys, KeyChecks = scenes.database_password()
+
+// A fault can be of several kinds, so two lists for `except` could both leave it out.
+fn with_faults<T: Owned>(step: fn() -> T) -> T {
+  lost: List<FaultKind> = [:lost_request, :lost_reply]
+  if each(true, false) { simulate(only: lost, step) } else { simulate(except: lost, step) }
+}
+
+// Ann's totals, and the state of each of her jobs. This is one statement, since a request whose
+// client was cut off may still be running.
+fn account() -> Text {
+  [[some(text)]] = test_db.rows("""
+    select used || ' used and ' || held || ' held of ' || allowance + granted || ': '
+      || (select string_agg(state, ', ' order by id) from print_job)
+    from quota
+    """)
+    else panic("only Ann has a quota")
+  text
+}
+
+// Ann starts with job 1, of 20 pages, in the queue. The step happens whole or not at all, a reply
+// of success is never taken back, and a retry leaves it done once.
+fn expect_once(after: Str, step: fn(Campus) -> Reply) {
+  with_campus(campus => {
+    _ = send(campus.ann.client, campus.printer.id, 20)
+    reply = with_faults(() => step(campus))
+    left = account()
+    if reply.end is :status(200 | 201) {
+      expect left == after
+    } else {
+      expect left == after or left == "0 used and 20 held of 100: queued"
+    }
+
+    expect step(campus).status() is 200 | 201
+    expect account() == after
+  })
+}
+
+test "whatever fails, a job's pages are held once" {
+  set_time_limit(5m)
+  expect_once("0 used and 50 held of 100: queued, queued", campus => {
+    send(scenes.with_idempotency_key(campus.ann.client), campus.printer.id, 30)
+  })
+}
+
+test "whatever fails, a grant is added once" {
+  set_time_limit(5m)
+  expect_once("0 used and 20 held of 105: queued", campus => {
+    grant(scenes.with_idempotency_key(campus.admin), campus.ann.id, 5)
+  })
+}
+
+test "whatever fails, a cancel refunds once" {
+  set_time_limit(5m)
+  expect_once(
+    "0 used and 0 held of 100: cancelled",
+    campus => campus.ann.client.post("/jobs/1/cancel", ""),
+  )
+}
+
+test "whatever fails, a printer that's told to print has the job" {
+  set_time_limit(5m)
+  expect_once("0 used and 20 held of 100: printing", campus => pick_up(campus.printer, 1))
+}
+
+test "whatever fails, a final report is charged once" {
+  set_time_limit(5m)
+  expect_once(
+    "7 used and 0 held of 100: stopped",
+    campus => report(campus.printer, 1, 7, is_final: true),
+  )
+}
+
+test "whatever fails, a job that's due expires once" {
+  set_time_limit(5m)
+  with_campus(campus => {
+    _ = report(campus.printer, send(campus.ann.client, campus.printer.id, 20).int_at("id"), 7)
+    with_faults(() => {
+      scenarios.move_clock(25h)
+      scenarios.wait(1s)
+    })
+
+    expect becomes_true(5m, () => account() == "7 used and 0 held of 100: expired")
+  })
+}
