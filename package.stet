@@ -12,6 +12,10 @@ limits src/main.stet
   only src/ledger_store may use src/access.writable_quotas, src/access.writable_jobs, src/access.writable_grants
   only src/grants may use src/ledger.Ledger.grant
 
+  // Only a printer's routes count pages as printed, and only the timer expires a job.
+  only src/printing may use src/ledger.Ledger.pick_up, src/ledger.Ledger.report
+  only src/expiry may use src/ledger.Ledger.expire
+
   // Each opt-out is kept to the module that needs it.
   only src/access may use http.any_owner, http.owner_for, owned.Whole.shared, members_sql.member_names
   only src/access may use api_keys_sql.by_api_key

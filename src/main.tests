@@ -5,6 +5,8 @@ import tasks
 import server/access_test { Customer }
 import server/request_search
 import server/scenarios
+import server/test_db
+import server/two_worlds
 import ./scenes {
   Campus, grant, pick_up, report, send, sleep_through, used_and_held, with_campus,
   with_idempotency_key, with_server,
@@ -102,18 +104,70 @@ fn set_up_user(name: Str) -> Customer {
     _ = user.client.get("{path}?after={user.client.get("{path}?limit=1").text_at("next")}")
   }
 
-  Customer { people: [user.client, printer.client], staff: [admin], staff_only: ["/users/*"] }
+  Customer {
+    people: [user.client, printer.client],
+    staff: [admin],
+    staff_only: ["/users/*"],
+    refused: [
+      (user.client, "/printer/*"),
+      (printer.client, "/* except /printer/* /login /password /healthz"),
+    ],
+    never_changes: [
+      (
+        [user.client, printer.client],
+        "select user_id, allowance, granted from quota order by user_id",
+      ),
+      ([user.client, printer.client], "select * from term order by id"),
+      ([user.client, printer.client], "select * from printer order by id"),
+      ([user.client, printer.client], "select * from print_user order by id"),
+      ([user.client], "select id, printed from print_job where printed > 0 order by id"),
+    ],
+  }
 }
 
 test "each route keeps users apart" {
   set_time_limit(5m)
-  access_test.run(with_term, set_up_user, [
+  access_test.run(with_term, set_up_user, read_rows: test_db.rows, [
     :shared("/terms/*"),
     :shared("/printers/*"),
     :shared_input("POST /password", "code"),
     :shared_input("POST /jobs", "printer_id"),
     :shared_input("GET /quota", "term_id"),  // Terms are everyone's, and the quota is the caller's.
   ])
+}
+
+// Jobs are numbered in one sequence, so Bo can tell that somebody has sent one.
+test "another user or printer can't tell how many pages a user has held or used" {
+  set_time_limit(5m)
+  two_worlds.run(with_term, worlds => {
+    admin = scenes.log_in("root")
+    (ann, bo) = (scenes.enrol(admin, "ann"), scenes.enrol(admin, "bo"))
+    (library, lab) = (scenes.add_printer(admin, "Library"), scenes.add_printer(admin, "Lab"))
+    for (user, printer) in [(ann, library), (bo, lab)] { _ = send(user.client, printer.id, 10) }
+    _ = worlds.secretly_either(
+      owner: ann.client,
+      outsiders: [bo.client, lab.client, scenarios.anonymous()],
+      () => send(ann.client, library.id, 1),
+      () => {
+        _ = report(library, 1, 10)
+        send(ann.client, library.id, 90)
+      },
+    )
+    expect send(bo.client, lab.id, 91).text_at("code") == "over_quota"
+  })
+}
+
+test "even a user's own printer can't tell that they've been granted pages" {
+  set_time_limit(5m)
+  two_worlds.run(with_term, worlds => {
+    admin = scenes.log_in("root")
+    (ann, bo) = (scenes.enrol(admin, "ann"), scenes.enrol(admin, "bo"))
+    printer = scenes.add_printer(admin, "Library")
+    id = send(ann.client, printer.id, 10).int_at("id")
+    outsiders = [bo.client, printer.client]
+    _ = worlds.secretly(owner: ann.client, outsiders: outsiders, () => grant(admin, ann.id, 37))
+    expect report(printer, id, 3).status() == 200
+  })
 }
 
 test "no request breaks a rule or gets a 500" (seed: request_search.Seed) {
