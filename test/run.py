@@ -108,6 +108,23 @@ def race_two_copies():
     assert used_and_held(ann) == (used, 0)
 
 
+def expire_on_two_copies():
+    _, cy = enrol("cy", "student")
+    jobs = [send(cy, 10)[1] for _ in range(10)]
+    for job in jobs:
+        ok(printer, "POST", f"/printer/jobs/{job['id']}/report", {"printed": 3})
+
+    # Half of them come due now, by the real clock, and both copies' timers are looking.
+    moved = psql(f"update print_job set expires_at = now() where id between {jobs[0]['id']} and {jobs[4]['id']}")
+    assert moved.returncode == 0, moved.stderr
+    deadline = time.monotonic() + 30
+    while used_and_held(cy) != (15, 50):
+        assert time.monotonic() < deadline, used_and_held(cy)
+        time.sleep(0.1)
+    states = [ok(cy, "GET", f"/jobs/{job['id']}")["state"] for job in jobs]
+    assert states == ["expired"] * 5 + ["printing"] * 5, states
+
+
 def refuse_bad_rows():
     assert "within_quota" in psql("update quota set held = allowance + granted + 1").stderr
     assert "check constraint" in psql("update print_job set printed = hold + 1").stderr
@@ -153,6 +170,7 @@ try:
     printer = ok(admin, "POST", f"/printers/{printer_id}/key", {"password": PASSWORD})["key"]
 
     race_two_copies()
+    expire_on_two_copies()
     refuse_bad_rows()
     fill_a_term()
 finally:
