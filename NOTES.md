@@ -1,6 +1,8 @@
 # Notes
 
 ## Open questions
+- **Should a change of kind alter a quota that hasn't been touched yet?** It does, so that an admin can mend a wrong enrolment. But a member of staff who has only looked at their quota sees it fall if they're made a student, which rule 5 read strictly forbids. Once they have a job or a grant in the term, it can't.
+- **How is an admin removed?** No route can reset, demote or disable one, even at their own request, so today it takes a change in the database.
 - **When is a job cancelled, if its printer has already begun?** A refund at once would give away the pages that are out but not yet reported, since a report for a cancelled job changes nothing. So such a job is `cancelling`, and still open, until the printer's last report. A job that's still queued is cancelled at once.
 - **What if a printer reports more pages than the job holds?** Charging them would make the refund negative, and could pass the quota, and refusing the report would leave a printed job unpaid. So the job costs its whole hold, and the rest is recorded as its `overrun` and isn't charged. The page count is the sender's word, since this service never sees the document, so a printer should stop at the hold.
 - **How long may a job wait for its printer?** The spec gives no time. It's 24 hours, and the same for a printer that picks a job up and then reports no new page.
@@ -14,16 +16,19 @@
 5. My quota only ever grows, and only by what the help desk grants.
 6. Only I and the help desk can see my quota or cancel my jobs, and only the printer that I chose can report on one.
 7. My pages aren't held for ever by a job that no printer is working on.
+8. My job doesn't expire until its printer has had a full day, and only a pickup or a new page gives it longer.
+9. Once I've cancelled my job, it never goes back to `queued` or `printing`.
 
 ## Other rules
 - A job counts against the term in which it was sent, even if it's printed after that has ended. Nothing carries over to the next term.
 - Terms can't overlap. Between them, sending a job gets 409 `no_term`, and so does asking for a quota without naming a term.
-- A user's starting quota is fixed by their first job or grant in a term. Changing them from student to staff doesn't alter it.
+- A user's starting quota is fixed by their first job or grant in a term. Changing their kind after that doesn't alter it, and a refused job doesn't count.
 - A term can be deleted only until someone has a job or a grant in it.
 - A grant is final, and can't be for a term that has ended. The help desk can grant pages to themselves, and each grant records who made it.
 - A report that's lower than an earlier one doesn't lower the charge, though a final one still ends the job. A report for a queued job counts as its pickup.
 - An expired job pays for the pages that were reported. If it was `cancelling`, it ends as `cancelled`.
 - Cancelling a job twice is harmless. Cancelling one that ended in another way gets 409 `ended`.
 - Deleting a printer or disabling a user leaves their open jobs as they are, to end or expire in the usual way.
-- A password code works once, within a week. An admin can't reset, demote or disable another admin.
+- A password code works once, within a week.
+- Everyone's jobs are numbered in one sequence, so their ids show about how many others have been sent, though not whose or how large.
 - A user can send 5,000 jobs in a term, counting cancelled ones. A job's pages and copies, a grant and a term's starting quota can each be up to 1,000,000, and a whole quota up to 1,000,000,000. A title or a reason can have 200 characters.

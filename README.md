@@ -69,16 +69,41 @@ A job is open, and keeps its whole hold, while it's `queued`, `printing` or `can
 
 ## What's proved, and what's tested
 
-These are proved of every change that a route or a timer makes to a user's quota and jobs for a term, if those kept the rules before it:
+### Proved
+
+Of every change that a route or a timer makes to a user's quota and jobs for a term, if those kept the rules before it:
 - The pages used plus the pages held never exceed the quota.
 - The held total is the sum of the open jobs' holds, and the used total is the sum of the ended jobs' printed pages.
 - A job's hold is its pages × copies, and it's never charged more, so no refund is negative.
-- A job that has ended never changes, and an open one always has a time at which it expires.
-- A quota never shrinks, and grows only by its recorded grants.
+- A job that has ended never changes.
+- A job starts as `queued` and never goes back there. A `cancelling` job can only become `cancelled` or `completed`, and a job is `completed` exactly if all of its pages were counted.
+- An open job is due to expire 24 hours after it was sent, was picked up or last had a new page. Nothing else moves that time, and no job becomes `expired` before it.
+- Once a first job or grant has fixed a quota, it never shrinks, and grows only by its recorded grants.
 
-These are proved of each step:
+Of each step:
 - A job is accepted exactly if its pages fit, and the user has sent fewer than 5,000 jobs that term.
-- When a cancel, a report or an expiry ends a job, the user gets back exactly its hold minus its printed pages.
+- When a cancel, a report or an expiry ends a job, the user gets back exactly its hold minus its printed pages, and their other jobs don't change.
+- A cancel ends a queued job at once. It makes a printing one `cancelling`, and refunds nothing yet.
+- A pickup succeeds exactly if the job is `queued` or `printing`.
 - A report for a job that has ended changes nothing. One for an open job counts the reported pages up to the hold, and no others.
+- A report that reaches the hold ends the job as `completed`. A final one that falls short ends it as `stopped`, or as `cancelled` if it was `cancelling`. No other report ends it.
+- Expiry refuses a job that isn't due. It ends one that is as `expired`, or as `cancelled` if it was `cancelling`.
 
-The rest is only tested: the locking and saving, across two servers and through crashes; who may call what; which term and starting quota a user gets; that jobs expire on time; retries; and the JSON of the replies. The first three rules are also checked each time that a change is saved, and the database has constraints for the first and the third.
+The proofs stop at one user's rows for one term, once they're in memory. They take it on trust that a route passes the right user, term, job and time, and that the rows are locked, loaded and saved correctly. They say nothing of who may call a route or what it replies, or that the timer runs.
+
+### Checked at run time
+
+Postgres refuses any commit, whoever makes it, in which:
+- used plus held is over the quota, or the held, used or granted total isn't the sum of its rows;
+- a job's hold isn't its pages × copies, or it's charged more than that;
+- an ended job, a grant or a starting quota is changed, or a job or a grant is deleted;
+- an open job changes its user, term, printer or hold, loses a printed page, or has no time to expire.
+
+Checking the sums adds about 1.5 ms to a write, and about 8 ms in a term of 5,000 jobs. The server also checks the totals before each save.
+
+### Only tested
+
+- **Routes and replies,** against a plain model with two users, two printers and two terms. That covers which term and starting quota a user gets, jobs that outlast their term, their printer or their user's account, and that a job which is due does expire.
+- **Locking.** Each pair of eight competing requests runs in several orders, and again with one held up just before its save. Reports race with expiry, and two real servers race on one database.
+- **Failures and retries.** A send, a grant, a cancel, a pickup, a final report and an expiry each meet every single fault that the simulator offers. Several faults at once are only sampled, and Postgres itself is never crashed.
+- **Access.** Every route is tried as another user and another printer, and their replies are compared for anything that depends on someone else's pages. How long a reply takes isn't compared.

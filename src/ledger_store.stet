@@ -9,7 +9,7 @@ import ./access { Term }
 import ./ledger { Job, Ledger, Quota, State }
 import ./terms
 
-// A job that a printer has is never queued again, or cancelled before that printer has been told.
+// A job that a printer has is never queued again, and is only cancelled by way of `cancelling`.
 // One that its user has cancelled is never given back to be printed.
 spec fn may_become(was: State, next: State) -> Bool {
   match was {
