@@ -1,6 +1,7 @@
 import keys { KeyChecks }
 import tasks
 import server/scenarios
+import server/test_db
 import ./scenes { Campus, enrol_at_help_desk, used_and_held, with_campus }
 
 with scenarios
@@ -44,6 +45,18 @@ test "cancelling a queued job refunds all of it, once" {
     }
 
     expect used_and_held(ann.client) == (0, 5)
+  })
+}
+
+test "cancelling a job again stores nothing, even under a new idempotency key" {
+  with_campus((Campus { ann, printer, .. }) => {
+    id = scenes.send(ann.client, printer.id, 1).int_at("id")
+    for turn in 0..10 {
+      client = ann.client.with_header("idempotency-key", "key {turn}")
+      expect client.post("/jobs/{id}/cancel", "").text_at("state") == "cancelled"
+    }
+
+    expect test_db.rows("select 1 from acted_once").size == 0
   })
 }
 
