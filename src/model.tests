@@ -4,6 +4,7 @@ import json
 import keys { KeyChecks }
 import random
 import server/scenarios { Reply, TestClient }
+import server/test_db
 import ./scenes { Campus, Device, Person, with_campus }
 
 with scenarios
@@ -340,4 +341,45 @@ test "it agrees over several busy days" (seed: u64) {
   set_time_limit(5m)
   var rng = random.new(seed)
   compare(List.filled_by(50, _ => likely_action(edit rng)))
+}
+
+// This counts the libraries' tables too.
+fn stored_rows() -> Int {
+  [[some(count)]] = test_db.rows("""
+    select sum((xpath('//n/text()',
+      query_to_xml(format('select count(*) as n from %I', tablename), false, true, '')))[1]::text::int)
+    from pg_tables where schemaname = current_schema()
+    """)
+    else panic("a sum has one row")
+  count.to_int() else panic("a count is a number")
+}
+
+// From now on, each user and printer sends this idempotency key.
+fn World.use_key(edit self, key: Str) {
+  for edit user in @users {
+    user.client = user.client.with_header("idempotency-key", key)
+  }
+
+  for edit printer in @printers {
+    printer.client = printer.client.with_header("idempotency-key", key)
+  }
+}
+
+// A term has room for only so many of a user's jobs, so this limits what they can store.
+test "only a job that's accepted lets a user or a printer store more" (seed: u64) {
+  set_time_limit(5m)
+  var rng = random.new(seed)
+  with_world(world => {
+    var model = Model {}
+    for turn in 0..30 {
+      action = likely_action(edit rng)
+      (rows, jobs) = (stored_rows(), world.jobs.size)
+      world.use_key("key {turn}")
+      world.act(edit model, action)
+
+      // A user who's enabled signs in again, which adds a session.
+      may_store = world.jobs.size > jobs or action is :grants(_, _, _) | :sets_disabled(_, false)
+      expect may_store or stored_rows() <= rows
+    }
+  })
 }
