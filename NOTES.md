@@ -18,6 +18,7 @@
 7. My pages aren't held for ever by a job that no printer is working on.
 8. My job doesn't expire until its printer has had a full day, and only a pickup or a new page gives it longer.
 9. Once I've cancelled my job, it never goes back to `queued` or `printing`.
+10. No user or printer can fill the database by repeating a request.
 
 ## Other rules
 - A job counts against the term in which it was sent, even if it's printed after that has ended. Nothing carries over to the next term.
@@ -27,7 +28,7 @@
 - A grant is final, and can't be for a term that has ended. The help desk can grant pages to themselves, and each grant records who made it.
 - A report that's lower than an earlier one doesn't lower the charge, though a final one still ends the job. A report for a queued job counts as its pickup.
 - An expired job pays for the pages that were reported. If it was `cancelling`, it ends as `cancelled`.
-- Cancelling a job twice is harmless. Cancelling one that ended in another way gets 409 `ended`.
+- Cancelling a job twice is harmless, and shows the job as it is now, even under the same `Idempotency-Key`. Cancelling one that ended in another way gets 409 `ended`.
 - Deleting a printer or disabling a user leaves their open jobs as they are, to end or expire in the usual way.
 - A password code works once, within a week.
 - Everyone's jobs are numbered in one sequence, so their ids show about how many others have been sent, though not whose or how large.

@@ -33,7 +33,7 @@ call $ann /quota                                       # "used":7,"held":0,"avai
 
 ## Routes
 
-Bodies are JSON, and callers send a bearer token. An admin may do all that the help desk does, and both are users too. A list takes `limit` and `after`, which is the last page's `next`. To retry a job or a grant safely, send an `Idempotency-Key` header.
+Bodies are JSON, and callers send a bearer token. An admin may do all that the help desk does, and both are users too. A list takes `limit` and `after`, which is the last page's `next`. To retry a job or a grant safely, send an `Idempotency-Key` header, which is remembered for a day.
 
 | Who | Route | Body or query |
 |-|-|-|

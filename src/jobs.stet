@@ -19,7 +19,9 @@ pub fn add_routes(edit router: http.Router<Text>) {
   router.query("GET /jobs", list_own_jobs)
   router.query("GET /users/:id/jobs", list_users_jobs)
   router.query("GET /jobs/:id", show_job)
-  router.change("POST /jobs/:id/cancel", cancel)
+
+  // This succeeds however often it's repeated, so keeping each key would let a user fill the disk.
+  router.change("POST /jobs/:id/cancel", cancel, key: :ignored)
 }
 
 pub data JobView is Json { id: Id<Jobs>, term_id: Int, job: Flat<Job>, refund: Int? }
