@@ -89,3 +89,18 @@ test "nobody can reset, demote or disable an admin" {
     expect other.client.post("/printers", `{"name": "Library"}`).status() == 201
   })
 }
+
+test "a user who can't sign in isn't made an admin, since nobody could then let them in" {
+  with_server(() => {
+    root = scenes.log_in("root")
+    ann = scenes.enrol(root, "ann")
+    expect root.patch("/users/{ann.id}", `{"disabled": true}`).status() == 204
+    expect root.patch("/users/{ann.id}", `{"role": "admin"}`).status() == 409
+    expect root.patch("/users/{ann.id}", `{"disabled": false}`).status() == 204
+
+    // Bo hasn't used his code, and may lose it.
+    bo = root.post("/users", `{"name": "bo", "kind": "staff"}`).text_at("id")
+    expect root.patch("/users/{bo}", `{"role": "admin"}`).status() == 409
+    expect root.post("/users/{bo}/code", "").status() == 201
+  })
+}
