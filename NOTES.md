@@ -19,6 +19,7 @@
 8. My job doesn't expire until its printer has had a full day, and only a pickup or a new page gives it longer.
 9. Once I've cancelled my job, it never goes back to `queued` or `printing`.
 10. No user or printer can fill the database by repeating a request.
+11. If I can't sign in, I can't be made an admin, since nobody could then let me in.
 
 ## Other rules
 - A job counts against the term in which it was sent, even if it's printed after that has ended. Nothing carries over to the next term.
@@ -31,5 +32,6 @@
 - Cancelling a job twice is harmless, and shows the job as it is now, even under the same `Idempotency-Key`. Cancelling one that ended in another way gets 409 `ended`.
 - Deleting a printer or disabling a user leaves their open jobs as they are, to end or expire in the usual way.
 - A password code works once, within a week.
+- Making a user an admin gets 409 `not_signed_in` unless they have a session.
 - Everyone's jobs are numbered in one sequence, so their ids show about how many others have been sent, though not whose or how large.
 - A user can send 5,000 jobs in a term, counting cancelled ones. A job's pages and copies, a grant and a term's starting quota can each be up to 1,000,000, and a whole quota up to 1,000,000,000. A title or a reason can have 200 characters.

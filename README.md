@@ -51,7 +51,7 @@ Bodies are JSON, and callers send a bearer token. An admin may do all that the h
 | | `GET /users/:id/quota`, `/jobs` and `/grants` | It can also see or cancel any job by its id |
 | | `POST /users/:id/grants` | `pages`, `reason`, and `term_id` if it isn't the running term |
 | An admin | `POST /users` | `name`, `kind` (`student` or `staff`). The reply has their `code` |
-| | `PATCH /users/:id` | Any of `kind`, `role` (`user`, `help_desk` or `admin`) and `disabled` |
+| | `PATCH /users/:id` | Any of `kind`, `role` (`user`, `help_desk` or `admin`) and `disabled`. A user has to be signed in to be made an admin, and that can't be undone |
 | | `POST /users/:id/code` | Ends a forgotten password, and gives a new `code` |
 | | `POST /terms` | `name`, `starts_at`, `ends_at`, `student_pages`, `staff_pages` |
 | | `PATCH /terms/:id`, `DELETE /terms/:id` | Only the name and the dates can change |

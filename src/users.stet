@@ -7,6 +7,7 @@ import server/auth
 import server/db { Page, Tx }
 import server/http { Anyone, NoLimit, Request, Response, SignedIn, Staff }
 import server/members
+import server/members_sql
 import server/owned
 import server/password_reset
 import server/verbs { Verbs }
@@ -105,6 +106,12 @@ fn edit_user(admin: Admin, edit tx: Tx, id: Str, changes: UserChanges) {
   permission = members.as_staff(admin.staff)
   if changes.role is some(role) {
     members.set_role(edit tx, id, Int(role), permission, accounts)
+
+    // Nobody can enable an admin or give them a code, so they have to be able to get in already.
+    // This comes after the role is set, which waits for any other change to the account.
+    if role is :admin and not members_sql.has_session(edit tx, id) {
+      fail error.conflict("a user has to be signed in to be made an admin", code: "not_signed_in")
+    }
   }
 
   match changes.disabled {

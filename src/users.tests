@@ -97,6 +97,9 @@ test "a user who can't sign in isn't made an admin, since nobody could then let 
     expect root.patch("/users/{ann.id}", `{"disabled": true}`).status() == 204
     expect root.patch("/users/{ann.id}", `{"role": "admin"}`).status() == 409
     expect root.patch("/users/{ann.id}", `{"disabled": false}`).status() == 204
+    expect root.patch("/users/{ann.id}", `{"role": "admin"}`).text_at("code") == "not_signed_in"
+    _ = scenes.log_in("ann")
+    expect root.patch("/users/{ann.id}", `{"role": "admin"}`).status() == 204
 
     // Bo hasn't used his code, and may lose it.
     bo = root.post("/users", `{"name": "bo", "kind": "staff"}`).text_at("id")
