@@ -107,3 +107,17 @@ test "a user who can't sign in isn't made an admin, since nobody could then let 
     expect root.post("/users/{bo}/code", "").status() == 201
   })
 }
+
+test "a code for a disabled user is refused, and the reply says why" {
+  with_server(() => {
+    admin = scenes.log_in("root")
+    ann = scenes.enrol(admin, "ann")
+    expect admin.patch("/users/{ann.id}", `{"disabled": true}`).status() == 204
+    refused = admin.post("/users/{ann.id}/code", "")
+    expect refused.status() == 409 and refused.text_at("code") == "disabled"
+
+    // Her password is as it was.
+    expect admin.patch("/users/{ann.id}", `{"disabled": false}`).status() == 204
+    expect try_log_in("ann", password_of("ann")).status() == 200
+  })
+}
