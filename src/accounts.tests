@@ -31,7 +31,11 @@ fn take_step(root: TestClient, id: Str, step: Step) {
     :gives_code => root.post("/users/{id}/code", "")
   }
 
-  expect reply.status() < 500
+  // A refusal has to name something about the account that stands in the way.
+  if reply.status() >= 300 {
+    refusal = "{reply.status()} {reply.text_at("code")}"
+    expect ["403 outranked", "409 not_signed_in", "409 disabled"].has(refusal)
+  }
 }
 
 // After the scene, Ann has to be able to sign in, with an admin's help if she needs it.
