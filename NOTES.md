@@ -31,7 +31,7 @@
 - An expired job pays for the pages that were reported. If it was `cancelling`, it ends as `cancelled`.
 - Cancelling a job twice is harmless, and shows the job as it is now, even under the same `Idempotency-Key`. Cancelling one that ended in another way gets 409 `ended`.
 - Deleting a printer or disabling a user leaves their open jobs as they are, to end or expire in the usual way.
-- A password code works once, within a week.
+- A password code works once, within a week. Disabling its user ends it, and asking for one for a disabled user gets 409 `disabled`.
 - Making a user an admin gets 409 `not_signed_in` unless they have a session.
 - Everyone's jobs are numbered in one sequence, so their ids show about how many others have been sent, though not whose or how large.
 - A user can send 5,000 jobs in a term, counting cancelled ones. A job's pages and copies, a grant and a term's starting quota can each be up to 1,000,000, and a whole quota up to 1,000,000,000. A title or a reason can have 200 characters.

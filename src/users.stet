@@ -82,7 +82,11 @@ fn enrol(admin: Admin, edit tx: Tx, new: NewUser) -> Response {
 fn reset_password(admin: Admin, edit tx: Tx, id: Str) -> Response {
   user = error.found(tx.find<User>(access.users(admin.staff), id))
   members.set_password(edit tx, id, members.no_password(), members.as_staff(admin.staff), accounts)
-  invite(admin, edit tx, user.name)
+
+  // The library invites by name, and calls a disabled member's name taken.
+  invite(admin, edit tx, user.name) catch error.Error { code: "taken", .. } {
+    fail error.conflict("that user has to be enabled first", code: "disabled")
+  }
 }
 
 fn invite(admin: Admin, edit tx: Tx, name: Str) -> Response {
