@@ -4,6 +4,7 @@ import error
 import json { Json }
 import maps
 import sql { Row }
+import server/db_group
 
 // A cancelled job costs no pages but is kept, and each change loads all of the term's jobs.
 pub const max_jobs = 5_000
@@ -80,7 +81,22 @@ pub fn Quota.available(self) -> Int {
 
 pub data Grant is Json, Row { pages: Count, reason: Text, granted_by: Text, granted_at: Moment }
 
-pub data Ledger { quota: Quota, jobs: Map<Int, Job> = Map(), grants: Map<Int, Grant> = Map() }
+// Other modules can only change it by its methods, so their claims can't be sidestepped.
+pub type Ledger {
+  pub readonly quota: Quota,
+  pub readonly jobs: Map<Int, Job> = Map(),
+  pub readonly grants: Map<Int, Grant> = Map(),
+}
+
+pub Ledger is Equal
+
+pub fn Ledger.empty() -> Ledger { Ledger { quota: Quota { allowance: 0 } } }
+
+pub fn Ledger.tables(edit self, edit all: db_group.Tables) {
+  all.required_row("quota (user_id, term_id)", edit @quota)
+  all.rows("print_job (user_id, term_id, id)", edit @jobs)
+  all.rows("page_grant (user_id, term_id, id)", edit @grants)
+}
 
 pub fn Ledger.is_sound(self) -> Bool {
   @quota.used + @quota.held <= @quota.allowance + @quota.granted

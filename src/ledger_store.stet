@@ -6,7 +6,7 @@ import server/auth
 import server/db { Tx }
 import server/db_group
 import ./access { Term }
-import ./ledger { Job, Ledger, Quota, State }
+import ./ledger { Job, Ledger, State }
 import ./terms
 
 // A job that a printer has is never queued again, and is only cancelled by way of `cancelling`.
@@ -113,12 +113,6 @@ fn keep_rules(
   change(edit book, now)
 }
 
-fn tables(edit book: Ledger, edit all: db_group.Tables) {
-  all.required_row("quota (user_id, term_id)", edit book.quota)
-  all.rows("print_job (user_id, term_id, id)", edit book.jobs)
-  all.rows("page_grant (user_id, term_id, id)", edit book.grants)
-}
-
 fn update(
   edit tx: Tx,
   user: auth.Owner,
@@ -130,12 +124,11 @@ fn update(
     .with_table(access.writable_jobs(user))
     .with_table(access.writable_grants(user))
     .key(["{term_id}"])
-  empty = Ledger { quota: Quota { allowance: 0 } }
   (_, saved) = db_group.update(
     edit tx,
     key,
-    empty,
-    tables,
+    Ledger.empty(),
+    Ledger.tables,
     Ledger.is_sound,
     book => keep_rules(edit book, now, change),
   )
