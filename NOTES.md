@@ -2,9 +2,13 @@
 
 ## Open questions
 - **Should a change of kind alter a quota that hasn't been touched yet?** It does, so that an admin can mend a wrong enrolment. But a member of staff who has only looked at their quota sees it fall if they're made a student, which rule 5 read strictly forbids. Once they have a job or a grant in the term, it can't.
-- **How is an admin removed?** No route can reset, demote or disable one, even at their own request, so today it takes a change in the database.
+- **How is an admin removed, or their password changed?** No route can reset, demote or disable one, even at their own request, so today it takes a change in the database. That includes an admin whose password has been stolen. Nobody can change their own password, and a disabled user's old one works from when they're enabled until they're given a code. The alternative is a route to change one's own password, and a role above admin.
+- **Should pages that are reported after a job has expired be charged?** They aren't, since a report for a finished job changes nothing. So if a printer prints a job and is then offline for a day, that job is free. The alternative is to keep the hold of a job that was picked up until the help desk settles it.
+- **How is a mistyped grant or term mended?** It isn't. A grant is final, even one of 1,000,000 pages that the help desk gave themselves, and a term's pages are fixed once anyone has a job in it. The alternative is to let an admin take back unspent pages, which would end rule 5.
+- **Should an admin see who has which role?** `GET /users` shows neither `role` nor `disabled`, so only the database can say who may grant pages.
+- **Should a user's requests be limited?** They aren't. One user with 5,000 jobs in a term and 600 requests open at once slowed other people's from 20 ms to as much as 5 s, though none of theirs failed. A limit would also apply to a busy printer.
 - **When is a job cancelled, if its printer has already begun?** A refund at once would give away the pages that are out but not yet reported, since a report for a cancelled job changes nothing. So such a job is `cancelling`, and still open, until the printer's last report. A job that's still queued is cancelled at once.
-- **What if a printer reports more pages than the job holds?** Charging them would make the refund negative, and could pass the quota, and refusing the report would leave a printed job unpaid. So the job costs its whole hold, and the rest is recorded as its `overrun` and isn't charged. The page count is the sender's word, since this service never sees the document, so a printer should stop at the hold.
+- **What if a printer reports more pages than the job holds?** Charging them would make the refund negative, and could pass the quota, and refusing the report would leave a printed job unpaid. So the job costs its whole hold, and the rest is recorded as its `overrun` and isn't charged. A job ends as soon as a report reaches its hold, so a printer that reports each page records no overrun at all. The page count is the sender's word, since this service never sees the document, so a printer has to stop at the hold, or a job sent as one page can print any number for the price of one.
 - **How long may a job wait for its printer?** The spec gives no time. It's 24 hours, and the same for a printer that picks a job up and then reports no new page.
 - **Do students and staff get the same quota?** Each term has a number for each.
 

@@ -52,7 +52,7 @@ Bodies are JSON, and callers send a bearer token. An admin may do all that the h
 | | `POST /users/:id/grants` | `pages`, `reason`, and `term_id` if it isn't the running term |
 | An admin | `POST /users` | `name`, `kind` (`student` or `staff`). The reply has their `code` |
 | | `PATCH /users/:id` | Any of `kind`, `role` (`user`, `help_desk` or `admin`) and `disabled`. A user has to be signed in to be made an admin, and that can't be undone |
-| | `POST /users/:id/code` | Ends a forgotten password, and gives a new `code` |
+| | `POST /users/:id/code` | Ends a forgotten password, and gives a new `code`. It's refused for an admin or a disabled user |
 | | `POST /terms` | `name`, `starts_at`, `ends_at`, `student_pages`, `staff_pages` |
 | | `PATCH /terms/:id`, `DELETE /terms/:id` | Only the name and the dates can change |
 | | `POST /printers`, `DELETE /printers/:id` | `name` |
@@ -81,7 +81,7 @@ Of every change that a route or a timer makes to a user's quota and jobs for a t
 - Once a first job or grant has fixed a quota, it never shrinks, and grows only by its recorded grants.
 
 Of each step:
-- A job is accepted exactly if its pages fit, and the user has sent fewer than 5,000 jobs that term.
+- A job for a known printer in a running term is accepted exactly if its pages fit, and the user has sent fewer than 5,000 jobs that term.
 - When a cancel, a report or an expiry ends a job, the user gets back exactly its hold minus its printed pages, and their other jobs don't change.
 - A cancel ends a queued job at once. It makes a printing one `cancelling`, and refunds nothing yet.
 - A pickup succeeds exactly if the job is `queued` or `printing`.
@@ -89,7 +89,7 @@ Of each step:
 - A report that reaches the hold ends the job as `completed`. A final one that falls short ends it as `stopped`, or as `cancelled` if it was `cancelling`. No other report ends it.
 - Expiry refuses a job that isn't due. It ends one that is as `expired`, or as `cancelled` if it was `cancelling`.
 
-The proofs stop at one user's rows for one term, once they're in memory. They take it on trust that a route passes the right user, term, job and time, and that the rows are locked, loaded and saved correctly. They say nothing of who may call a route or what it replies, or that the timer runs.
+The proofs stop at one user's rows for one term, once they're in memory. They take it on trust that a route takes the right step, with the right user, term, job and time, and that the rows are locked, loaded and saved correctly. They say nothing of who may call a route or what it replies, or that the timer runs.
 
 ### Checked at run time
 
@@ -107,3 +107,5 @@ Checking the sums adds about 1.5 ms to a write, and about 8 ms in a term of 5,00
 - **Locking.** Each pair of eight competing requests runs in several orders, and again with one held up just before its save. Reports race with expiry, and two real servers race on one database.
 - **Failures and retries.** A send, a grant, a cancel, a pickup, a final report and an expiry each meet every single fault that the simulator offers. Several faults at once are only sampled, and Postgres itself is never crashed.
 - **Access.** Every route is tried as another user and another printer, and their replies are compared for anything that depends on someone else's pages. How long a reply takes isn't compared.
+- **Accounts.** No two steps by an admin lock a user out for good, and nor does a promotion that races with another step.
+- **Storage.** A send that's refused, a cancel, a pickup and a report add no row to any table.
