@@ -49,7 +49,7 @@ Bodies are JSON, and callers send a bearer token. An admin may do all that the h
 | | `POST /printer/jobs/:id/report` | `printed`, the job's count so far over all copies, and `is_final` if no more will come out |
 | The help desk | `GET /users` | `?name=`, any part of one |
 | | `GET /users/:id/quota`, `/jobs` and `/grants` | It can also see or cancel any job by its id |
-| | `POST /users/:id/grants` | `pages`, `reason`, and `term_id` if it isn't the running term |
+| | `POST /users/:id/grants` | `pages`, `reason`, and `term_id` if it isn't the running term. A grant to oneself gets 403 `own_grant` |
 | An admin | `POST /users` | `name`, `kind` (`student` or `staff`). The reply has their `code` |
 | | `PATCH /users/:id` | Any of `kind`, `role` (`user`, `help_desk` or `admin`) and `disabled`. A user has to be signed in to be made an admin, and that can't be undone |
 | | `POST /users/:id/code` | Ends a forgotten password, and gives a new `code`. It's refused for an admin or a disabled user |

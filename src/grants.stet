@@ -27,7 +27,14 @@ type Reason = Text where 1 <= it.char_count() <= 200
 data NewGrant is Json { pages: Count, reason: Reason, term_id: Int? }
 
 fn add_grant(staff: Staff<Text>, edit tx: Tx, id: Str, new: NewGrant) -> Created<GrantView> {
+  // Nobody adds pages to their own quota.
+  claim before ledger_store.update_term(_, owner, _, _, _) { owner.id != staff.id }
+
   user = access.user_for_staff(edit tx, staff, id)
+  if user.id == staff.id {
+    fail error.forbidden("a colleague has to make a grant to you", code: "own_grant")
+  }
+
   term = terms.named_or_running(edit tx, new.term_id)
   now = Clock.now()
   if now >= term.ends_at {

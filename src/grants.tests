@@ -24,6 +24,21 @@ test "the help desk grants pages, which can be spent at once" {
   })
 }
 
+test "nobody grants pages to themselves, but a colleague can" {
+  with_campus((Campus { admin, .. }) => {
+    dee = enrol_at_help_desk(admin, "dee")
+    for (client, id) in [(dee.client, dee.id), (admin, scenes.id_of(admin, "root"))] {
+      refused = grant(client, id, 50)
+      expect refused.status() == 403 and refused.text_at("code") == "own_grant"
+      expect client.get("/quota").int_at("quota") == 500
+      expect client.get("/grants").int_at("items.size") == 0
+    }
+
+    expect grant(admin, dee.id, 50).status() == 201
+    expect dee.client.get("/quota").int_at("quota") == 550
+  })
+}
+
 test "a grant is for one term, which mustn't have ended" {
   with_campus((Campus { admin, ann, .. }) => {
     past = scenes.add_term(admin, "2026-09-01", "2026-12-20").int_at("id")

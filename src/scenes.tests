@@ -44,6 +44,10 @@ pub fn enrol_at_help_desk(admin: TestClient, name: Str) -> Person {
   person
 }
 
+pub fn id_of(staff: TestClient, name: Str) -> Text {
+  staff.get("/users?name={name}").text_at("items.0.id")
+}
+
 pub fn add_term(admin: TestClient, starts_on: Str, ends_on: Str, pages: Int = 100) -> Reply {
   admin.post(
     "/terms",
