@@ -47,7 +47,7 @@ Bodies are JSON, and callers send a bearer token. An admin may do all that the h
 | A printer | `GET /printer`, `GET /printer/jobs` | The list has its open jobs, oldest first |
 | | `POST /printer/jobs/:id/pickup` | Print only if this succeeds |
 | | `POST /printer/jobs/:id/report` | `printed`, the job's count so far over all copies, and `is_final` if no more will come out |
-| The help desk | `GET /users` | `?name=`, any part of one |
+| The help desk | `GET /users` | `?name=`, any part of one. Each user has their `id`, `name`, `kind`, `role` and `disabled` |
 | | `GET /users/:id/quota`, `/jobs` and `/grants` | It can also see or cancel any job by its id |
 | | `POST /users/:id/grants` | `pages`, `reason`, and `term_id` if it isn't the running term. A grant to oneself gets 403 `own_grant` |
 | An admin | `POST /users` | `name`, `kind` (`student` or `staff`). The reply has their `code` |

@@ -18,7 +18,7 @@ limits src/main.stet
 
   // Each opt-out is kept to the module that needs it.
   only src/access may use http.any_owner, http.owner_for, owned.Whole.shared, members_sql.member_names
-  only src/access may use api_keys_sql.by_api_key
+  only src/access may use api_keys_sql.by_api_key, db.unchecked
   only src/expiry may use jobs_sql.Times.when_due_as_owner
   only src/printers may use api_keys_sql.device_key_rights, api_keys_sql.revoke_device_keys
   only src/printers may use idempotency_sql.write

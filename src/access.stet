@@ -88,6 +88,17 @@ pub fn users(staff: Staff<Text>) -> sql.Rows<User> {
     """
 }
 
+pub data Standing is Json { role: Role, disabled: Bool }
+data StoredStanding is sql.Row { id: Text, role: Int, disabled: Bool }
+
+// Each of these users' standing, by id. The library keeps that, and would take a query for each.
+pub fn standings(edit tx: Tx, _staff: Staff<Text>, ids: [Text]) -> Map<Text, Standing> {
+  rows = tx.all<StoredStanding>(
+    db.unchecked("select id, role, disabled from st_member where id = any({ids})")
+  )
+  Map.of(rows, row => (row.id, Standing { role: Role.all[row.role], disabled: row.disabled }))
+}
+
 pub type Allowance = Int where 0 <= it <= 1_000_000
 
 // A term runs from `starts_at` until just before `ends_at`.

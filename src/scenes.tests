@@ -48,6 +48,17 @@ pub fn id_of(staff: TestClient, name: Str) -> Text {
   staff.get("/users?name={name}").text_at("items.0.id")
 }
 
+// A user's role and kind, and whether they're disabled, as the list of users shows them.
+pub fn standing(staff: TestClient, name: Str) -> Text {
+  found = staff.get("/users?name={name}")
+  shown = "{found.text_at("items.0.role")}, {found.text_at("items.0.kind")}"
+  match found.json_at("items.0.disabled") {
+    "false" => shown
+    "true" => "{shown}, disabled"
+    else => panic("`disabled` is a Bool")
+  }
+}
+
 pub fn add_term(admin: TestClient, starts_on: Str, ends_on: Str, pages: Int = 100) -> Reply {
   admin.post(
     "/terms",

@@ -1,6 +1,7 @@
 // Accounts, and signing in. An admin enrols each user, and hands them a code with which they choose
 // their password.
 import error
+import format { Flat }
 import json { Json }
 import server/account
 import server/auth
@@ -11,7 +12,7 @@ import server/members_sql
 import server/owned
 import server/password_reset
 import server/verbs { Verbs }
-import ./access { Admin, Kind, Role, User, accounts }
+import ./access { Admin, Kind, Role, Standing, User, accounts }
 
 pub fn add_routes(edit router: http.Router<Text>) {
   router.with(members.slow, group => {
@@ -55,19 +56,23 @@ fn choose_password(_: Anyone<NoLimit>, request: Request) -> Response {
 }
 
 data Search is http.Query { name: Text? }
+data UserView is Json { user: Flat<User>, standing: Flat<Standing> }
 
 fn list_users(
   staff: Staff<Text>,
   edit tx: Tx,
   search: Search,
   paging: owned.Wanted<100>,
-) -> Page<User> {
+) -> Page<UserView> {
   var rows = access.users(staff)
   if search.name is some(part) {
     rows = rows.where("name ilike '%' || {db.escape_like(part)} || '%'")
   }
 
-  tx.page<User>(rows, "id", paging.page())
+  page = tx.page<User>(rows, "id", paging.page())
+  standings = access.standings(edit tx, staff, page.items.map(user => user.id))
+  items = page.items.map(user => UserView { user: Flat(user), standing: Flat(standings[user.id]) })
+  Page { items, next: page.next }
 }
 
 data NewUser is Json { name: Text, kind: Kind }

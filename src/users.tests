@@ -36,6 +36,18 @@ test "only an admin manages users, and the help desk can find them" {
   })
 }
 
+test "the list of users shows each one's role, and whether they're disabled" {
+  with_server(() => {
+    admin = scenes.log_in("root")
+    (ann, dee) = (scenes.enrol(admin, "ann"), enrol_at_help_desk(admin, "dee"))
+    expect ["root", "dee", "ann"].map(name => scenes.standing(dee.client, name))
+      == ["admin, staff", "help_desk, staff", "user, student"]
+
+    expect admin.patch("/users/{ann.id}", `{"role": "help_desk", "disabled": true}`).status() == 204
+    expect scenes.standing(dee.client, "ann") == "help_desk, student, disabled"
+  })
+}
+
 test "a new code ends the old password, and works once" {
   with_server(() => {
     admin = scenes.log_in("root")
