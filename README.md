@@ -43,6 +43,7 @@ Bodies are JSON, and callers send a bearer token. An admin may do all that the h
 | A user | `GET /quota` | `?term_id=`, or else the running term |
 | | `POST /jobs` | `printer_id`, `title`, `pages`, `copies` (1 if left out). It's 409 `over_quota` if they don't fit |
 | | `GET /jobs`, `GET /jobs/:id`, `POST /jobs/:id/cancel` | |
+| | `POST /password/change` | `password`, `new_password`. All of their sessions end, and the reply has a new `token` |
 | | `GET /grants`, `GET /terms`, `GET /printers`, `POST /logout` | |
 | A printer | `GET /printer`, `GET /printer/jobs` | The list has its open jobs, oldest first |
 | | `POST /printer/jobs/:id/pickup` | Print only if this succeeds |

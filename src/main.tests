@@ -4,7 +4,7 @@ import keys { KeyChecks }
 import tasks
 import server/access_test { Customer }
 import server/request_search
-import server/scenarios
+import server/scenarios { Reply, TestClient }
 import server/test_db
 import server/two_worlds
 import ./scenes {
@@ -90,10 +90,17 @@ fn with_term(scene: fn()) {
   })
 }
 
+// These tests can't make up a request that changes a password, so they're shown one.
+fn keep_password(client: TestClient, name: Str) -> Reply {
+  scenes.change_password(client, scenes.password_of(name), scenes.password_of(name))
+}
+
 // The two users share a term. Each has their own printer, whose name everyone may see.
 fn set_up_user(name: Str) -> Customer {
   admin = scenes.log_in("root")
-  (user, printer) = (scenes.enrol(admin, name), scenes.add_printer(admin, "Printer {name.size}"))
+  var user = scenes.enrol(admin, name)
+  user.client = user.client.with_login(keep_password(user.client, name))
+  printer = scenes.add_printer(admin, "Printer {name.size}")
   body = json.object().put("printer_id", printer.id).put("title", name).put("pages", 9).finish()
   ids = [1, 2, 3].map(_ => user.client.post("/jobs", body).int_at("id"))
   _ = pick_up(printer, ids[0])
@@ -154,6 +161,7 @@ test "another user or printer can't tell how many pages a user has held or used"
       },
     )
     expect send(bo.client, lab.id, 91).text_at("code") == "over_quota"
+    expect keep_password(bo.client, "bo").status() == 200
   })
 }
 
@@ -167,6 +175,7 @@ test "even a user's own printer can't tell that they've been granted pages" {
     outsiders = [bo.client, printer.client]
     _ = worlds.secretly(owner: ann.client, outsiders: outsiders, () => grant(admin, ann.id, 37))
     expect report(printer, id, 3).status() == 200
+    expect keep_password(bo.client, "bo").status() == 200
   })
 }
 

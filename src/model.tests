@@ -4,8 +4,7 @@ import json
 import keys { KeyChecks }
 import random
 import server/scenarios { Reply, TestClient }
-import server/test_db
-import ./scenes { Campus, Device, Person, with_campus }
+import ./scenes { Campus, Device, Person, stored_rows, with_campus }
 
 with scenarios
 with Keys, KeyChecks = scenes.database_password()
@@ -341,17 +340,6 @@ test "it agrees over several busy days" (seed: u64) {
   set_time_limit(5m)
   var rng = random.new(seed)
   compare(List.filled_by(50, _ => likely_action(edit rng)))
-}
-
-// This counts the libraries' tables too.
-fn stored_rows() -> Int {
-  [[some(count)]] = test_db.rows("""
-    select sum((xpath('//n/text()',
-      query_to_xml(format('select count(*) as n from %I', tablename), false, true, '')))[1]::text::int)
-    from pg_tables where schemaname = current_schema()
-    """)
-    else panic("a sum has one row")
-  count.to_int() else panic("a count is a number")
 }
 
 // From now on, each user and printer sends this idempotency key.

@@ -30,6 +30,16 @@ pub fn use_code(code: Str, password: Str) -> Reply {
   anonymous().post("/password", json.object().put("code", code).put("password", password).finish())
 }
 
+pub fn change_password(client: TestClient, password: Str, new_password: Str) -> Reply {
+  body = json.object().put("password", password).put("new_password", new_password).finish()
+  client.post("/password/change", body)
+}
+
+// Such as "403 bad_password", or just the status if the request succeeded.
+pub fn outcome(reply: Reply) -> Text {
+  if reply.status() < 300 { "{reply.status()}" } else { "{reply.status()} {reply.text_at("code")}" }
+}
+
 pub data Person { id: Text, client: TestClient }
 
 pub fn enrol(admin: TestClient, name: Str, kind: Str = "student") -> Person {
@@ -168,4 +178,15 @@ pub fn quota_used_and_held(client: TestClient, path: Str) -> (Int, Int, Int) {
 
 pub fn with_idempotency_key(client: TestClient) -> TestClient {
   client.with_header("idempotency-key", "the same key")
+}
+
+// This counts the libraries' tables too.
+pub fn stored_rows() -> Int {
+  [[some(count)]] = test_db.rows("""
+    select sum((xpath('//n/text()',
+      query_to_xml(format('select count(*) as n from %I', tablename), false, true, '')))[1]::text::int)
+    from pg_tables where schemaname = current_schema()
+    """)
+    else panic("a sum has one row")
+  count.to_int() else panic("a count is a number")
 }

@@ -18,6 +18,7 @@ pub fn add_routes(edit router: http.Router<Text>) {
   router.with(members.slow, group => {
     group.write("POST /login", log_in)
     group.write("POST /password", choose_password)
+    group.write("POST /password/change", change_password)
   })
 
   router.write("POST /logout", log_out)
@@ -53,6 +54,14 @@ fn log_out(user: SignedIn<Text>, request: Request) -> Response {
 fn choose_password(_: Anyone<NoLimit>, request: Request) -> Response {
   (code, password) = (account.text_in(request, "code"), account.password_in(request))
   password_reset.finish(request, code, password, accounts, (_, _) => http.empty(204))
+}
+
+// All of the user's sessions end, and the library adds a new one's token to the reply.
+fn change_password(user: SignedIn<Text>, request: Request) -> Response {
+  (current, new) = (account.password_in(request), account.password_in(request, "new_password"))
+  members.new_password(request, user, current, new, accounts, (_, member) => {
+    reply_with_id(200, member.id)
+  })
 }
 
 data Search is http.Query { name: Text? }
