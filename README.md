@@ -52,8 +52,8 @@ Bodies are JSON, and callers send a bearer token. An admin may do all that the h
 | | `GET /users/:id/quota`, `/jobs` and `/grants` | It can also see or cancel any job by its id |
 | | `POST /users/:id/grants` | `pages`, `reason`, and `term_id` if it isn't the running term. A grant to oneself gets 403 `own_grant` |
 | An admin | `POST /users` | `name`, `kind` (`student` or `staff`). The reply has their `code` |
-| | `PATCH /users/:id` | Any of `kind`, `role` (`user`, `help_desk` or `admin`) and `disabled`. A user has to be signed in to be made an admin, and that can't be undone |
-| | `POST /users/:id/code` | Ends a forgotten password, and gives a new `code`. It's refused for an admin or a disabled user |
+| | `PATCH /users/:id` | Any of `kind`, `role` (`user`, `help_desk` or `admin`) and `disabled`. Making an admin, or changing another admin's `role` or `disabled`, needs the caller's own `password` too. Nobody can change those two for themselves |
+| | `POST /users/:id/code` | Ends a forgotten password, and gives a new `code`. For another admin, it needs the caller's own `password`. It's refused for oneself, or a disabled user |
 | | `POST /terms` | `name`, `starts_at`, `ends_at`, `student_pages`, `staff_pages` |
 | | `PATCH /terms/:id`, `DELETE /terms/:id` | Only the name and the dates can change |
 | | `POST /printers`, `DELETE /printers/:id` | `name` |

@@ -21,6 +21,6 @@ limits src/main.stet
   only src/access may use api_keys_sql.by_api_key, db.unchecked
   only src/expiry may use jobs_sql.Times.when_due_as_owner
   only src/printers may use api_keys_sql.device_key_rights, api_keys_sql.revoke_device_keys
-  only src/printers may use idempotency_sql.write
-  only src/users may use password_reset.invite_by_hand
+  only src/printers, src/users may use idempotency_sql.write
+  only src/users may use password_reset.invite_by_hand, members.allowed_by_app
   nobody may use other opt-outs

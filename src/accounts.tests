@@ -1,8 +1,10 @@
 // Whatever an admin does to an account, its user can still be let in.
 import keys { KeyChecks }
 import tasks
-import server/scenarios { TestClient }
-import ./scenes { password_of, try_log_in, use_code, with_server }
+import server/scenarios { Reply, TestClient }
+import ./scenes {
+  Step, disabling, enabling, password_of, promotion, try_log_in, use_code, with_server,
+}
 
 with scenarios
 with Keys, KeyChecks = scenes.database_password()
@@ -11,31 +13,23 @@ with Keys, KeyChecks = scenes.database_password()
 type Start = invited | signed_in | signed_out
 
 // She loses any code that a step gives her.
-type Step = edits(Text) | gives_code
-
-const promotion: Step = :edits(`{"role": "admin"}`)
-
 const steps: List<Step> = [
   promotion,
-  :edits(`{"role": "admin", "disabled": false}`),
-  :edits(`{"role": "admin", "disabled": true}`),
-  :edits(`{"role": "help_desk"}`),
-  :edits(`{"disabled": true}`),
-  :edits(`{"disabled": false}`),
+  :edits(`"role": "admin", "disabled": false`),
+  :edits(`"role": "admin", "disabled": true`),
+  :edits(`"role": "help_desk"`),
+  disabling,
+  enabling,
   :gives_code,
 ]
 
-fn take_step(root: TestClient, id: Str, step: Step) {
-  reply = match step {
-    :edits(body) => root.patch("/users/{id}", body)
-    :gives_code => root.post("/users/{id}/code", "")
-  }
+fn as_root(root: TestClient, id: Str, step: Step) -> Reply {
+  scenes.take_step(root, id, step, password_of("root"))
+}
 
+fn take_step(root: TestClient, id: Str, step: Step) {
   // A refusal has to name something about the account that stands in the way.
-  if reply.status() >= 300 {
-    refusal = "{reply.status()} {reply.text_at("code")}"
-    expect ["403 outranked", "409 not_signed_in", "409 disabled"].has(refusal)
-  }
+  expect ["201", "204", "409 disabled"].has(scenes.outcome(as_root(root, id, step)))
 }
 
 // After the scene, Ann has to be able to sign in, with an admin's help if she needs it.
@@ -53,9 +47,9 @@ fn with_ann(start: Start, scene: fn(TestClient, Str)) {
     scene(root, id)
 
     // She remembers her password, if she still has one.
-    _ = root.patch("/users/{id}", `{"disabled": false}`)
+    expect as_root(root, id, enabling).status() == 204
     if try_log_in("ann", password_of("ann")).status() != 200 {
-      renewed = root.post("/users/{id}/code", "")
+      renewed = as_root(root, id, :gives_code)
       expect renewed.status() == 201
       expect use_code(renewed.text_at("code"), password_of("ann")).status() == 204
       expect try_log_in("ann", password_of("ann")).status() == 200

@@ -106,6 +106,7 @@ fn set_up_user(name: Str) -> Customer {
   _ = pick_up(printer, ids[0])
   _ = report(printer, ids[0], 2)
   _ = admin.delete("/terms/{scenes.add_term(admin, "2028-01-10", "2028-04-01").int_at("id")}")
+  _ = scenes.enrol_as_admin(admin, "Deputy {name.size}")
   for _ in 0..2 { _ = grant(admin, user.id, 5) }
   for path in ["/jobs", "/grants"] {
     _ = user.client.get("{path}?after={user.client.get("{path}?limit=1").text_at("next")}")

@@ -54,6 +54,31 @@ pub fn enrol_at_help_desk(admin: TestClient, name: Str) -> Person {
   person
 }
 
+// What an admin can do to an account. An edit is given as the fields of its JSON.
+pub type Step = edits(Text) | gives_code
+
+pub const promotion: Step = :edits(`"role": "admin"`)
+pub const demotion: Step = :edits(`"role": "user"`)
+pub const disabling: Step = :edits(`"disabled": true`)
+pub const enabling: Step = :edits(`"disabled": false`)
+
+pub fn take_step(admin: TestClient, id: Str, step: Step, password: Str? = none) -> Reply {
+  var fields = List<Text>()
+  if step is :edits(changes) { fields.push(changes) }
+  if password is some(text) { fields.push("\"password\": {json.quote(text)}") }
+  body = "\{" + fields.join(", ") + "}"
+  match step {
+    :edits(_) => admin.patch("/users/{id}", body)
+    :gives_code => admin.post("/users/{id}/code", body)
+  }
+}
+
+pub fn enrol_as_admin(root: TestClient, name: Str) -> Person {
+  person = enrol(root, name, "staff")
+  expect take_step(root, person.id, promotion, password_of("root")).status() == 204
+  person
+}
+
 pub fn id_of(staff: TestClient, name: Str) -> Text {
   staff.get("/users?name={name}").text_at("items.0.id")
 }

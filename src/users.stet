@@ -7,8 +7,8 @@ import server/account
 import server/auth
 import server/db { Page, Tx }
 import server/http { Anyone, NoLimit, Request, Response, SignedIn, Staff }
-import server/members
-import server/members_sql
+import server/idempotency_sql
+import server/members { Permission }
 import server/owned
 import server/password_reset
 import server/verbs { Verbs }
@@ -24,10 +24,12 @@ pub fn add_routes(edit router: http.Router<Text>) {
   router.write("POST /logout", log_out)
   router.query("GET /users", list_users)
   router.change("POST /users", enrol)
-  router.change("PATCH /users/:id", edit_user)
 
-  // A code is never stored, so a retry can't be sent the same one. It gets a new one.
-  router.change("POST /users/:id/code", reset_password, key: :ignored)
+  // These may wait to hash a password. Under `members.slow`, a retry of any edit would get 409.
+  router.with(http.Options { time_limit: 60s }, group => {
+    group.write("PATCH /users/:id", edit_user)
+    group.write("POST /users/:id/code", reset_password)
+  })
 }
 
 pub fn add_first_admin() {
@@ -89,52 +91,97 @@ data NewUser is Json { name: Text, kind: Kind }
 fn enrol(admin: Admin, edit tx: Tx, new: NewUser) -> Response {
   member = members.add_account(edit tx, new.name, members.no_password(), accounts)
   tx.execute("insert into {access.profile(member.owner())} (kind) values ({new.kind})")
-  invite(admin, edit tx, new.name)
+  invite(edit tx, new.name, members.as_staff(admin.staff))
 }
 
-// The old password and the user's sessions end at once.
-fn reset_password(admin: Admin, edit tx: Tx, id: Str) -> Response {
-  user = error.found(tx.find<User>(access.users(admin.staff), id))
-  members.set_password(edit tx, id, members.no_password(), members.as_staff(admin.staff), accounts)
-
-  // The library invites by name, and calls a disabled member's name taken.
-  invite(admin, edit tx, user.name) catch error.Error { code: "taken", .. } {
-    fail error.conflict("that user has to be enabled first", code: "disabled")
-  }
-}
-
-fn invite(admin: Admin, edit tx: Tx, name: Str) -> Response {
+fn invite(edit tx: Tx, name: Str, permission: Permission) -> Response {
   code = auth.new_token()
-  member =
-    password_reset.invite_by_hand(edit tx, name, code, members.as_staff(admin.staff), accounts)
+  member = password_reset.invite_by_hand(edit tx, name, code, permission, accounts)
   reply_with_id(201, member.id).with_token("code", code)
 }
 
-data UserChanges { kind: Kind?, role: Role?, disabled: Bool? }
+// ## An admin's changes to an account
+
+// Returns whether the admin sent their password, and fails if they sent a wrong one.
+fn confirm_if_sent(admin: Admin, request: Request) -> Bool {
+  password = account.password_if_sent(request) else return false
+  members.confirm_password(request, http.caller_of_staff(admin.staff), password, accounts)
+  true
+}
+
+fn needs_password() -> error.Error {
+  error.bad_request("that needs your own password", code: "bad_password")
+}
+
+// Changes a user's role or their way in. The library saves that only while the caller still has
+// their session and their role, so the admin who makes a change is always left.
+fn change_access<R: Owned>(
+  admin: Admin,
+  id: Str,
+  is_confirmed: Bool,
+  change: fn(Permission) -> R fails error.Error,
+) -> R {
+  if id == admin.staff.id {
+    fail error.forbidden("another admin has to do that", code: "outranked")
+  }
+
+  if is_confirmed { return change(members.allowed_by_app()) }
+
+  // This permission doesn't cover an admin, even one who's being promoted at this moment.
+  change(members.as_staff(admin.staff)) catch error.Error { code: "outranked", .. } {
+    fail needs_password()
+  }
+}
+
+// The old password and the user's sessions end at once. A code is never stored, so a retry can't be
+// sent the same one. It gets a new one.
+fn reset_password(admin: Admin, request: Request, id: Str) -> Response {
+  is_confirmed = confirm_if_sent(admin, request)
+  db.transaction(tx => {
+    user = error.found(tx.find<User>(access.users(admin.staff), id))
+    change_access(admin, id, is_confirmed, permission => {
+      members.set_password(edit tx, id, members.no_password(), permission, accounts)
+
+      // The library invites by name, and calls a disabled member's name taken.
+      invite(edit tx, user.name, permission) catch error.Error { code: "taken", .. } {
+        fail error.conflict("that user has to be enabled first", code: "disabled")
+      }
+    })
+  })
+}
+
+// `confirm_if_sent` reads the password. If it were an `account.Password` here, the library would
+// take every edit for a secret, and keep no reply for a retry.
+data UserChanges { kind: Kind?, role: Role?, disabled: Bool?, password: Text? }
 UserChanges is Json { null_is_none = false }
 
-fn edit_user(admin: Admin, edit tx: Tx, id: Str, changes: UserChanges) {
-  _ = error.found(tx.find<User>(access.users(admin.staff), id))
-  if changes.kind is some(kind) {
-    tx.must_change(
-      "update {access.profiles_for_staff(admin.staff)} set kind = {kind} where id = {id}"
-    )
-  }
-
-  permission = members.as_staff(admin.staff)
-  if changes.role is some(role) {
-    members.set_role(edit tx, id, Int(role), permission, accounts)
-
-    // Nobody can enable an admin or give them a code, so they have to be able to get in already.
-    // This comes after the role is set, which waits for any other change to the account.
-    if role is :admin and not members_sql.has_session(edit tx, id) {
-      fail error.conflict("a user has to be signed in to be made an admin", code: "not_signed_in")
+fn edit_user(admin: Admin, request: Request, id: Str, changes: UserChanges) -> Response {
+  is_confirmed = confirm_if_sent(admin, request)
+  idempotency_sql.write(request, http.caller_of_staff(admin.staff), tx => {
+    _ = error.found(tx.find<User>(access.users(admin.staff), id))
+    if changes.kind is some(kind) {
+      tx.must_change(
+        "update {access.profiles_for_staff(admin.staff)} set kind = {kind} where id = {id}"
+      )
     }
-  }
 
-  match changes.disabled {
-    some(true) => members.disable(edit tx, id, permission, accounts)
-    some(false) => members.enable(edit tx, id, permission, accounts)
-    none => {}
-  }
+    if changes.role is some(role) {
+      change_access(admin, id, is_confirmed, permission => {
+        if role is :admin and not is_confirmed { fail needs_password() }
+        members.set_role(edit tx, id, Int(role), permission, accounts)
+      })
+    }
+
+    if changes.disabled is some(is_disabled) {
+      change_access(admin, id, is_confirmed, permission => {
+        if is_disabled {
+          members.disable(edit tx, id, permission, accounts)
+        } else {
+          members.enable(edit tx, id, permission, accounts)
+        }
+      })
+    }
+
+    http.empty(204)
+  })
 }

@@ -87,39 +87,6 @@ test "a code stops working after a week" {
   })
 }
 
-test "nobody can reset, demote or disable an admin" {
-  with_server(() => {
-    root = scenes.log_in("root")
-    other = scenes.enrol(root, "other", "staff")
-    expect root.patch("/users/{other.id}", `{"role": "admin"}`).status() == 204
-    for admin in [root, other.client] {
-      expect admin.post("/users/{other.id}/code", "").status() == 403
-      expect admin.patch("/users/{other.id}", `{"role": "user"}`).status() == 403
-      expect admin.patch("/users/{other.id}", `{"disabled": true}`).status() == 403
-    }
-
-    expect other.client.post("/printers", `{"name": "Library"}`).status() == 201
-  })
-}
-
-test "a user who can't sign in isn't made an admin, since nobody could then let them in" {
-  with_server(() => {
-    root = scenes.log_in("root")
-    ann = scenes.enrol(root, "ann")
-    expect root.patch("/users/{ann.id}", `{"disabled": true}`).status() == 204
-    expect root.patch("/users/{ann.id}", `{"role": "admin"}`).status() == 409
-    expect root.patch("/users/{ann.id}", `{"disabled": false}`).status() == 204
-    expect root.patch("/users/{ann.id}", `{"role": "admin"}`).text_at("code") == "not_signed_in"
-    _ = scenes.log_in("ann")
-    expect root.patch("/users/{ann.id}", `{"role": "admin"}`).status() == 204
-
-    // Bo hasn't used his code, and may lose it.
-    bo = root.post("/users", `{"name": "bo", "kind": "staff"}`).text_at("id")
-    expect root.patch("/users/{bo}", `{"role": "admin"}`).status() == 409
-    expect root.post("/users/{bo}/code", "").status() == 201
-  })
-}
-
 test "a code for a disabled user is refused, and the reply says why" {
   with_server(() => {
     admin = scenes.log_in("root")
