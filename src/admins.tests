@@ -1,10 +1,13 @@
 // What admins can do to each other.
+import json
 import keys { KeyChecks }
-import server/scenarios { TestClient }
+import tasks
+import server/scenarios { Reply, TestClient, as_user, wait }
 import server/test_db
 import ./scenes {
   Campus, Person, Step, demotion, disabling, enabling, enrol_as_admin, enrol_at_help_desk, log_in,
   outcome, password_of, promotion, standing, take_step, try_log_in, use_code, with_campus,
+  with_server,
 }
 
 with scenarios
@@ -158,5 +161,103 @@ test "an edit that's retried under its key isn't made again" {
     }
 
     expect standing(admin, "bob") == "admin, staff"
+  })
+}
+
+// ## At the same moment
+
+const removals: List<Step> = [demotion, disabling, :gives_code]
+
+// Runs the turns in a random order, or else lets each get as far as its save before any is saved.
+fn at_once(count: Size, is_held_up: Bool, turn: concurrent fn(Int) -> Reply) -> List<Reply> {
+  if not is_held_up {
+    return simulate(only: [], () => tasks.map_index(count, turn))
+  }
+
+  tasks.all(
+    () => scenes.hold_up_saves("st_member", 600ms),
+    () => tasks.map_index(count, index => {
+      wait(50ms + 100ms * index)
+      turn(index)
+    }),
+  ).1
+}
+
+fn is_working_admin(name: Str) -> Bool {
+  login = try_log_in(name, password_of(name))
+  body = json.object().put("name", "friend of {name}").put("kind", "student").finish()
+  login.status() == 200 and as_user(name).with_login(login).post("/users", body).status() == 201
+}
+
+// Each admin takes their step against the next, and the last takes it against the first.
+fn expect_one_left(steps: [Step], is_held_up: Bool) {
+  names = ["root", "bob", "cy"][..steps.size]
+  with_server(() => {
+    root = log_in("root")
+    var admins: List<Person> = [Person { id: scenes.id_of(root, "root"), client: root }]
+    for name in names[1..] { admins.push(enrol_as_admin(root, name)) }
+
+    replies = at_once(steps.size, is_held_up, turn => {
+      next = admins[(turn + 1) % steps.size]
+      take_step(admins[turn].client, next.id, steps[turn], password_of(names[turn]))
+    })
+
+    for turn, reply in replies {
+      expect reply.status() is 201 | 204 | 401 | 403
+      expect is_working_admin(names[(turn + 1) % steps.size]) == (reply.status() >= 400)
+    }
+
+    expect replies.any(reply => reply.status() >= 400)
+    expect replies.any(reply => reply.status() < 400)
+  })
+}
+
+test "if two admins remove each other at once, just one succeeds, and is still an admin" {
+  set_time_limit(5m)
+  expect_one_left([each(removals), each(removals)], is_held_up: each(true, false))
+}
+
+test "if three admins each remove the next at once, one is left" {
+  set_time_limit(5m)
+  step = each(removals)
+  expect_one_left(each([step, step, step], [demotion, disabling, :gives_code]), each(true, false))
+}
+
+test "a step with no password can't reach a user who's being made an admin" {
+  set_time_limit(5m)
+  step = each(removals)
+  with_campus((Campus { admin, ann, .. }) => {
+    replies = at_once(2, is_held_up: true, turn => {
+      if turn == 0 {
+        take_step(admin, ann.id, promotion, root_password)
+      } else {
+        take_step(admin, ann.id, step)
+      }
+    })
+
+    expect replies.map(outcome) == ["204", "400 bad_password"] and is_working_admin("ann")
+  })
+}
+
+test "a thief can't keep an admin's account by changing its password as it's given a code" {
+  set_time_limit(5m)
+  (thiefs_turn, is_held_up) = (each(0, 1), each(true, false))
+  with_bob((Campus { admin, .. }, bob) => {
+    replies = at_once(2, is_held_up, turn => {
+      if turn == thiefs_turn {
+        scenes.change_password(bob.client, password_of("bob"), "the thief's secret")
+      } else {
+        take_step(admin, bob.id, :gives_code, root_password)
+      }
+    })
+
+    stolen = replies[thiefs_turn]
+    if stolen.status() == 200 {
+      expect bob.client.with_login(stolen).get("/quota").status() == 401
+    }
+
+    expect try_log_in("bob", "the thief's secret").status() == 401
+    expect use_code(replies[1 - thiefs_turn].text_at("code"), password_of("bob")).status() == 204
+    expect is_working_admin("bob")
   })
 }

@@ -1,7 +1,6 @@
 // Requests for one user's pages that arrive together.
 import keys { KeyChecks }
 import tasks
-import server/db
 import server/scenarios { wait }
 import server/test_db
 import ./model { Action, Model, World, with_world }
@@ -61,26 +60,13 @@ test "any two requests at once end as if they had taken turns" {
   })
 }
 
-// Jobs and grants can still be read and locked during this time.
-fn hold_up_saves(time: Duration) {
-  until = Clock.now() + time
-  with db.Pool = db.new_pool(), db.Db = test_db.of_scene() {
-    db.transaction(tx => {
-      _ = tx.execute_and_count(db.unchecked("lock table print_job, page_grant in share mode"))
-
-      // A transaction may not sleep, but each round trip takes a moment.
-      while Clock.now() < until { _ = tx.one<Int>("select 1") }
-    })
-  }
-}
-
 // A random order seldom stops one request between its load and its save, so this forces that.
 test "a request that arrives just before another is saved waits, and sees what that one did" {
   set_time_limit(5m)
   pair = [each(rivals), each(rivals)]
   with_set_up((world, model) => {
     (_, statuses) = tasks.all(
-      () => hold_up_saves(400ms),
+      () => scenes.hold_up_saves("print_job, page_grant", 400ms),
       () => tasks.map_index(2, turn => {
         wait(50ms + 150ms * turn)
         status_of(world, pair[turn])

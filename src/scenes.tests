@@ -2,6 +2,7 @@
 // clock.
 import json
 import keys { FakeKeys }
+import sql
 import server/db { Schema }
 import server/scenarios { Reply, TestClient, anonymous, as_user }
 import server/test_db
@@ -157,6 +158,19 @@ pub fn send(client: TestClient, printer_id: Int, pages: Int, copies: Int = 1) ->
 pub fn used_and_held(client: TestClient) -> (Int, Int) {
   quota = client.get("/quota")
   (quota.int_at("used"), quota.int_at("held"))
+}
+
+// Nothing can be saved to these tables during this time, but rows can still be read and locked.
+pub fn hold_up_saves(tables: Sql, time: Duration) {
+  until = Clock.now() + time
+  with db.Pool = db.new_pool(), db.Db = test_db.of_scene() {
+    db.transaction(tx => {
+      _ = tx.execute_and_count(db.unchecked("lock table {tables} in share mode"))
+
+      // A transaction may not sleep, but each round trip takes a moment.
+      while Clock.now() < until { _ = tx.one<Int>("select 1") }
+    })
+  }
 }
 
 // Time passes quickest while the server is off.
