@@ -10,6 +10,8 @@ It needs Postgres 14 or later to be installed. This serves it on port 8080, with
 
 `stet release` builds it into out/. That runs on the database that `DATABASE_URL` names, and any number of copies can share it. `HOST`, `PORT` and `HOSTS` say where it listens and which names it answers to.
 
+Each copy lets one user, or one printer, have 32 requests open at once, and answers the next with 429. Nobody else is refused for that, but a copy has only 16 database connections, so others may wait for one. `SQL_POOL=40` leaves some over, if Postgres's `max_connections` has room for that many for every copy. While one user with 5,000 jobs flooded a copy, other people's requests took about 150 ms with 16, and under 10 ms with 40.
+
 With curl and jq, set up a term, a printer and a student, and then print a job that jams:
 
 ```sh

@@ -21,6 +21,9 @@ import ./quotas
 import ./terms
 import ./users
 
+// How many requests one user, or one printer, may have open on each copy.
+const max_open_requests = 32
+
 fn add_routes(edit router: http.Router<Text>) {
   users.add_routes(edit router)
   terms.add_routes(edit router)
@@ -39,7 +42,11 @@ pub fn main() {
   system.private_file_modes()
   host = settings.host("HOST") else "127.0.0.1"
   port = settings.port("PORT") else 8080
-  http_config = http.Config { max_body: 65_536, staff_role: Int(Role.help_desk) }
+  http_config = http.Config {
+    max_body: 65_536,
+    staff_role: Int(Role.help_desk),
+    calls_per_tenant: max_open_requests,
+  }
 
   // Check the settings first, since a migration can't be undone.
   http_config.validate(host)

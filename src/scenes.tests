@@ -12,8 +12,9 @@ import ./main
 // The test database accepts any client, so its password is empty.
 pub fn database_password() -> FakeKeys { FakeKeys.with_keys([("DATABASE_URL", "".bytes)]) }
 
-pub fn with_server(scene: fn()) {
-  settings = ["ADMIN_NAME=root", "ADMIN_PASSWORD={password_of("root")}"]
+pub fn with_server(more_settings: [Str] = [], scene: fn()) {
+  var settings: List<Str> = ["ADMIN_NAME=root", "ADMIN_PASSWORD=the password of root"]
+  settings.extend(more_settings)
   test_db.run(main.main, database.Migrations.steps, settings: settings, scene)
 }
 
@@ -130,8 +131,8 @@ pub fn add_printer(admin: TestClient, name: Str) -> Device {
 pub data Campus { admin: TestClient, term_id: Int, printer: Device, ann: Person }
 
 // The clock starts on 2027-03-01, in a term that gives Ann, a student, 100 pages.
-pub fn with_campus(scene: fn(Campus)) {
-  with_server(() => {
+pub fn with_campus(settings: [Str] = [], scene: fn(Campus)) {
+  with_server(settings, () => {
     admin = log_in("root")
     term_id = add_term(admin, "2027-01-10", "2027-04-01").int_at("id")
     scene(Campus {
