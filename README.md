@@ -33,6 +33,27 @@ call $printer /printer/jobs/1/report '{"printed": 7, "is_final": true}'         
 call $ann /quota                                       # "used":7,"held":0,"available":93
 ```
 
+### Connecting a printer
+
+**A printer has to stop at the job's `hold`,** counting every copy, however long the document turns out to be. The page count is the sender's word, since this service never sees the document, and pages beyond the hold aren't charged. So on a printer that doesn't stop, a job sent as one page prints any number for the price of one.
+
+It should also report as it goes, and stop once a reply shows that the job is `cancelling` or has ended. Pages that are reported after a job has ended aren't charged, and a job expires after 24 hours without a new page.
+
+### When an admin leaves
+
+Another admin takes these steps, sending their own `password` with the first two:
+
+1. `PATCH /users/:id` with `"role": "user"`, and `"disabled": true` unless they're to go on printing.
+2. `POST /printers/:id/key` for each printer whose key they made or saw, and put the new key in the printer. The old keys work until then.
+3. Look through `GET /users` for accounts and roles that shouldn't be there. Grants that they made stay.
+4. Give a new code to anyone who hasn't used one that they handed out, since it works for a week, for whoever has it.
+
+If an admin's password is stolen and they're staying, give them a code in place of step 1. That ends the password and the thief's sessions. Disabling them isn't enough, since the password works again once they're enabled.
+
+### If every admin's password is lost
+
+Start a copy with an `ADMIN_NAME` that has never been used, and a new `ADMIN_PASSWORD`. That adds an admin, who can give each of the others a code. One of them can then disable the spare. A name that has been used before does nothing, so these settings never reset a password, or bring back an admin who was removed.
+
 ## Routes
 
 Bodies are JSON, and callers send a bearer token. An admin may do all that the help desk does, and both are users too. A list takes `limit` and `after`, which is the last page's `next`. To retry a job or a grant safely, send an `Idempotency-Key` header, which is remembered for a day.
