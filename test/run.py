@@ -4,6 +4,7 @@
 import http.client
 import json
 import os
+import select
 import socket
 import subprocess
 import time
@@ -125,6 +126,41 @@ def expire_on_two_copies():
     assert states == ["expired"] * 5 + ["printing"] * 5, states
 
 
+def disable_each_other():
+    pair = [enrol(name, "staff") for name in ["dee", "eve"]]
+    for user_id, _ in pair:
+        ok(admin, "PATCH", f"/users/{user_id}", {"role": "admin", "password": PASSWORD})
+
+    body = {"disabled": True, "password": PASSWORD}
+    replies = at_once(2, lambda turn: call(pair[turn][1], "PATCH", f"/users/{pair[1 - turn][0]}", body, turn))
+    assert sorted(status for status, _ in replies) == [204, 401], replies
+    for (_, token), (status, _) in zip(pair, replies):
+        assert call(token, "GET", "/users")[0] == (200 if status == 204 else 401)
+
+
+def crowd_one_copy():
+    _, fay = enrol("fay", "student")
+    body = json.dumps({"printer_id": printer_id, "title": "Essay", "pages": 1}).encode()
+    headers = {"Authorization": f"Bearer {fay}", "Content-Type": "application/json", "Content-Length": len(body)}
+
+    # These land on all of the copy's cores, and stay open until their last byte is sent. Just one is too many.
+    connections = [http.client.HTTPConnection("127.0.0.1", PORTS[0], timeout=60) for _ in range(33)]
+    for connection in connections:
+        connection.request("POST", "/jobs", body[:-1], headers)
+    [refused], _, _ = select.select([connection.sock for connection in connections], [], [], 30)
+
+    assert send(fay, 5)[0] == 429
+    ok(admin, "GET", "/quota")
+    assert ok(fay, "GET", "/quota", turn=1)["held"] == 0
+
+    for connection in connections:
+        if connection.sock is not refused:
+            connection.send(body[-1:])
+    statuses = sorted(connection.getresponse().status for connection in connections)
+    assert statuses == [201] * 32 + [429], statuses
+    assert send(fay, 5)[0] == 201 and used_and_held(fay) == (0, 37)
+
+
 def refuse_bad_rows():
     assert "within_quota" in psql("update quota set held = allowance + granted + 1").stderr
     assert "check constraint" in psql("update print_job set printed = hold + 1").stderr
@@ -171,6 +207,8 @@ try:
 
     race_two_copies()
     expire_on_two_copies()
+    disable_each_other()
+    crowd_one_copy()
     refuse_bad_rows()
     fill_a_term()
 finally:
