@@ -33,6 +33,7 @@
 - A password code works once, within a week. Disabling its user ends it. A disabled user has to be enabled before they get a code, so asking for one gets 409 `disabled`.
 - An admin can demote, disable, enable or give a code to any other admin, with the same effects as for any user, but gets 403 for themselves. If two do so to each other at once, at most one succeeds.
 - Each of those, and making someone an admin, needs the caller's `password`, even if it would change nothing. It's 400 if that's missing, and 403 `bad_password` if it's wrong. Other edits need none, but one that's sent is checked. A refused request changes nothing.
+- An edit to a user that has a `password` isn't made again if it's retried under the same `Idempotency-Key`, but gets 409 `already_done` in place of its first reply.
 - A printer's key keeps working whatever happens to the admin who made it.
 - Changing my password ends the old one and all of my sessions, and gives me a new session.
 - Each running copy lets one user, over all of their sessions, or one printer have 32 requests open at once. The next gets 429 and changes nothing.

@@ -113,7 +113,10 @@ Of each step:
 - A report that reaches the hold ends the job as `completed`. A final one that falls short ends it as `stopped`, or as `cancelled` if it was `cancelling`. No other report ends it.
 - Expiry refuses a job that isn't due. It ends one that is as `expired`, or as `cancelled` if it was `cancelling`.
 
-The proofs stop at one user's rows for one term, once they're in memory. They take it on trust that a route takes the right step, with the right user, term, job and time, and that the rows are locked, loaded and saved correctly. They say nothing of who may call a route or what it replies, or that the timer runs.
+Of the route for grants:
+- It never asks for a change to its caller's own quota. That it grants to anyone else is only tested.
+
+The other proofs stop at one user's rows for one term, once they're in memory. They take it on trust that a route takes the right step, with the right user, term, job and time, and that the rows are locked, loaded and saved correctly. They say nothing of who may call a route or what it replies, or that the timer runs.
 
 ### Checked at run time
 
@@ -131,5 +134,7 @@ Checking the sums adds about 1.5 ms to a write, and about 8 ms in a term of 5,00
 - **Locking.** Each pair of eight competing requests runs in several orders, and again with one held up just before its save. Reports race with expiry, and two real servers race on one database.
 - **Failures and retries.** A send, a grant, a cancel, a pickup, a final report and an expiry each meet every single fault that the simulator offers. Several faults at once are only sampled, and Postgres itself is never crashed.
 - **Access.** Every route is tried as another user and another printer, and their replies are compared for anything that depends on someone else's pages. How long a reply takes isn't compared.
-- **Accounts.** No two steps by an admin lock a user out for good, and nor does a promotion that races with another step.
-- **Storage.** A send that's refused, a cancel, a pickup and a report add no row to any table.
+- **Accounts.** No two steps by an admin lock a user out for good, and nor does a promotion that races with another step. A change of password ends every earlier session, and can't get round a code that's given at the same moment.
+- **Admins.** Each step that needs a password is tried with none, with a wrong one and on oneself, and changes nothing. One admin is left after each pair of a demotion, a disabling and a code at once, and after three admins each remove the next.
+- **Open requests.** A user's or a printer's 33rd gets 429 and other callers' don't, whether the 32 are waiting for their bodies or to be saved.
+- **Storage.** A send that's refused, a cancel, a pickup, a report and a change of password add no row to any table.
