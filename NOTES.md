@@ -6,17 +6,19 @@
 3. My held total is always the sum of the holds of my open jobs.
 4. Once my job is finished or cancelled, no printer's report changes it or my quota.
 5. From my first job or grant in a term, my quota for it only ever grows, and only by what the help desk grants.
-6. Only I and the help desk can see my quota or cancel my jobs, and only the printer that I chose can report on one.
+6. Only I and the help desk can see my quota or cancel my jobs, and only the printer that I last chose can report on one.
 7. My pages aren't held for ever by a job that no printer is working on.
-8. My job doesn't expire until its printer has had a full day, and only a pickup or a new page gives it longer.
-9. Once I've cancelled my job, it never goes back to `queued` or `printing`.
+8. My job has 24 hours from its sending to be picked up, wherever it has been, and then expires with a full refund. Only a pickup or a new page gives it longer.
+9. Once I've cancelled my job, it never goes back to `waiting`, `queued` or `printing`.
 10. No user or printer can fill the database by repeating a request.
 11. An admin can let any other user back in.
 12. Whatever admins do, even at the same moment, one enabled admin who knows their password remains.
 13. Nobody adds pages to their own quota by a grant.
+14. Only one printer ever begins my job, whatever happens at the same moment, and it's the one that it was last sent or released to, by me or by my card.
+15. Releasing, moving or recalling my job never changes my quota, its hold or when it expires.
 
 ## Other rules
-- A job counts against the term in which it was sent, even if it's printed after that has ended. Nothing carries over to the next term.
+- A job counts against the term in which it was sent, even if it's released or printed after that has ended. Nothing carries over to the next term.
 - Terms can't overlap. Between them, sending a job gets 409 `no_term`, and so does asking for a quota without naming a term.
 - Each term has one number of pages for students and one for staff. A quota follows its user's kind, up or down, until their first job or grant in the term. A refused job doesn't count.
 - A term's pages can't be edited. It can be deleted and added again only until someone has a job or a grant in it, so a used term's pages are final.
@@ -24,12 +26,20 @@
 - A grant to oneself gets 403 `own_grant`, even from an admin. Any that were made before this rule stay.
 - Pages beyond a job's hold aren't charged. The job costs its whole hold, and ends at the first report that reaches that. Only what that report has beyond the hold is recorded, as `overrun`.
 - Pages that are reported after a job has ended aren't charged, even if it expired while its printer was offline.
-- Cancelling a queued job ends it at once. One that its printer has begun is `cancelling`, and keeps its hold, until its last report.
-- A job waits 24 hours for its pickup, and then as long for each new page.
+- Cancelling a waiting or queued job ends it at once. One that its printer has begun is `cancelling`, and keeps its hold, until its last report.
+- Once it's picked up, a job has 24 hours for each new page.
 - A report that's lower than an earlier one doesn't lower the charge, though a final one still ends the job. A report for a queued job counts as its pickup.
 - An expired job pays for the pages that were reported. If it was `cancelling`, it ends as `cancelled`.
 - Cancelling a job twice is harmless, and shows the job as it is now, even under the same `Idempotency-Key`. Cancelling one that ended in another way gets 409 `ended`.
-- Deleting a printer or disabling a user leaves their open jobs as they are, to end or expire in the usual way.
+- A job that's sent with no printer is `waiting`, and is accepted, refused and held like any other. No printer can see it. Its `printer_id` is null, and stays so if it ends there.
+- Only a job's user can release it, which also moves it if it's queued. The help desk and admins get 403, and other users 404. After those comes 400 for an unknown or deleted printer, whatever the job's state.
+- Releasing a job to the printer at which it's `queued` or `printing` changes nothing. Any other that's `printing` or `cancelling` gets 409 `begun`, and an ended one 409 `ended`.
+- A user has at most one card, which only an admin sets, and no reply shows. It's 1 to 64 characters, and is compared exactly. Another user's gets 409 `card_taken`, even if they're disabled.
+- A tap queues all of the user's waiting jobs, of any term, and none that's queued elsewhere. An unknown card, or a disabled user's, gets 404 `unknown_card`. Text that's too short or long for a card gets 400.
+- A recall makes all of a printer's queued jobs `waiting`, however they were sent. Those that it has begun stay with it, and it can still be sent more.
+- A release, a tap or a recall acts on the jobs as they are now, even if it's repeated under the same `Idempotency-Key`.
+- Deleting a printer recalls its jobs, even one that's sent or released at that moment. Those that it has begun end or expire in the usual way. A job whose printer was deleted before this rule stays `queued`, and its user can move it.
+- Disabling a user leaves their open jobs as they are, to end or expire in the usual way.
 - A password code works once, within a week. Disabling its user ends it. A disabled user has to be enabled before they get a code, so asking for one gets 409 `disabled`.
 - An admin can demote, disable, enable or give a code to any other admin, with the same effects as for any user, but gets 403 for themselves. If two do so to each other at once, at most one succeeds.
 - Each of those, and making someone an admin, needs the caller's `password`, even if it would change nothing. It's 400 if that's missing, and 403 `bad_password` if it's wrong. Other edits need none, but one that's sent is checked. A refused request changes nothing.
