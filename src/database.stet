@@ -180,5 +180,69 @@ pub Migrations is db.Schema {
     db_rules.on_delete("job_is_kept", "print_job", "false").ignorable(),
     db_rules.on_update("grant_is_final", "page_grant", "false").ignorable(),
     db_rules.on_delete("grant_is_kept", "page_grant", "false").ignorable(),
+
+    // An earlier build can't read a waiting job, or change any quota that has one.
+    db.step(
+      "add_waiting",
+      """
+        alter table print_job
+          alter column printer_id drop not null,
+          drop constraint known_state,
+          add constraint known_state check (state in ('waiting', 'queued', 'printing', 'cancelling',
+            'completed', 'stopped', 'cancelled', 'expired')),
+          drop constraint open_jobs_expire,
+          add constraint open_jobs_expire check (
+            (state in ('waiting', 'queued', 'printing', 'cancelling')) = (expires_at is not null)),
+          add constraint waits_without_printer check (
+            state in ('cancelled', 'expired') or (state = 'waiting') = (printer_id is null))
+        """,
+    ).block_rollback(),
+
+    // These rules take over from those that didn't count a waiting job as open, or let one move.
+    db_rules.always(
+      "held_adds_up_2",
+      "quota",
+      """
+        held = (select coalesce(sum(hold), 0) from print_job
+          where user_id = quota.user_id and term_id = quota.term_id
+            and state in ('waiting', 'queued', 'printing', 'cancelling'))
+        """,
+    ),
+    db_rules.always(
+      "used_adds_up_2",
+      "quota",
+      """
+        used = (select coalesce(sum(printed), 0) from print_job
+          where user_id = quota.user_id and term_id = quota.term_id
+            and state not in ('waiting', 'queued', 'printing', 'cancelling'))
+        """,
+    ),
+    db_rules.on_update(
+      "ended_job_is_final_2",
+      "print_job",
+      "old.state in ('waiting', 'queued', 'printing', 'cancelling')",
+    ),
+    db_rules.on_update(
+      "job_keeps_its_pages_2",
+      "print_job",
+      """
+        new.user_id = old.user_id and new.term_id = old.term_id
+          and new.hold = old.hold and new.printed >= old.printed
+        """,
+    ),
+    db_rules.on_update(
+      "job_moves_only_until_begun",
+      "print_job",
+      """
+        case when new.state in ('waiting', 'queued')
+          then old.state in ('waiting', 'queued')
+            and (new.printer_id is not distinct from old.printer_id or new.expires_at = old.expires_at)
+          else new.printer_id is not distinct from old.printer_id end
+        """,
+    ),
+    db_rules.drop("held_adds_up"),
+    db_rules.drop("used_adds_up"),
+    db_rules.drop("ended_job_is_final"),
+    db_rules.drop("job_keeps_its_pages"),
   ]
 }

@@ -69,7 +69,6 @@ test "the database refuses to rewrite a job or a grant, even if the totals are m
       "update quota set held = 70",
     ])
     expect_refused("job_keeps_its_pages", ["update print_job set printed = 4 where id = 2"])
-    expect_refused("job_keeps_its_pages", ["update print_job set printer_id = 2 where id = 2"])
     expect_refused("job_keeps_its_pages", [
       "update print_job set pages = 10, hold = 10 where id = 2",
       "update quota set held = 10",
@@ -80,6 +79,23 @@ test "the database refuses to rewrite a job or a grant, even if the totals are m
       "update quota set granted = 9",
     ])
     expect_refused("grant_is_kept", ["delete from page_grant", "update quota set granted = 0"])
+  })
+}
+
+test "the database refuses to move a job that's begun, or to give one that moves more time" {
+  with_jobs(() => {
+    ann = scenes.log_in("ann")
+    id = scenes.send_to_wait(ann, 10).int_at("id")
+    moves: List<Sql> = [
+      "update print_job set printer_id = 2 where id = 2",
+      "update print_job set state = 'queued' where id = 2",
+      "update print_job set state = 'waiting', printer_id = null where id = 2",
+      "update print_job set state = 'printing', printer_id = 2 where id = {id}",
+      "update print_job set state = 'queued', printer_id = 2, expires_at = now() where id = {id}",
+    ]
+    for move in moves { expect_refused("job_moves_only_until_begun", [move]) }
+    expect_refused("held_adds_up", ["update quota set held = 30"])
+    expect ann.post("/jobs/{id}/cancel", "").status() == 200
   })
 }
 

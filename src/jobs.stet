@@ -24,11 +24,23 @@ pub fn add_routes(edit router: http.Router<Text>) {
   router.change("POST /jobs/:id/cancel", cancel, key: :ignored)
 }
 
-pub data JobView is Json { id: Id<Jobs>, term_id: Int, job: Flat<Job>, refund: Int? }
+pub data JobView is Json {
+  id: Id<Jobs>,
+  term_id: Int,
+  printer_id: Int??,
+  job: Flat<Job>,
+  refund: Int?,
+}
 
 pub fn view(stored: StoredJob) -> JobView {
   StoredJob { id, term_id, job } = stored
-  JobView { id: Id(id), term_id, job: Flat(job), refund: job.refund() }
+  JobView {
+    id: Id(id),
+    term_id,
+    printer_id: some(job.printer_id),
+    job: Flat(job),
+    refund: job.refund(),
+  }
 }
 
 pub fn view_page(page: Page<StoredJob>) -> Page<JobView> {
@@ -36,8 +48,11 @@ pub fn view_page(page: Page<StoredJob>) -> Page<JobView> {
 }
 
 fn send(user: SignedIn<Text>, edit tx: Tx, new: NewJob) -> Created<JobView> {
-  printer = tx.find<Printer>(access.printers(), new.printer_id)
-  _ = error.check_field("printer_id", printer, "isn't a printer")
+  if new.printer_id is some(printer_id) {
+    printer = tx.find<Printer>(access.printers(), printer_id)
+    _ = error.check_field("printer_id", printer, "isn't a printer")
+  }
+
   now = Clock.now()
   term = terms.running_at(edit tx, now)
   id = db_group.next_id(edit tx, "print_job (id)")

@@ -17,7 +17,7 @@ test "sending a job holds its pages at once, and one that doesn't fit holds none
   })
 }
 
-test "a job needs a printer, and at least one page and one copy" {
+test "a job needs at least one page and one copy, and any printer that it names has to exist" {
   with_campus((Campus { ann, printer, .. }) => {
     for (pages, copies) in [(0, 1), (1, 0), (-2, -2), (1 << 32, 1 << 32)] {
       expect scenes.send(ann.client, printer.id, pages, copies).status() == 400
@@ -83,5 +83,28 @@ test "jobs are listed newest first, a page at a time" {
     first = ann.client.get("/jobs?limit=2")
     expect first.int_at("items.0.pages") == 3 and first.int_at("items.size") == 2
     expect ann.client.get("/jobs?after={first.text_at("next")}").int_at("items.0.pages") == 1
+  })
+}
+
+test "a job with no printer waits, holds its pages, and is hidden from printers" {
+  with_campus((Campus { ann, printer, .. }) => {
+    body = each(
+      `{"title": "Essay", "pages": 10, "copies": 2}`,
+      `{"printer_id": null, "title": "Essay", "pages": 10, "copies": 2}`,
+    )
+    sent = ann.client.post("/jobs", body)
+    expect sent.status() == 201 and scenes.place(sent) == "waiting at null"
+    expect sent.int_at("hold") == 20 and not sent.contains("refund")
+    expect scenes.outcome(scenes.send_to_wait(ann.client, 81)) == "409 over_quota"
+    expect used_and_held(ann.client) == (0, 20)
+
+    id = sent.int_at("id")
+    expect scenes.queue_of(printer).is_empty()
+    expect scenes.pick_up(printer, id).status() == 404
+    expect scenes.report(printer, id, 5).status() == 404
+
+    cancelled = ann.client.post("/jobs/{id}/cancel", "")
+    expect scenes.place(cancelled) == "cancelled at null" and cancelled.int_at("refund") == 20
+    expect used_and_held(ann.client) == (0, 0)
   })
 }

@@ -20,9 +20,11 @@ pub type Title = Text where 1 <= it.char_count() <= 200
 
 // ## Jobs
 
-// A job is `cancelling` if its user has cancelled it and its printer has yet to say how far it got.
-// It's `stopped` if its printer gave up partway, as after a jam, and `expired` if it went silent.
+// A job is `waiting` while it has no printer. It's `cancelling` if its user has cancelled it and
+// its printer has yet to say how far it got. It's `stopped` if its printer gave up partway, as
+// after a jam, and `expired` if it wasn't picked up or its printer went silent.
 pub table State | is_open: Bool {
+  waiting       | true
   queued        | true
   printing      | true
   cancelling    | true
@@ -36,16 +38,16 @@ pub State is Json, Row
 
 // The other claims go by this column, so it has one of its own.
 claim every state: State {
-  state.is_open == (state is :queued | :printing | :cancelling)
+  state.is_open == (state is :waiting | :queued | :printing | :cancelling)
 }
 
-pub data NewJob is Json { printer_id: Int, title: Title, pages: Count, copies: Count = 1 }
+pub data NewJob is Json { printer_id: Int?, title: Title, pages: Count, copies: Count = 1 }
 
 // `hold` is what was held for the job when it was sent. It only counts while the job is open.
 // `overrun` is the pages that came out beyond the hold. They aren't in `printed`, and aren't
 // charged.
-pub data Job is Json, Row {
-  printer_id: Int,
+pub data Job is Row {
+  printer_id: Int? = none,
   title: Text,
   pages: Count,
   copies: Count,
@@ -56,6 +58,9 @@ pub data Job is Json, Row {
   sent_at: Moment,
   expires_at: Moment?,
 }
+
+// A reply leaves out any field that's none, so `JobView` has the printer, to show it as null.
+pub Job is Json { skip printer_id }
 
 pub fn Job.refund(self) -> Int? {
   if @state.is_open { none } else { @hold - @printed }
@@ -132,7 +137,7 @@ pub fn Ledger.send(edit self, id: Int, new: NewJob, now: Moment) {
 
   claim if succeeds {
     @jobs.get(id) is some(job)
-      and job.state is :queued
+      and job.state == (if new.printer_id is none { State.waiting } else { :queued })
       and job.printed == 0
       and (job.printer_id, job.pages, job.copies) == (new.printer_id, new.pages, new.copies)
   }
@@ -157,7 +162,7 @@ pub fn Ledger.send(edit self, id: Int, new: NewJob, now: Moment) {
     copies,
     hold,
     printed: 0,
-    state: :queued,
+    state: if printer_id is none { :waiting } else { :queued },
     sent_at: now,
     expires_at: now + patience,
   }
@@ -200,7 +205,7 @@ fn Ledger.close(edit self, id: Int, ending: State) {
 // Cancelling twice is harmless, so a client can retry.
 pub fn Ledger.cancel(edit self, id: Int) {
   claim is_refund_exact(old self, self, id)
-  claim if (old @jobs).get(id) is some(job) and job.state is :queued {
+  claim if (old @jobs).get(id) is some(job) and job.state is :waiting | :queued {
     succeeds and @jobs[id] == Job { ..job, state: :cancelled, expires_at: none }
   }
 
@@ -210,12 +215,12 @@ pub fn Ledger.cancel(edit self, id: Int) {
   }
 
   // Otherwise nothing changes, and it's refused unless the job had been cancelled already.
-  claim if (old @jobs).get(id) is some(job) and job.state is not :queued | :printing {
+  claim if (old @jobs).get(id) is some(job) and job.state is not :waiting | :queued | :printing {
     identical(self, old self) and succeeds == (job.state is :cancelling | :cancelled)
   }
 
   match error.found(@jobs.get(id)).state {
-    :queued => @close(id, :cancelled)
+    :waiting | :queued => @close(id, :cancelled)
     :printing => @jobs[id].state = :cancelling
     :cancelling | :cancelled => {}
     :completed | :stopped | :expired => fail error.conflict("that job has ended", code: "ended")
@@ -316,7 +321,7 @@ pub fn Ledger.expire(edit self, id: Int, now: Moment) {
 
   claim if succeeds and (old @jobs).get(id) is some(was) {
     @jobs[id].state == match was.state {
-      :queued | :printing => :expired
+      :waiting | :queued | :printing => :expired
       :cancelling => :cancelled
       :completed | :stopped | :cancelled | :expired => was.state
     }

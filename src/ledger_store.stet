@@ -9,21 +9,24 @@ import ./access { Term }
 import ./ledger { Job, Ledger, State }
 import ./terms
 
-// A job that a printer has is never queued again, and is only cancelled by way of `cancelling`.
-// One that its user has cancelled is never given back to be printed.
+// A job that a printer has begun never waits or is queued again, and is only cancelled by way of
+// `cancelling`. One that its user has cancelled is never given back to be printed.
 spec fn may_become(was: State, next: State) -> Bool {
   match was {
+    :waiting => next is :waiting | :queued | :cancelled | :expired
     :queued => true
-    :printing => next is not :queued | :cancelled
+    :printing => next is not :waiting | :queued | :cancelled
     :cancelling => next is :cancelling | :cancelled | :completed
     :completed | :stopped | :cancelled | :expired => next == was
   }
 }
 
-// A job is `completed` just if all of its pages came out, and none of a queued one's have.
+// A job is `completed` just if all of its pages came out, and none of a waiting or queued one's
+// have. An open job is `waiting` just if it has no printer.
 spec fn is_state_true(job: Job) -> Bool {
   (job.state is :completed) == (job.printed >= job.hold)
-    and (job.state is not :queued or job.printed == 0)
+    and (job.state is not :waiting | :queued or job.printed == 0)
+    and (not job.state.is_open or (job.state is :waiting) == (job.printer_id is none))
 }
 
 // A job can be picked up once, and has only so many pages, so this can't go on for ever.
@@ -61,12 +64,12 @@ fn keep_rules(
     }
   }
 
-  // A job starts in the queue, and only moves forward.
+  // A job starts out waiting or queued, and once it's begun it only moves forward.
   claim every id: Int {
     if succeeds and book.jobs.get(id) is some(job) {
       match (old book).jobs.get(id) {
         some(was) => may_become(was.state, job.state)
-        none => job.state is :queued and is_state_true(job)
+        none => job.state is :waiting | :queued and is_state_true(job)
       }
     }
   }

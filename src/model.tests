@@ -21,15 +21,15 @@ pub type Slot = Int where 0 <= it <= 3
 // The clock moves five hours at a time, so it never lands on a deadline.
 pub type Shifts = Int where 1 <= it <= 5
 
-// A job's `rightful` caller is its user or its printer, and a `stranger` is the other one.
+// A job's `rightful` caller is its user, and a `stranger` is the other one.
 pub type Caller = rightful | stranger
 
 pub type Action =
-  | sends(User, Printer, Tens, Copies)
+  | sends(User, Printer?, Tens, Copies)
   | cancels(Caller, Slot)
   | desk_cancels(Slot)
-  | picks_up(Caller, Slot)
-  | reports(Caller, Slot, Tens, Bool)
+  | picks_up(Printer, Slot)
+  | reports(Printer, Slot, Tens, Bool)
   | grants(User, Term, Tens)
   | sets_staff(User, Bool)
   | sets_disabled(User, Bool)
@@ -41,7 +41,7 @@ pub type Action =
 
 data ModelJob {
   user: User,
-  printer: Printer,
+  printer: Printer?,
   term: Term,
   hold: Int,
   printed: Int = 0,
@@ -52,7 +52,9 @@ data ModelJob {
 }
 
 fn ModelJob.state(self) -> Text {
-  @ending else if @is_unwanted { "cancelling" } else if @has_begun { "printing" } else { "queued" }
+  if @ending is some(ending) { return ending }
+  if @printer is none { return "waiting" }
+  if @is_unwanted { "cancelling" } else if @has_begun { "printing" } else { "queued" }
 }
 
 fn ModelJob.cancel(edit self) -> Int {
@@ -106,9 +108,10 @@ fn Model.totals(self, user: User, term: Term) -> (Int, Int, Int) {
   (@quotas.get((user, term)) else starting, used, held)
 }
 
-fn Model.printer_refusal(self, caller: Caller, job: ModelJob) -> Int? {
-  is_lab = (job.printer is :lab) == (caller is :rightful)
-  if is_lab and @is_lab_deleted { 401 } else if caller is :stranger { 404 } else { none }
+fn Model.is_deleted(self, printer: Printer?) -> Bool { printer is some(:lab) and @is_lab_deleted }
+
+fn Model.printer_refusal(self, printer: Printer, job: ModelJob) -> Int? {
+  if @is_deleted(printer) { 401 } else if job.printer != some(printer) { 404 } else { none }
 }
 
 // Returns the reply's status, or none if the action makes no request. `latest` is the position of
@@ -118,7 +121,7 @@ pub fn Model.act(edit self, action: Action, latest: Int? = none) -> Int? {
   match action {
     :sends(user, printer, tens, copies) => {
       if @disabled.has(user) { return 401 }
-      if tens == 0 or (printer is :lab and @is_lab_deleted) { return 400 }
+      if tens == 0 or @is_deleted(printer) { return 400 }
       (term, hold) = (@term(), tens * 10 * copies)
       (quota, used, held) = @totals(user, term)
       if used + held + hold > quota { return 409 }
@@ -132,9 +135,9 @@ pub fn Model.act(edit self, action: Action, latest: Int? = none) -> Int? {
       if caller is :stranger { 404 } else { @jobs[last - slot].cancel() }
     }
     :desk_cancels(slot) => if slot <= last { @jobs[last - slot].cancel() } else { none }
-    :picks_up(caller, slot) =>
-      @printer_refusal(caller, try @jobs.get(last - slot)) else @jobs[last - slot].pick_up(@hour)
-    :reports(caller, slot, tens, is_final) => @printer_refusal(caller, try @jobs.get(last - slot))
+    :picks_up(printer, slot) =>
+      @printer_refusal(printer, try @jobs.get(last - slot)) else @jobs[last - slot].pick_up(@hour)
+    :reports(printer, slot, tens, is_final) => @printer_refusal(printer, try @jobs.get(last - slot))
       else @jobs[last - slot].report(@hour, tens * 10, is_final)
     :grants(user, term, tens) => {
       if tens == 0 { return 400 }
@@ -174,7 +177,8 @@ pub fn Model.account(self, user: User) -> List<Text> {
 
   jobs = @jobs.filter(job => job.user == user).map(job => {
     refund = if job.ending is none { "none" } else { "{job.hold - job.printed}" }
-    "{job.term} at {job.printer}: {job.state()}, {job.printed} of {job.hold}, refund {refund}"
+    printer = job.printer.map(it => "{it}") else "no printer"
+    "{job.term} at {printer}: {job.state()}, {job.printed} of {job.hold}, refund {refund}"
   })
 
   quotas + jobs.sorted()
@@ -182,7 +186,7 @@ pub fn Model.account(self, user: User) -> List<Text> {
 
 // ## The real service
 
-data SentJob { id: Int, user: User, printer: Printer }
+data SentJob { id: Int, user: User }
 
 pub data World {
   admin: TestClient,
@@ -210,21 +214,19 @@ pub fn with_world(scene: fn(edit World)) {
 pub fn World.request(self, action: Action) -> Reply? {
   last = @jobs.size - 1
   match action {
-    :sends(user, printer, tens, copies) =>
+    :sends(user, none, tens, copies) =>
+      scenes.send_to_wait(@users[Int(user)].client, tens * 10, copies)
+    :sends(user, some(printer), tens, copies) =>
       scenes.send(@users[Int(user)].client, @printers[Int(printer)].id, tens * 10, copies)
     :cancels(caller, slot) => {
       job = try @jobs.get(last - slot)
       @users[(Int(job.user) + Int(caller)) % 2].client.post("/jobs/{job.id}/cancel", "")
     }
     :desk_cancels(slot) => @admin.post("/jobs/{(try @jobs.get(last - slot)).id}/cancel", "")
-    :picks_up(caller, slot) => {
-      job = try @jobs.get(last - slot)
-      scenes.pick_up(@printers[(Int(job.printer) + Int(caller)) % 2], job.id)
-    }
-    :reports(caller, slot, tens, is_final) => {
-      job = try @jobs.get(last - slot)
-      scenes.report(@printers[(Int(job.printer) + Int(caller)) % 2], job.id, tens * 10, is_final)
-    }
+    :picks_up(printer, slot) =>
+      scenes.pick_up(@printers[Int(printer)], (try @jobs.get(last - slot)).id)
+    :reports(printer, slot, tens, is_final) =>
+      scenes.report(@printers[Int(printer)], (try @jobs.get(last - slot)).id, tens * 10, is_final)
     :grants(user, term, tens) => {
       body = json.object()
         .put("pages", tens * 10)
@@ -256,8 +258,8 @@ fn World.edit_user(self, user: User, body: Str) -> Reply {
 pub fn World.act(edit self, edit model: Model, action: Action) {
   reply = @request(action)
   expect reply.map(sent => sent.status()) == model.act(action)
-  if action is :sends(user, printer, _, _) and reply is some(sent) and sent.status() == 201 {
-    @jobs.push(SentJob { id: sent.int_at("id"), user, printer })
+  if action is :sends(user, _, _, _) and reply is some(sent) and sent.status() == 201 {
+    @jobs.push(SentJob { id: sent.int_at("id"), user })
   }
 
   if action is :sets_disabled(user, false) { @users[Int(user)].client = scenes.log_in(user.name) }
@@ -265,7 +267,7 @@ pub fn World.act(edit self, edit model: Model, action: Action) {
 
 data ShownJob is json.Json {
   term_id: Int,
-  printer_id: Int,
+  printer_id: Int?,
   state: Text,
   printed: Int,
   hold: Int,
@@ -284,9 +286,10 @@ pub fn World.account(self, user: User) -> List<Text> {
   shown = json.try_decode<List<ShownJob>>(@admin.get("{path}/jobs").json_at("items"))
   jobs = (shown else panic("those aren't jobs")).map(job => {
     term = Term.all[@term_ids.find(job.term_id) else panic("that's no term")]
-    printer = Printer.all[
-      @printers.find_where(it => it.id == job.printer_id) else panic("that's no printer")
-    ]
+    printer = job.printer_id.map(id => {
+      "{Printer.all[@printers.find_where(it => it.id == id) else panic("that's no printer")]}"
+    }) else "no printer"
+
     refund = job.refund.map(pages => "{pages}") else "none"
     "{term} at {printer}: {job.state}, {job.printed} of {job.hold}, refund {refund}"
   })
@@ -296,11 +299,12 @@ pub fn World.account(self, user: User) -> List<Text> {
 
 // ## Tests
 
-fn compare(actions: [Action]) {
+fn compare(turns: Int, choose: fn(Int, Model) -> Action) {
   with_world(world => {
     var model = Model {}
     world.act(edit model, :sends(:ann, :library, 2, 2))
-    for action in actions {
+    for turn in 0..turns {
+      action = choose(turn, model)
       world.act(edit model, action)
       for user in User.all { expect world.account(user) == model.account(user) }
     }
@@ -311,23 +315,27 @@ type Actions = List<Action> where it.size <= 12
 
 test "the service agrees with a plain list of jobs" (actions: Actions) {
   set_time_limit(5m)
-  compare(actions)
+  compare(actions.size, (turn, _) => actions[turn])
 }
 
 fn pick<T: Copy>(edit rng: random.Rng, choices: [T]) -> T { choices[rng.below(choices.size)] }
 
 // Most of these are a job's ordinary steps, so that many jobs get far.
-fn likely_action(edit rng: random.Rng) -> Action {
+fn likely_action(edit rng: random.Rng, model: Model) -> Action {
   user = pick(edit rng, User.all)
   caller = if rng.below(8) == 0 { Caller.stranger } else { :rightful }
   slot = pick<Slot>(edit rng, [0, 0, 1, 1, 2, 3])
   tens = pick<Tens>(edit rng, [0, 1, 1, 2, 2, 3, 4, 6])
+  any_printer = pick(edit rng, Printer.all)
+  its_printer = model.jobs.get(model.jobs.size - 1 - slot)?.printer else any_printer
+  printer = if caller is :rightful { its_printer } else { Printer.all[1 - Int(its_printer)] }
   match rng.below(40) {
-    0..=9 => :sends(user, pick(edit rng, Printer.all), tens, pick<Copies>(edit rng, [1, 1, 2]))
+    0..=6 => :sends(user, any_printer, tens, pick<Copies>(edit rng, [1, 1, 2]))
+    7..=9 => :sends(user, none, tens, 1)
     10..=13 => :cancels(caller, slot)
     14 => :desk_cancels(slot)
-    15..=19 => :picks_up(caller, slot)
-    20..=27 => :reports(caller, slot, tens, rng.below(3) == 0)
+    15..=19 => :picks_up(printer, slot)
+    20..=27 => :reports(printer, slot, tens, rng.below(3) == 0)
     28..=30 => :grants(user, pick(edit rng, Term.all), tens)
     31 => :sets_staff(user, rng.below(3) > 0)
     32 | 33 => :sets_disabled(user, rng.below(3) == 0)
@@ -339,7 +347,7 @@ fn likely_action(edit rng: random.Rng) -> Action {
 test "it agrees over several busy days" (seed: u64) {
   set_time_limit(5m)
   var rng = random.new(seed)
-  compare(List.filled_by(50, _ => likely_action(edit rng)))
+  compare(50, (_, model) => likely_action(edit rng, model))
 }
 
 // From now on, each user and printer sends this idempotency key.
@@ -360,7 +368,7 @@ test "only a job that's accepted lets a user or a printer store more" (seed: u64
   with_world(world => {
     var model = Model {}
     for turn in 0..30 {
-      action = likely_action(edit rng)
+      action = likely_action(edit rng, model)
       (rows, jobs) = (stored_rows(), world.jobs.size)
       world.use_key("key {turn}")
       world.act(edit model, action)

@@ -13,7 +13,7 @@ with Keys, KeyChecks = scenes.database_password()
 // pages left.
 const set_up: List<Action> = [
   :sends(:ann, :library, 5, 1),
-  :reports(:rightful, 0, 1, false),
+  :reports(:library, 0, 1, false),
   :sends(:ann, :lab, 3, 1),
 ]
 
@@ -22,9 +22,9 @@ const rivals: List<Action> = [
   :sends(:ann, :lab, 4, 1),      // It only fits after a refund or a grant.
   :cancels(:rightful, 0),
   :desk_cancels(1),
-  :picks_up(:rightful, 0),
-  :reports(:rightful, 1, 3, false),
-  :reports(:rightful, 1, 2, true),
+  :picks_up(:lab, 0),
+  :reports(:library, 1, 3, false),
+  :reports(:library, 1, 2, true),
   :grants(:ann, :spring, 2),
 ]
 

@@ -156,6 +156,21 @@ pub fn send(client: TestClient, printer_id: Int, pages: Int, copies: Int = 1) ->
   )
 }
 
+pub fn send_to_wait(client: TestClient, pages: Int, copies: Int = 1) -> Reply {
+  body = json.object().put("title", "Essay").put("pages", pages).put("copies", copies).finish()
+  client.post("/jobs", body)
+}
+
+// Such as "queued at 1", or "waiting at null".
+pub fn place(job: Reply) -> Text { "{job.text_at("state")} at {job.json_at("printer_id")}" }
+
+// The size of each job in a list.
+pub fn holds(page: Reply) -> List<Int> {
+  List.filled_by(page.int_at("items.size"), at => page.int_at("items.{at}.hold"))
+}
+
+pub fn queue_of(printer: Device) -> List<Int> { holds(printer.client.get("/printer/jobs")) }
+
 pub fn used_and_held(client: TestClient) -> (Int, Int) {
   quota = client.get("/quota")
   (quota.int_at("used"), quota.int_at("held"))

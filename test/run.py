@@ -166,6 +166,8 @@ def refuse_bad_rows():
     assert "check constraint" in psql("update print_job set printed = hold + 1").stderr
     assert "known_state" in psql("update print_job set state = 'paused'").stderr
     assert "open_jobs_expire" in psql("update print_job set state = 'queued'").stderr
+    assert "waits_without_printer" in psql("update print_job set state = 'waiting' where state = 'queued'").stderr
+    assert "waits_without_printer" in psql("update print_job set printer_id = null where state = 'queued'").stderr
 
 
 def fill_a_term():
