@@ -16,6 +16,9 @@ limits src/main.stet
   only src/printing may use src/ledger.Ledger.pick_up, src/ledger.Ledger.report
   only src/expiry may use src/ledger.Ledger.expire
 
+  // Only a job's user chooses its printer.
+  only src/jobs may use src/ledger.Ledger.release
+
   // Each opt-out is kept to the module that needs it.
   only src/access may use http.any_owner, http.owner_for, owned.Whole.shared, members_sql.member_names
   only src/access may use api_keys_sql.by_api_key, db.unchecked

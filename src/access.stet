@@ -210,7 +210,8 @@ pub fn jobs_at(printer: SignedInPrinter) -> sql.Rows<Jobs> {
   Jobs.whole().shared().where("printer_id = {printer.id}").read_only()
 }
 
-// Whose job this is, if it was sent to this printer. Any other printer gets 404.
+// Whose job this is, if it's at this printer. Any other printer gets 404. The job may move before
+// it's locked, so the ledger looks again.
 pub fn job_owner_at(edit tx: Tx, printer: SignedInPrinter, id: Int) -> auth.Owner {
   http.any_owner(
     error.found(tx.one<Text>("select user_id from {jobs_at(printer)} where id = {id}"))

@@ -20,8 +20,10 @@ pub fn add_routes(edit router: http.Router<Text>) {
   router.query("GET /users/:id/jobs", list_users_jobs)
   router.query("GET /jobs/:id", show_job)
 
-  // This succeeds however often it's repeated, so keeping each key would let a user fill the disk.
+  // These succeed however often they're repeated, so keeping each key would let a user fill the
+  // disk.
   router.change("POST /jobs/:id/cancel", cancel, key: :ignored)
+  router.change("POST /jobs/:id/release", release, key: :ignored)
 }
 
 pub data JobView is Json {
@@ -47,12 +49,12 @@ pub fn view_page(page: Page<StoredJob>) -> Page<JobView> {
   Page { items: page.items.map(view), next: page.next }
 }
 
-fn send(user: SignedIn<Text>, edit tx: Tx, new: NewJob) -> Created<JobView> {
-  if new.printer_id is some(printer_id) {
-    printer = tx.find<Printer>(access.printers(), printer_id)
-    _ = error.check_field("printer_id", printer, "isn't a printer")
-  }
+fn check_printer(edit tx: Tx, id: Int) {
+  _ = error.check_field("printer_id", tx.find<Printer>(access.printers(), id), "isn't a printer")
+}
 
+fn send(user: SignedIn<Text>, edit tx: Tx, new: NewJob) -> Created<JobView> {
+  if new.printer_id is some(printer_id) { check_printer(edit tx, printer_id) }
   now = Clock.now()
   term = terms.running_at(edit tx, now)
   id = db_group.next_id(edit tx, "print_job (id)")
@@ -84,4 +86,21 @@ fn show_job(user: MaybeStaff<Text>, edit tx: Tx, id: Int) -> JobView {
 fn cancel(user: MaybeStaff<Text>, edit tx: Tx, id: Int) -> JobView {
   owner = access.job_owner(edit tx, user, id)
   view(ledger_store.update_job(edit tx, owner, id, Clock.now(), (book, _) => book.cancel(id)))
+}
+
+data Destination is Json { printer_id: Int }
+
+fn release(user: MaybeStaff<Text>, edit tx: Tx, id: Int, to: Destination) -> JobView {
+  // Whoever chooses the printer can read the pages, so nobody does that for someone else.
+  claim before ledger_store.update_job(_, owner, _, _, _) { owner.id == user.caller.id }
+
+  owner = access.job_owner(edit tx, user, id)
+  _ = error.found(tx.find<StoredJob>(access.jobs(owner), id))
+  if owner.id != user.caller.id { fail error.forbidden("only its user can release a job") }
+
+  check_printer(edit tx, to.printer_id)
+  now = Clock.now()
+  view(
+    ledger_store.update_job(edit tx, owner, id, now, (book, _) => book.release(id, to.printer_id))
+  )
 }

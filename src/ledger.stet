@@ -66,6 +66,10 @@ pub fn Job.refund(self) -> Int? {
   if @state.is_open { none } else { @hold - @printed }
 }
 
+fn Job.is_at(self, printer_id: Int) -> Bool {
+  @state is not :waiting and @printer_id == some(printer_id)
+}
+
 fn Job.begin(edit self, now: Moment) {
   @state = :printing
   @expires_at = now + patience
@@ -227,20 +231,52 @@ pub fn Ledger.cancel(edit self, id: Int) {
   }
 }
 
+// Queues a job at this printer, wherever it was. Releasing twice is harmless, so a client can
+// retry.
+pub fn Ledger.release(edit self, id: Int, printer_id: Int) {
+  claim is_refund_exact(old self, self, id) and @quota == old @quota
+  claim succeeds
+    == ((old @jobs).get(id) is some(job)
+      and (job.state is :waiting | :queued
+        or (job.state is :printing and job.printer_id == some(printer_id))))
+  claim match (old @jobs).get(id) {
+    some(was) if was.state is :waiting | :queued => @jobs[id]
+      == Job { ..was, state: :queued, printer_id }
+    else => identical(self, old self)
+  }
+
+  edit job = @jobs.get(id) else fail error.not_found()
+  match job.state {
+    :waiting | :queued => {
+      job.state = :queued
+      job.printer_id = printer_id
+    }
+    :printing if job.is_at(printer_id) => {}
+    :printing | :cancelling => fail error.conflict("a printer has begun that job", code: "begun")
+    :completed | :stopped | :cancelled | :expired =>
+      fail error.conflict("that job has ended", code: "ended")
+  }
+}
+
 // A printer may print a job only if this succeeds.
-pub fn Ledger.pick_up(edit self, id: Int, now: Moment) {
+pub fn Ledger.pick_up(edit self, id: Int, printer_id: Int, now: Moment) {
   claim is_refund_exact(old self, self, id)
-  claim succeeds == ((old @jobs).get(id) is some(job) and job.state is :queued | :printing)
+  claim succeeds
+    == ((old @jobs).get(id) is some(job)
+      and job.state is :queued | :printing
+      and job.printer_id == some(printer_id))
   claim if succeeds {
     @jobs[id].state is :printing and @jobs[id].printed == (old @jobs)[id].printed
   }
 
   // The first pickup gives the printer a day, and a repeat gives it nothing.
-  claim if (old @jobs).get(id) is some(was) {
+  claim if fails { identical(self, old self) }
+  claim if succeeds and (old @jobs).get(id) is some(was) {
     @jobs[id].expires_at == if was.state is :queued { some(now + 24h) } else { was.expires_at }
   }
 
   edit job = @jobs.get(id) else fail error.not_found()
+  if not job.is_at(printer_id) { fail error.not_found() }
   match job.state {
     :queued => job.begin(now)
     :printing => {}
@@ -262,37 +298,42 @@ spec fn state_after_report(was: Job, report: Report) -> State {
   }
 }
 
-pub fn Ledger.report(edit self, id: Int, report: Report, now: Moment) {
+pub fn Ledger.report(edit self, id: Int, printer_id: Int, report: Report, now: Moment) {
   claim is_refund_exact(old self, self, id)
-  claim succeeds == (old @jobs).has(id)
+  claim succeeds
+    == ((old @jobs).get(id) is some(job)
+      and job.state is not :waiting
+      and job.printer_id == some(printer_id))
+  claim if fails { identical(self, old self) }
   claim if (old self).is_sound() { @is_sound() }
 
   // A report for a job that has ended changes nothing at all.
   claim if (old @jobs).get(id) is some(was) and not was.state.is_open { identical(self, old self) }
 
   // Nobody pays for a page that wasn't reported, and each reported page of the hold is counted.
-  claim if (old @jobs).get(id) is some(was) and was.state.is_open {
+  claim if succeeds and (old @jobs).get(id) is some(was) and was.state.is_open {
     @jobs[id].printed <= max(was.printed, report.printed)
       and @jobs[id].printed >= min(report.printed, was.hold)
   }
 
   // The job ends just when its printer is done, or its hold is used up.
-  claim if (old @jobs).get(id) is some(was) and was.state.is_open {
+  claim if succeeds and (old @jobs).get(id) is some(was) and was.state.is_open {
     @jobs[id].state.is_open == (not report.is_final and @jobs[id].printed < was.hold)
   }
 
   // The state that it's left in.
-  claim if (old @jobs).get(id) is some(was) and was.state.is_open {
+  claim if succeeds and (old @jobs).get(id) is some(was) and was.state.is_open {
     @jobs[id].state == state_after_report(was, report)
   }
 
   // Pages beyond the hold are recorded.
-  claim if (old @jobs).get(id) is some(was) and was.state.is_open {
+  claim if succeeds and (old @jobs).get(id) is some(was) and was.state.is_open {
     @jobs[id].overrun
       == if report.printed > was.hold { report.printed - was.hold } else { was.overrun }
   }
 
   edit job = @jobs.get(id) else fail error.not_found()
+  if not job.is_at(printer_id) { fail error.not_found() }
   if not job.state.is_open { return }
   if job.state is :queued { job.begin(now) }
 

@@ -32,15 +32,20 @@ test "a term has room for only so many jobs" {
 test "a count that's lower than an earlier one doesn't lower the charge" {
   var ledger = with_quota(100)
   ledger.send(1, essay(20), noon)
-  ledger.report(1, Report { printed: 9 }, noon)
-  ledger.report(1, Report { printed: 4, is_final: each(false, true) }, noon)
+  ledger.report(1, printer_id: 1, report: Report { printed: 9 }, now: noon)
+  ledger.report(
+    1,
+    printer_id: 1,
+    report: Report { printed: 4, is_final: each(false, true) },
+    now: noon,
+  )
   expect ledger.jobs[1].printed == 9 and ledger.is_sound()
 }
 
 test "pages beyond the hold are recorded, and not charged" {
   var ledger = with_quota(20)
   ledger.send(1, essay(20), noon)
-  ledger.report(1, Report { printed: 23 }, noon)
+  ledger.report(1, printer_id: 1, report: Report { printed: 23 }, now: noon)
   expect ledger.jobs[1].overrun == 3 and ledger.jobs[1].refund() == some(0)
   expect ledger.quota == Quota { allowance: 20, used: 20, held: 0 }
 }
@@ -48,7 +53,7 @@ test "pages beyond the hold are recorded, and not charged" {
 test "a job expires at its time, and not a moment before" {
   var ledger = with_quota(100)
   ledger.send(1, essay(20), noon)
-  ledger.report(1, Report { printed: 3 }, noon + 5h)
+  ledger.report(1, printer_id: 1, report: Report { printed: 3 }, now: noon + 5h)
   expect ledger.expire(1, noon + 29h - 1us) fails error.Error { status: 500, .. }
   ledger.expire(1, noon + 29h)
   expect ledger.jobs[1].state == :expired and ledger.jobs[1].refund() == some(17)
@@ -60,4 +65,18 @@ test "grants stop at the largest quota" {
   ledger.grant(1, grant)
   expect ledger.grant(2, grant) fails error.Error { code: "quota_too_large", .. }
   expect ledger.quota.available() == max_pages and ledger.is_sound()
+}
+
+test "a job that has moved is unknown to its old printer" {
+  var ledger = with_quota(100)
+  ledger.send(1, essay(20), noon)
+  ledger.release(1, printer_id: 2)
+  expect ledger.pick_up(1, printer_id: 1, now: noon) fails error.Error { status: 404, .. }
+  expect ledger.report(
+    1,
+    printer_id: 1,
+    report: Report { printed: 5 },
+    now: noon,
+  ) fails error.Error { status: 404, .. }
+  expect ledger.jobs[1].state == :queued and ledger.jobs[1].printed == 0
 }

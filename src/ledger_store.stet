@@ -31,7 +31,7 @@ spec fn is_state_true(job: Job) -> Bool {
 
 // A job can be picked up once, and has only so many pages, so this can't go on for ever.
 spec fn has_advanced(was: Job, job: Job) -> Bool {
-  (was.state is :queued and job.state is not :queued) or job.printed > was.printed
+  (was.state is :queued and job.state is not :waiting | :queued) or job.printed > was.printed
 }
 
 // A change that needs the time has to use the one that it's given, since the claims go by that.
@@ -43,10 +43,23 @@ fn keep_rules(
   // The totals agree with the jobs, and stay within the quota.
   claim if succeeds and (old book).is_sound() { book.is_sound() }
 
-  // A job is never lost, and keeps its hold and its printer.
+  // A job is never lost, and keeps its hold.
   claim every id: Int {
     if succeeds and (old book).jobs.get(id) is some(was) {
-      book.jobs.get(id) is some(job) and job.hold == was.hold and job.printer_id == was.printer_id
+      book.jobs.get(id) is some(job) and job.hold == was.hold
+    }
+  }
+
+  // A job only changes printer before it's begun, and that changes neither its time nor the quota.
+  claim every id: Int {
+    if succeeds
+        and (old book).jobs.get(id) is some(was)
+        and book.jobs.get(id) is some(job)
+        and job.printer_id != was.printer_id {
+      was.state is :waiting | :queued
+        and job.state is :waiting | :queued
+        and job.expires_at == was.expires_at
+        and book.quota == (old book).quota
     }
   }
 

@@ -103,6 +103,7 @@ fn set_up_user(name: Str) -> Customer {
   printer = scenes.add_printer(admin, "Printer {name.size}")
   body = json.object().put("printer_id", printer.id).put("title", name).put("pages", 9).finish()
   ids = [1, 2, 3].map(_ => user.client.post("/jobs", body).int_at("id"))
+  _ = scenes.release(user.client, ids[1], printer.id)
   _ = pick_up(printer, ids[0])
   _ = report(printer, ids[0], 2)
   _ = admin.delete("/terms/{scenes.add_term(admin, "2028-01-10", "2028-04-01").int_at("id")}")
@@ -140,6 +141,7 @@ test "each route keeps users apart" {
     :shared("/printers/*"),
     :shared_input("POST /password", "code"),
     :shared_input("POST /jobs", "printer_id"),
+    :shared_input("POST /jobs/:id/release", "printer_id"),
     :shared_input("GET /quota", "term_id"),  // Terms are everyone's, and the quota is the caller's.
   ])
 }

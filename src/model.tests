@@ -28,6 +28,7 @@ pub type Action =
   | sends(User, Printer?, Tens, Copies)
   | cancels(Caller, Slot)
   | desk_cancels(Slot)
+  | releases(Caller, Slot, Printer)
   | picks_up(Printer, Slot)
   | reports(Printer, Slot, Tens, Bool)
   | grants(User, Term, Tens)
@@ -64,6 +65,15 @@ fn ModelJob.cancel(edit self) -> Int {
 
   @is_unwanted = true
   if not @has_begun { @ending = "cancelled" }
+  200
+}
+
+fn ModelJob.release(edit self, printer: Printer) -> Int {
+  if @ending is not none or @is_unwanted or (@has_begun and @printer != some(printer)) {
+    return 409
+  }
+
+  @printer = printer
   200
 }
 
@@ -110,6 +120,12 @@ fn Model.totals(self, user: User, term: Term) -> (Int, Int, Int) {
 
 fn Model.is_deleted(self, printer: Printer?) -> Bool { printer is some(:lab) and @is_lab_deleted }
 
+fn Model.user_refusal(self, caller: Caller, job: ModelJob) -> Int? {
+  is_bo = (job.user is :bo) == (caller is :rightful)
+  if @disabled.has(if is_bo { User.bo } else { :ann }) { return 401 }
+  if caller is :stranger { 404 } else { none }
+}
+
 fn Model.printer_refusal(self, printer: Printer, job: ModelJob) -> Int? {
   if @is_deleted(printer) { 401 } else if job.printer != some(printer) { 404 } else { none }
 }
@@ -129,11 +145,10 @@ pub fn Model.act(edit self, action: Action, latest: Int? = none) -> Int? {
       @jobs.push(ModelJob { user, printer, term, hold, active_at: @hour })
       201
     }
-    :cancels(caller, slot) => {
-      is_bo = ((try @jobs.get(last - slot)).user is :bo) == (caller is :rightful)
-      if @disabled.has(if is_bo { User.bo } else { :ann }) { return 401 }
-      if caller is :stranger { 404 } else { @jobs[last - slot].cancel() }
-    }
+    :cancels(caller, slot) =>
+      @user_refusal(caller, try @jobs.get(last - slot)) else @jobs[last - slot].cancel()
+    :releases(caller, slot, printer) => @user_refusal(caller, try @jobs.get(last - slot))
+      else if @is_deleted(printer) { 400 } else { @jobs[last - slot].release(printer) }
     :desk_cancels(slot) => if slot <= last { @jobs[last - slot].cancel() } else { none }
     :picks_up(printer, slot) =>
       @printer_refusal(printer, try @jobs.get(last - slot)) else @jobs[last - slot].pick_up(@hour)
@@ -221,6 +236,11 @@ pub fn World.request(self, action: Action) -> Reply? {
     :cancels(caller, slot) => {
       job = try @jobs.get(last - slot)
       @users[(Int(job.user) + Int(caller)) % 2].client.post("/jobs/{job.id}/cancel", "")
+    }
+    :releases(caller, slot, printer) => {
+      job = try @jobs.get(last - slot)
+      client = @users[(Int(job.user) + Int(caller)) % 2].client
+      scenes.release(client, job.id, @printers[Int(printer)].id)
     }
     :desk_cancels(slot) => @admin.post("/jobs/{(try @jobs.get(last - slot)).id}/cancel", "")
     :picks_up(printer, slot) =>
@@ -329,7 +349,7 @@ fn likely_action(edit rng: random.Rng, model: Model) -> Action {
   any_printer = pick(edit rng, Printer.all)
   its_printer = model.jobs.get(model.jobs.size - 1 - slot)?.printer else any_printer
   printer = if caller is :rightful { its_printer } else { Printer.all[1 - Int(its_printer)] }
-  match rng.below(40) {
+  match rng.below(45) {
     0..=6 => :sends(user, any_printer, tens, pick<Copies>(edit rng, [1, 1, 2]))
     7..=9 => :sends(user, none, tens, 1)
     10..=13 => :cancels(caller, slot)
@@ -340,6 +360,7 @@ fn likely_action(edit rng: random.Rng, model: Model) -> Action {
     31 => :sets_staff(user, rng.below(3) > 0)
     32 | 33 => :sets_disabled(user, rng.below(3) == 0)
     34 => if rng.below(2) == 0 { :deletes_lab } else { :restarts }
+    35..=39 => :releases(caller, slot, any_printer)
     else => :waits(pick<Shifts>(edit rng, [1, 1, 2, 3, 4]))
   }
 }

@@ -144,6 +144,29 @@ pub fn with_campus(settings: [Str] = [], scene: fn(Campus)) {
   })
 }
 
+pub data Site {
+  root: TestClient,
+  dee: TestClient,
+  ann: Person,
+  bo: Person,
+  one: Device,
+  two: Device,
+}
+
+// A campus with Dee on the help desk, Bo as a second student, and printers 1 and 2.
+pub fn with_site(scene: fn(Site)) {
+  with_campus((Campus { admin, ann, printer, .. }) => {
+    scene(Site {
+      dee: enrol_at_help_desk(admin, "dee").client,
+      bo: enrol(admin, "bo"),
+      two: add_printer(admin, "Lab"),
+      one: printer,
+      root: admin,
+      ann,
+    })
+  })
+}
+
 pub fn send(client: TestClient, printer_id: Int, pages: Int, copies: Int = 1) -> Reply {
   client.post(
     "/jobs",
@@ -159,6 +182,10 @@ pub fn send(client: TestClient, printer_id: Int, pages: Int, copies: Int = 1) ->
 pub fn send_to_wait(client: TestClient, pages: Int, copies: Int = 1) -> Reply {
   body = json.object().put("title", "Essay").put("pages", pages).put("copies", copies).finish()
   client.post("/jobs", body)
+}
+
+pub fn release(client: TestClient, id: Int, printer_id: Int) -> Reply {
+  client.post("/jobs/{id}/release", json.object().put("printer_id", printer_id).finish())
 }
 
 // Such as "queued at 1", or "waiting at null".
