@@ -218,6 +218,35 @@ pub fn job_owner_at(edit tx: Tx, printer: SignedInPrinter, id: Int) -> auth.Owne
   )
 }
 
+// Some of one user's jobs for one term, whose rows this transaction has locked.
+pub check LockedJobs {
+  pub readonly user: auth.Owner,
+  pub readonly term_id: Int,
+  pub readonly ids: List<Int>,
+}
+
+data JobIds is sql.Row { user_id: Text, term_id: Int, ids: List<Int> }
+
+// They're locked in the order of their ids, so that two callers can't deadlock. One that stops
+// being among `rows` during the wait is left out.
+fn lock_jobs(edit tx: Tx, rows: sql.Writable<Jobs, sql.Everyone>) -> List<LockedJobs> {
+  found = tx.all<JobIds>("""
+    select user_id, term_id, array_agg(id) as ids
+    from (select id, user_id, term_id from {rows} order by id for no key update) locked
+    group by user_id, term_id
+    """)
+  found.map(row => LockedJobs {
+    user: http.any_owner(row.user_id),
+    term_id: row.term_id,
+    ids: row.ids,
+  })
+}
+
+// These are anyone's, so package.stet lets only a recall have them.
+pub fn lock_queued_jobs(edit tx: Tx, printer_id: Int) -> List<LockedJobs> {
+  lock_jobs(edit tx, Jobs.whole().shared().where("printer_id = {printer_id} and state = 'queued'"))
+}
+
 pub fn job_expiries() -> jobs_sql.Times<Jobs, auth.MemberMarker> {
   jobs_sql.times(Jobs.whole(), "expires_at", key: "id")
 }

@@ -9,9 +9,10 @@ import server/http { Created, MaybeStaff, SignedIn, Staff }
 import server/owned
 import server/row_ids { Id }
 import server/verbs { Verbs }
-import ./access { Jobs, Printer }
+import ./access { Jobs }
 import ./ledger { Job, NewJob }
 import ./ledger_store { StoredJob }
+import ./queues
 import ./terms
 
 pub fn add_routes(edit router: http.Router<Text>) {
@@ -49,12 +50,8 @@ pub fn view_page(page: Page<StoredJob>) -> Page<JobView> {
   Page { items: page.items.map(view), next: page.next }
 }
 
-fn check_printer(edit tx: Tx, id: Int) {
-  _ = error.check_field("printer_id", tx.find<Printer>(access.printers(), id), "isn't a printer")
-}
-
 fn send(user: SignedIn<Text>, edit tx: Tx, new: NewJob) -> Created<JobView> {
-  if new.printer_id is some(printer_id) { check_printer(edit tx, printer_id) }
+  if new.printer_id is some(printer_id) { queues.join(edit tx, printer_id) }
   now = Clock.now()
   term = terms.running_at(edit tx, now)
   id = db_group.next_id(edit tx, "print_job (id)")
@@ -98,7 +95,7 @@ fn release(user: MaybeStaff<Text>, edit tx: Tx, id: Int, to: Destination) -> Job
   _ = error.found(tx.find<StoredJob>(access.jobs(owner), id))
   if owner.id != user.caller.id { fail error.forbidden("only its user can release a job") }
 
-  check_printer(edit tx, to.printer_id)
+  queues.join(edit tx, to.printer_id)
   now = Clock.now()
   view(
     ledger_store.update_job(edit tx, owner, id, now, (book, _) => book.release(id, to.printer_id))

@@ -258,6 +258,22 @@ pub fn Ledger.release(edit self, id: Int, printer_id: Int) {
   }
 }
 
+// Takes a queued job away from its printer. One that the printer has begun stays.
+pub fn Ledger.recall(edit self, id: Int) {
+  claim is_refund_exact(old self, self, id) and @quota == old @quota
+  claim succeeds == ((old @jobs).get(id) is some(job) and job.state is :queued)
+  claim if succeeds {
+    @jobs[id] == Job { ..(old @jobs)[id], state: :waiting, printer_id: none }
+  }
+
+  claim if fails { identical(self, old self) }
+
+  edit job = @jobs.get(id) else fail error.not_found()
+  if job.state is not :queued { fail error.other("job {id} isn't queued") }
+  job.state = :waiting
+  job.printer_id = none
+}
+
 // A printer may print a job only if this succeeds.
 pub fn Ledger.pick_up(edit self, id: Int, printer_id: Int, now: Moment) {
   claim is_refund_exact(old self, self, id)

@@ -5,7 +5,7 @@ import sql { Row }
 import server/auth
 import server/db { Tx }
 import server/db_group
-import ./access { Term }
+import ./access { LockedJobs, Term }
 import ./ledger { Job, Ledger, State }
 import ./terms
 
@@ -129,6 +129,13 @@ fn keep_rules(
   change(edit book, now)
 }
 
+fn key_of(user: auth.Owner, term_id: Int) -> db_group.Key {
+  db_group.owned_tables(access.writable_quotas(user))
+    .with_table(access.writable_jobs(user))
+    .with_table(access.writable_grants(user))
+    .key(["{term_id}"])
+}
+
 fn update(
   edit tx: Tx,
   user: auth.Owner,
@@ -136,13 +143,9 @@ fn update(
   now: Moment,
   change: pure fn(edit Ledger, Moment) fails error.Error,
 ) -> Ledger {
-  key = db_group.owned_tables(access.writable_quotas(user))
-    .with_table(access.writable_jobs(user))
-    .with_table(access.writable_grants(user))
-    .key(["{term_id}"])
   (_, saved) = db_group.update(
     edit tx,
-    key,
+    key_of(user, term_id),
     Ledger.empty(),
     Ledger.tables,
     Ledger.is_sound,
@@ -181,4 +184,26 @@ pub fn update_job(
   // deadlock.
   term_id = error.found(tx.find_for_update<StoredJob>(access.writable_jobs(user), id)).term_id
   StoredJob { id, term_id, job: update(edit tx, user, term_id, now, change).jobs[id] }
+}
+
+// Makes a change to each of these jobs, whichever ledgers they're in, and returns their number.
+pub fn update_jobs(
+  edit tx: Tx,
+  locked: [LockedJobs],
+  now: Moment,
+  change: pure fn(edit Ledger, Int) fails error.Error,
+) -> Int {
+  items = locked.map(jobs => (key_of(jobs.user, jobs.term_id), jobs.ids))
+  _ = db_group.update_each(
+    edit tx,
+    items,
+    Ledger.empty(),
+    (book, groups, (key, _)) => groups.add(key, edit book, Ledger.tables, Ledger.is_sound),
+    (book, (_, ids)) => {
+      for id in ids {
+        keep_rules(edit book, now, (same, _) => change(edit same, id))
+      }
+    },
+  )
+  locked.sum(jobs => jobs.ids.size)
 }

@@ -17,6 +17,7 @@ import ./grants
 import ./jobs
 import ./printers
 import ./printing
+import ./queues
 import ./quotas
 import ./terms
 import ./users
@@ -31,6 +32,7 @@ fn add_routes(edit router: http.Router<Text>) {
   quotas.add_routes(edit router)
   jobs.add_routes(edit router)
   printing.add_routes(edit router)
+  queues.add_routes(edit router)
   router.background(expiry.run)
   grants.add_routes(edit router)
   router.health("/healthz", () => true)

@@ -34,6 +34,8 @@ pub type Action =
   | grants(User, Term, Tens)
   | sets_staff(User, Bool)
   | sets_disabled(User, Bool)
+  | desk_recalls(Printer)
+  | recalls(Printer)
   | deletes_lab
   | waits(Shifts)
   | restarts
@@ -130,9 +132,15 @@ fn Model.printer_refusal(self, printer: Printer, job: ModelJob) -> Int? {
   if @is_deleted(printer) { 401 } else if job.printer != some(printer) { 404 } else { none }
 }
 
+fn Model.recall(edit self, printer: Printer) {
+  for edit job in @jobs {
+    if job.printer == some(printer) and job.state() == "queued" { job.printer = none }
+  }
+}
+
 // Returns the reply's status, or none if the action makes no request. `latest` is the position of
 // the job in slot 0, if others have been sent since the caller looked.
-pub fn Model.act(edit self, action: Action, latest: Int? = none) -> Int? {
+fn Model.status(edit self, action: Action, latest: Int?) -> Int? {
   last = latest else (@jobs.size - 1)
   match action {
     :sends(user, printer, tens, copies) => {
@@ -168,7 +176,18 @@ pub fn Model.act(edit self, action: Action, latest: Int? = none) -> Int? {
       if is_disabled { @disabled.add(user) } else { _ = @disabled.swap_remove(user) }
       204
     }
-    :deletes_lab => if replace(edit @is_lab_deleted, true) { 404 } else { 204 }
+    :desk_recalls(printer) | :recalls(printer) => {
+      if @is_deleted(printer) {
+        return if action is :recalls(_) { 401 } else { 404 }
+      }
+
+      @recall(printer)
+      200
+    }
+    :deletes_lab => {
+      @recall(:lab)
+      if replace(edit @is_lab_deleted, true) { 404 } else { 204 }
+    }
     :waits(shifts) => {
       @hour += shifts * 5
       for edit job in @jobs {
@@ -181,6 +200,25 @@ pub fn Model.act(edit self, action: Action, latest: Int? = none) -> Int? {
     }
     :restarts => none
   }
+}
+
+// A reply's status, and how many jobs it says have moved, if it's one that counts them.
+pub data Answer { status: Int, moved: Int? }
+
+fn Action.counted_as(self) -> Text? {
+  if self is :desk_recalls(_) | :recalls(_) { "recalled" } else { none }
+}
+
+pub fn Model.act(edit self, action: Action, latest: Int? = none) -> Answer? {
+  before = @jobs.count(job => job.printer is none)
+  status = try @status(action, latest)
+  if status != 200 or action.counted_as() is none { return Answer { status, moved: none } }
+  Answer { status, moved: (@jobs.count(job => job.printer is none) - before).abs() }
+}
+
+pub fn answer_in(reply: Reply, action: Action) -> Answer {
+  field = if reply.status() == 200 { action.counted_as() } else { none }
+  Answer { status: reply.status(), moved: field.map(name => reply.int_at(name)) }
 }
 
 // What the help desk should see of this user, in the form of `World.account`.
@@ -258,6 +296,8 @@ pub fn World.request(self, action: Action) -> Reply? {
       @edit_user(user, if is_staff { `{"kind": "staff"}` } else { `{"kind": "student"}` })
     :sets_disabled(user, is_disabled) =>
       @edit_user(user, json.object().put("disabled", is_disabled).finish())
+    :desk_recalls(printer) => scenes.recall(@admin, @printers[Int(printer)].id)
+    :recalls(printer) => @printers[Int(printer)].client.post("/printer/recall", "")
     :deletes_lab => @admin.delete("/printers/{@printers[Int(Printer.lab)].id}")
     :waits(shifts) => {
       scenes.skip(5h * shifts)
@@ -274,10 +314,10 @@ fn World.edit_user(self, user: User, body: Str) -> Reply {
   @admin.patch("/users/{@users[Int(user)].id}", body)
 }
 
-// Takes the action here and in the model, which have to give the same status.
+// Takes the action here and in the model, which have to give the same answer.
 pub fn World.act(edit self, edit model: Model, action: Action) {
   reply = @request(action)
-  expect reply.map(sent => sent.status()) == model.act(action)
+  expect reply.map(sent => answer_in(sent, action)) == model.act(action)
   if action is :sends(user, _, _, _) and reply is some(sent) and sent.status() == 201 {
     @jobs.push(SentJob { id: sent.int_at("id"), user })
   }
@@ -349,7 +389,7 @@ fn likely_action(edit rng: random.Rng, model: Model) -> Action {
   any_printer = pick(edit rng, Printer.all)
   its_printer = model.jobs.get(model.jobs.size - 1 - slot)?.printer else any_printer
   printer = if caller is :rightful { its_printer } else { Printer.all[1 - Int(its_printer)] }
-  match rng.below(45) {
+  match rng.below(48) {
     0..=6 => :sends(user, any_printer, tens, pick<Copies>(edit rng, [1, 1, 2]))
     7..=9 => :sends(user, none, tens, 1)
     10..=13 => :cancels(caller, slot)
@@ -361,6 +401,8 @@ fn likely_action(edit rng: random.Rng, model: Model) -> Action {
     32 | 33 => :sets_disabled(user, rng.below(3) == 0)
     34 => if rng.below(2) == 0 { :deletes_lab } else { :restarts }
     35..=39 => :releases(caller, slot, any_printer)
+    40 => :desk_recalls(any_printer)
+    41 | 42 => :recalls(any_printer)
     else => :waits(pick<Shifts>(edit rng, [1, 1, 2, 3, 4]))
   }
 }

@@ -12,6 +12,7 @@ import server/owned
 import server/row
 import server/verbs { Verbs }
 import ./access { Admin, Printer, SignedInPrinter, accounts }
+import ./queues
 
 pub fn add_routes(edit router: http.Router<Text>) {
   router.read("GET /printers", list_printers)
@@ -45,6 +46,7 @@ fn add_printer(admin: Admin, edit tx: Tx, new: NewPrinter) -> Created<Printer> {
 fn retire_printer(admin: Admin, edit tx: Tx, id: Int) {
   tx.must_change("update {access.printers_for_admin(admin)} set is_retired = true where id = {id}")
   api_keys_sql.revoke_device_keys(edit tx, "{id}")
+  _ = queues.recall(edit tx, id)
 }
 
 // A key outlasts the admin's session, so this asks for their password. The old key stops working.

@@ -3,7 +3,7 @@ import keys { KeyChecks }
 import tasks
 import server/scenarios { wait }
 import server/test_db
-import ./model { Action, Model, World, with_world }
+import ./model { Action, Answer, Model, World, answer_in, with_world }
 import ./scenes { Campus, report, send, used_and_held, with_campus }
 
 with scenarios
@@ -28,11 +28,11 @@ const rivals: List<Action> = [
   :grants(:ann, :spring, 2),
 ]
 
-// Their statuses, and Ann's account afterward, if these take turns. A slot counts from the set-up's
+// Their answers, and Ann's account afterward, if these take turns. A slot counts from the set-up's
 // last job, whatever has been sent since.
-fn in_turn(take model: Model, actions: [Action]) -> (List<Int?>, List<Text>) {
-  statuses = actions.map(action => model.act(action, latest: 1))
-  (statuses, model.account(:ann))
+fn in_turn(take model: Model, actions: [Action]) -> (List<Answer?>, List<Text>) {
+  answers = actions.map(action => model.act(action, latest: 1))
+  (answers, model.account(:ann))
 }
 
 fn with_set_up(scene: fn(World, Model)) {
@@ -43,8 +43,8 @@ fn with_set_up(scene: fn(World, Model)) {
   })
 }
 
-fn status_of(world: World, action: Action) -> Int? {
-  world.request(action).map(reply => reply.status())
+fn answer_to(world: World, action: Action) -> Answer? {
+  world.request(action).map(reply => answer_in(reply, action))
 }
 
 test "any two requests at once end as if they had taken turns" {
@@ -52,10 +52,10 @@ test "any two requests at once end as if they had taken turns" {
   first = each(0..rivals.size)
   pair = [rivals[first], rivals[each(first..rivals.size)]]
   with_set_up((world, model) => {
-    statuses = simulate(only: [], () => tasks.map(pair, action => status_of(world, action)))
+    answers = simulate(only: [], () => tasks.map(pair, action => answer_to(world, action)))
     account = world.account(:ann)
-    if (statuses, account) != in_turn(model, pair) {
-      expect (statuses.reversed(), account) == in_turn(model, pair.reversed())
+    if (answers, account) != in_turn(model, pair) {
+      expect (answers.reversed(), account) == in_turn(model, pair.reversed())
     }
   })
 }
@@ -65,14 +65,14 @@ test "a request that arrives just before another is saved waits, and sees what t
   set_time_limit(5m)
   pair = [each(rivals), each(rivals)]
   with_set_up((world, model) => {
-    (_, statuses) = tasks.all(
+    (_, answers) = tasks.all(
       () => scenes.hold_up_saves("print_job, page_grant", 400ms),
       () => tasks.map_index(2, turn => {
         wait(50ms + 150ms * turn)
-        status_of(world, pair[turn])
+        answer_to(world, pair[turn])
       }),
     )
-    expect (statuses, world.account(:ann)) == in_turn(model, pair)
+    expect (answers, world.account(:ann)) == in_turn(model, pair)
   })
 }
 

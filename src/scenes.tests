@@ -188,6 +188,10 @@ pub fn release(client: TestClient, id: Int, printer_id: Int) -> Reply {
   client.post("/jobs/{id}/release", json.object().put("printer_id", printer_id).finish())
 }
 
+pub fn recall(client: TestClient, printer_id: Int) -> Reply {
+  client.post("/printers/{printer_id}/recall", "")
+}
+
 // Such as "queued at 1", or "waiting at null".
 pub fn place(job: Reply) -> Text { "{job.text_at("state")} at {job.json_at("printer_id")}" }
 

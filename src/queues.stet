@@ -1,0 +1,50 @@
+// A printer's queue as a whole. Whoever adds to one shares its lock, and a recall takes that alone,
+// so it misses no job that's on its way in.
+//
+// Locks are taken in this order: a printer's key, its queue, jobs, and then their ledgers.
+import error
+import json { Json }
+import server/db { Tx }
+import server/http { SignedIn, Staff }
+import server/verbs { Verbs }
+import ./access { Printer }
+import ./ledger_store
+
+// These succeed however often they're repeated, so keeping each key would let a caller fill the
+// disk.
+pub fn add_routes(edit router: http.Router<Text>) {
+  router.change("POST /printers/:id/recall", recall_for_staff, key: :ignored)
+  router.with(access.for_printers, group => {
+    group.change("POST /printer/recall", recall_for_printer, key: :ignored)
+  })
+}
+
+// This isn't a lock on the printer's row, since those who share one go ahead of whoever is waiting.
+// A stream of jobs could then keep a printer from being recalled or deleted.
+fn lock_name(printer_id: Int) -> Text { "queue {printer_id}" }
+
+// Call this before adding a job to a queue. The printer then can't be deleted until the commit.
+pub fn join(edit tx: Tx, printer_id: Int) {
+  tx.execute("select pg_advisory_xact_lock_shared(hashtextextended({lock_name(printer_id)}, 0))")
+  printer = tx.find<Printer>(access.printers(), printer_id)
+  _ = error.check_field("printer_id", printer, "isn't a printer")
+}
+
+// Makes all of the printer's queued jobs wait, and returns their number.
+pub fn recall(edit tx: Tx, printer_id: Int) -> Int {
+  tx.execute("select pg_advisory_xact_lock(hashtextextended({lock_name(printer_id)}, 0))")
+  queued = access.lock_queued_jobs(edit tx, printer_id)
+  ledger_store.update_jobs(edit tx, queued, Clock.now(), (book, id) => book.recall(id))
+}
+
+data Recalled is Json { recalled: Int }
+
+fn recall_for_staff(_: Staff<Text>, edit tx: Tx, id: Int) -> Recalled {
+  _ = error.found(tx.find<Printer>(access.printers(), id))
+  Recalled { recalled: recall(edit tx, id) }
+}
+
+fn recall_for_printer(caller: SignedIn<Text>, edit tx: Tx) -> Recalled {
+  printer = access.lock_printer(edit tx, caller)
+  Recalled { recalled: recall(edit tx, printer.id) }
+}
