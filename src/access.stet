@@ -66,6 +66,9 @@ pub fn sign_in(request: http.SignInRequest) -> auth.SignIn<Text> {
 pub type Kind = student | staff
 pub Kind is Json, sql.Row
 
+// Whoever knows a card can have its user's waiting jobs printed, so no statement reads one back.
+pub type Card = Text where 1 <= it.char_count() <= 64
+
 pub type Users {}
 
 Users is tables.OfMember {
@@ -79,11 +82,12 @@ pub fn profiles_for_staff(staff: Staff<Text>) -> sql.Writable<Users, sql.Everyon
   Users.whole().for_staff(staff)
 }
 
-pub data User is Json, sql.Row { id: Text, name: Text, kind: Kind }
+pub data User is Json, sql.Row { id: Text, name: Text, kind: Kind, has_card: Bool }
 
 pub fn users(staff: Staff<Text>) -> sql.Rows<User> {
   """
-    select print_user.id, member.name, print_user.kind from {profiles_for_staff(staff)}
+    select print_user.id, member.name, print_user.kind, print_user.card is not null as has_card
+    from {profiles_for_staff(staff)}
     join {members_sql.member_names()} member on member.id = print_user.id
     """
 }

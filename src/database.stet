@@ -244,5 +244,12 @@ pub Migrations is db.Schema {
     db_rules.drop("used_adds_up"),
     db_rules.drop("ended_job_is_final"),
     db_rules.drop("job_keeps_its_pages"),
+    db.step(
+      "add_card",
+      """
+        alter table print_user add column card text;
+        create unique index print_user_by_card on print_user (card) where card is not null
+        """,
+    ),
   ]
 }

@@ -96,6 +96,10 @@ pub fn standing(staff: TestClient, name: Str) -> Text {
   }
 }
 
+pub fn set_card(admin: TestClient, id: Str, card: Str) -> Reply {
+  admin.patch("/users/{id}", json.object().put("card", card).finish())
+}
+
 pub fn add_term(admin: TestClient, starts_on: Str, ends_on: Str, pages: Int = 100) -> Reply {
   admin.post(
     "/terms",

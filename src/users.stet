@@ -12,7 +12,7 @@ import server/members { Permission }
 import server/owned
 import server/password_reset
 import server/verbs { Verbs }
-import ./access { Admin, Kind, Role, Standing, User, accounts }
+import ./access { Admin, Card, Kind, Role, Standing, User, accounts }
 
 pub fn add_routes(edit router: http.Router<Text>) {
   router.with(members.slow, group => {
@@ -86,12 +86,22 @@ fn list_users(
   Page { items, next: page.next }
 }
 
-data NewUser is Json { name: Text, kind: Kind }
+data NewUser is Json { name: Text, kind: Kind, card: Card? }
 
 fn enrol(admin: Admin, edit tx: Tx, new: NewUser) -> Response {
   member = members.add_account(edit tx, new.name, members.no_password(), accounts)
   tx.execute("insert into {access.profile(member.owner())} (kind) values ({new.kind})")
+  if new.card is not none { set_card(edit tx, admin, member.id, new.card) }
   invite(edit tx, new.name, members.as_staff(admin.staff))
+}
+
+fn set_card(edit tx: Tx, admin: Admin, id: Str, card: Card?) {
+  profiles = access.profiles_for_staff(admin.staff)
+  _ = tx.try_execute(
+    "update {profiles} set card = {card} where id = {id}"
+  ) catch error.Error { status: 409, .. } {
+    fail error.conflict("another user has that card", code: "card_taken")
+  }
 }
 
 fn invite(edit tx: Tx, name: Str, permission: Permission) -> Response {
@@ -152,7 +162,7 @@ fn reset_password(admin: Admin, request: Request, id: Str) -> Response {
 
 // `confirm_if_sent` reads the password. If it were an `account.Password` here, the library would
 // take every edit for a secret, and keep no reply for a retry.
-data UserChanges { kind: Kind?, role: Role?, disabled: Bool?, password: Text? }
+data UserChanges { kind: Kind?, card: Card??, role: Role?, disabled: Bool?, password: Text? }
 UserChanges is Json { null_is_none = false }
 
 fn edit_user(admin: Admin, request: Request, id: Str, changes: UserChanges) -> Response {
@@ -164,6 +174,8 @@ fn edit_user(admin: Admin, request: Request, id: Str, changes: UserChanges) -> R
         "update {access.profiles_for_staff(admin.staff)} set kind = {kind} where id = {id}"
       )
     }
+
+    if changes.card is some(card) { set_card(edit tx, admin, id, card) }
 
     if changes.role is some(role) {
       change_access(admin, id, is_confirmed, permission => {
