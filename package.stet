@@ -16,9 +16,9 @@ limits src/main.stet
   only src/printing may use src/ledger.Ledger.pick_up, src/ledger.Ledger.report
   only src/expiry may use src/ledger.Ledger.expire
 
-  // Only a job's user chooses its printer, and only a recall takes that away.
-  only src/jobs may use src/ledger.Ledger.release
-  only src/queues may use src/ledger.Ledger.recall, src/access.lock_queued_jobs
+  // Only a job's user or their card chooses its printer, and only a recall takes that away.
+  only src/jobs, src/queues may use src/ledger.Ledger.release
+  only src/queues may use src/ledger.Ledger.recall, src/access.lock_queued_jobs, src/access.lock_waiting_jobs
 
   // Each opt-out is kept to the module that needs it.
   only src/access may use http.any_owner, http.owner_for, owned.Whole.shared, members_sql.member_names

@@ -246,6 +246,22 @@ fn lock_jobs(edit tx: Tx, rows: sql.Writable<Jobs, sql.Everyone>) -> List<Locked
   })
 }
 
+// The waiting jobs of whoever has this card. Changing their card, or disabling them, then waits for
+// the commit, so a card that's been stopped releases nothing more.
+pub fn lock_waiting_jobs(edit tx: Tx, _printer: SignedInPrinter, card: Card) -> List<LockedJobs> {
+  user_id = tx.one<Text>(
+    "select id from {Users.whole().shared()} where card = {card} for no key update"
+  ) else fail unknown_card()
+  _ = tx.one<Text>(
+    db.unchecked("select id from st_member where id = {user_id} and not disabled for share")
+  ) else fail unknown_card()
+  lock_jobs(edit tx, Jobs.whole().shared().where("user_id = {user_id} and state = 'waiting'"))
+}
+
+fn unknown_card() -> error.Error {
+  error.new(404, "that card isn't known", code: "unknown_card")
+}
+
 // These are anyone's, so package.stet lets only a recall have them.
 pub fn lock_queued_jobs(edit tx: Tx, printer_id: Int) -> List<LockedJobs> {
   lock_jobs(edit tx, Jobs.whole().shared().where("printer_id = {printer_id} and state = 'queued'"))

@@ -104,6 +104,8 @@ fn set_up_user(name: Str) -> Customer {
   body = json.object().put("printer_id", printer.id).put("title", name).put("pages", 9).finish()
   ids = [1, 2, 3].map(_ => user.client.post("/jobs", body).int_at("id"))
   _ = scenes.release(user.client, ids[1], printer.id)
+  _ = scenes.set_card(admin, user.id, "card of {name}")
+  _ = scenes.tap(printer, "card of {name}")
   _ = pick_up(printer, ids[0])
   _ = report(printer, ids[0], 2)
   _ = admin.delete("/terms/{scenes.add_term(admin, "2028-01-10", "2028-04-01").int_at("id")}")
@@ -120,6 +122,9 @@ fn set_up_user(name: Str) -> Customer {
     refused: [
       (user.client, "/printer/*"),
       (printer.client, "/* except /printer/* /login /password /healthz"),
+    ],
+    never_sees: [
+      ([user.client, printer.client, admin], "select card from print_user where card is not null"),
     ],
     never_changes: [
       (
@@ -142,6 +147,7 @@ test "each route keeps users apart" {
     :shared_input("POST /password", "code"),
     :shared_input("POST /jobs", "printer_id"),
     :shared_input("POST /jobs/:id/release", "printer_id"),
+    :shared_input("POST /printer/release", "card"),  // A card works at any printer.
     :shared_input("GET /quota", "term_id"),  // Terms are everyone's, and the quota is the caller's.
   ])
 }
@@ -165,6 +171,8 @@ test "another user or printer can't tell how many pages a user has held or used"
     )
     expect send(bo.client, lab.id, 91).text_at("code") == "over_quota"
     expect keep_password(bo.client, "bo").status() == 200
+    expect scenes.set_card(admin, bo.id, "B-1").status() == 204
+    expect scenes.tap(lab, "B-1").status() == 200
   })
 }
 
@@ -179,6 +187,8 @@ test "even a user's own printer can't tell that they've been granted pages" {
     _ = worlds.secretly(owner: ann.client, outsiders: outsiders, () => grant(admin, ann.id, 37))
     expect report(printer, id, 3).status() == 200
     expect keep_password(bo.client, "bo").status() == 200
+    expect scenes.set_card(admin, ann.id, "A-1001").status() == 204
+    expect scenes.tap(printer, "A-1001").status() == 200
   })
 }
 

@@ -34,6 +34,8 @@ pub type Action =
   | grants(User, Term, Tens)
   | sets_staff(User, Bool)
   | sets_disabled(User, Bool)
+  | taps(Printer, User)
+  | sets_card(User, Bool)
   | desk_recalls(Printer)
   | recalls(Printer)
   | deletes_lab
@@ -105,6 +107,7 @@ pub data Model {
   quotas: Map<(User, Term), Int> = Map(),  // Only those that a job or a grant has fixed.
   staff: Set<User> = Set(),
   disabled: Set<User> = Set(),
+  without_card: Set<User> = Set(),
   is_lab_deleted: Bool = false,
 }
 
@@ -176,6 +179,19 @@ fn Model.status(edit self, action: Action, latest: Int?) -> Int? {
       if is_disabled { @disabled.add(user) } else { _ = @disabled.swap_remove(user) }
       204
     }
+    :sets_card(user, has_card) => {
+      if has_card { _ = @without_card.swap_remove(user) } else { @without_card.add(user) }
+      204
+    }
+    :taps(printer, user) => {
+      if @is_deleted(printer) { return 401 }
+      if @without_card.has(user) or @disabled.has(user) { return 404 }
+      for edit job in @jobs {
+        if job.user == user and job.state() == "waiting" { job.printer = printer }
+      }
+
+      200
+    }
     :desk_recalls(printer) | :recalls(printer) => {
       if @is_deleted(printer) {
         return if action is :recalls(_) { 401 } else { 404 }
@@ -206,7 +222,11 @@ fn Model.status(edit self, action: Action, latest: Int?) -> Int? {
 pub data Answer { status: Int, moved: Int? }
 
 fn Action.counted_as(self) -> Text? {
-  if self is :desk_recalls(_) | :recalls(_) { "recalled" } else { none }
+  match self {
+    :taps(_, _) => "released"
+    :desk_recalls(_) | :recalls(_) => "recalled"
+    else => none
+  }
 }
 
 pub fn Model.act(edit self, action: Action, latest: Int? = none) -> Answer? {
@@ -259,6 +279,7 @@ pub fn with_world(scene: fn(edit World)) {
       admin: campus.admin,
     }
 
+    for user in User.all { _ = world.request(:sets_card(user, true)) }
     scene(edit world)
   })
 }
@@ -296,6 +317,9 @@ pub fn World.request(self, action: Action) -> Reply? {
       @edit_user(user, if is_staff { `{"kind": "staff"}` } else { `{"kind": "student"}` })
     :sets_disabled(user, is_disabled) =>
       @edit_user(user, json.object().put("disabled", is_disabled).finish())
+    :sets_card(user, true) => scenes.set_card(@admin, @users[Int(user)].id, "card of {user}")
+    :sets_card(user, false) => @edit_user(user, `{"card": null}`)
+    :taps(printer, user) => scenes.tap(@printers[Int(printer)], "card of {user}")
     :desk_recalls(printer) => scenes.recall(@admin, @printers[Int(printer)].id)
     :recalls(printer) => @printers[Int(printer)].client.post("/printer/recall", "")
     :deletes_lab => @admin.delete("/printers/{@printers[Int(Printer.lab)].id}")
@@ -389,7 +413,7 @@ fn likely_action(edit rng: random.Rng, model: Model) -> Action {
   any_printer = pick(edit rng, Printer.all)
   its_printer = model.jobs.get(model.jobs.size - 1 - slot)?.printer else any_printer
   printer = if caller is :rightful { its_printer } else { Printer.all[1 - Int(its_printer)] }
-  match rng.below(48) {
+  match rng.below(53) {
     0..=6 => :sends(user, any_printer, tens, pick<Copies>(edit rng, [1, 1, 2]))
     7..=9 => :sends(user, none, tens, 1)
     10..=13 => :cancels(caller, slot)
@@ -403,6 +427,8 @@ fn likely_action(edit rng: random.Rng, model: Model) -> Action {
     35..=39 => :releases(caller, slot, any_printer)
     40 => :desk_recalls(any_printer)
     41 | 42 => :recalls(any_printer)
+    43..=46 => :taps(any_printer, user)
+    47 => :sets_card(user, rng.below(2) == 0)
     else => :waits(pick<Shifts>(edit rng, [1, 1, 2, 3, 4]))
   }
 }

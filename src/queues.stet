@@ -1,13 +1,14 @@
 // A printer's queue as a whole. Whoever adds to one shares its lock, and a recall takes that alone,
 // so it misses no job that's on its way in.
 //
-// Locks are taken in this order: a printer's key, its queue, jobs, and then their ledgers.
+// Locks are taken in this order: a printer's key, its queue, a card's user, jobs, and then their
+// ledgers.
 import error
 import json { Json }
 import server/db { Tx }
 import server/http { SignedIn, Staff }
 import server/verbs { Verbs }
-import ./access { Printer }
+import ./access { Card, Printer }
 import ./ledger_store
 
 // These succeed however often they're repeated, so keeping each key would let a caller fill the
@@ -15,6 +16,7 @@ import ./ledger_store
 pub fn add_routes(edit router: http.Router<Text>) {
   router.change("POST /printers/:id/recall", recall_for_staff, key: :ignored)
   router.with(access.for_printers, group => {
+    group.change("POST /printer/release", tap, key: :ignored)
     group.change("POST /printer/recall", recall_for_printer, key: :ignored)
   })
 }
@@ -35,6 +37,19 @@ pub fn recall(edit tx: Tx, printer_id: Int) -> Int {
   tx.execute("select pg_advisory_xact_lock(hashtextextended({lock_name(printer_id)}, 0))")
   queued = access.lock_queued_jobs(edit tx, printer_id)
   ledger_store.update_jobs(edit tx, queued, Clock.now(), (book, id) => book.recall(id))
+}
+
+data Tap is Json { card: Card }
+data Released is Json { released: Int }
+
+fn tap(caller: SignedIn<Text>, edit tx: Tx, sent: Tap) -> Released {
+  printer = access.lock_printer(edit tx, caller)
+  join(edit tx, printer.id)
+  waiting = access.lock_waiting_jobs(edit tx, printer, sent.card)
+  now = Clock.now()
+  released =
+    ledger_store.update_jobs(edit tx, waiting, now, (book, id) => book.release(id, printer.id))
+  Released { released }
 }
 
 data Recalled is Json { recalled: Int }
