@@ -10,7 +10,7 @@ import server/owned
 import server/row_ids { Id }
 import server/verbs { Verbs }
 import ./access { Jobs }
-import ./ledger { Job, NewJob }
+import ./ledger { Job, NewJob, State }
 import ./ledger_store { StoredJob }
 import ./queues
 import ./terms
@@ -62,17 +62,32 @@ fn send(user: SignedIn<Text>, edit tx: Tx, new: NewJob) -> Created<JobView> {
 
 pub type Paging = owned.Wanted<100>
 
-fn list_jobs(edit tx: Tx, user: auth.Owner, paging: Paging) -> Page<JobView> {
-  view_page(tx.page<StoredJob>(access.jobs(user), "id desc", paging.page()))
+data InState is http.Query { state: State? }
+
+fn list_jobs(edit tx: Tx, user: auth.Owner, wanted: InState, paging: Paging) -> Page<JobView> {
+  var rows = access.jobs(user)
+  if wanted.state is some(state) { rows = rows.where("state = {state}") }
+  view_page(tx.page<StoredJob>(rows, "id desc", paging.page()))
 }
 
-fn list_own_jobs(user: SignedIn<Text>, edit tx: Tx, paging: Paging) -> Page<JobView> {
-  list_jobs(edit tx, user.owner(), paging)
+fn list_own_jobs(
+  user: SignedIn<Text>,
+  edit tx: Tx,
+  wanted: InState,
+  paging: Paging,
+) -> Page<JobView> {
+  list_jobs(edit tx, user.owner(), wanted, paging)
 }
 
-fn list_users_jobs(staff: Staff<Text>, edit tx: Tx, id: Str, paging: Paging) -> Page<JobView> {
+fn list_users_jobs(
+  staff: Staff<Text>,
+  edit tx: Tx,
+  id: Str,
+  wanted: InState,
+  paging: Paging,
+) -> Page<JobView> {
   user = access.user_for_staff(edit tx, staff, id)
-  list_jobs(edit tx, user, paging)
+  list_jobs(edit tx, user, wanted, paging)
 }
 
 fn show_job(user: MaybeStaff<Text>, edit tx: Tx, id: Int) -> JobView {

@@ -2,7 +2,7 @@ import keys { KeyChecks }
 import tasks
 import server/scenarios
 import server/test_db
-import ./scenes { Campus, enrol_at_help_desk, used_and_held, with_campus }
+import ./scenes { Campus, enrol_at_help_desk, holds, used_and_held, with_campus }
 
 with scenarios
 with Keys, KeyChecks = scenes.database_password()
@@ -106,5 +106,27 @@ test "a job with no printer waits, holds its pages, and is hidden from printers"
     cancelled = ann.client.post("/jobs/{id}/cancel", "")
     expect scenes.place(cancelled) == "cancelled at null" and cancelled.int_at("refund") == 20
     expect used_and_held(ann.client) == (0, 0)
+  })
+}
+
+test "a list of jobs can be limited to one state" {
+  scenes.with_site((scenes.Site { root, dee, ann, bo, one, two }) => {
+    ids = [5, 10, 15].map(pages => scenes.send_to_wait(ann.client, pages).int_at("id"))
+    _ = scenes.send(ann.client, one.id, 20)
+    _ = scenes.send_to_wait(bo.client, 8)
+    _ = ann.client.post("/jobs/{ids[1]}/cancel", "")
+    _ = scenes.set_card(root, ann.id, "A-1001")
+    _ = scenes.tap(two, "A-1001")
+
+    expect holds(ann.client.get("/jobs?state=queued")) == [20, 15, 5]
+    expect holds(ann.client.get("/jobs?state=cancelled")) == [10]
+    expect holds(ann.client.get("/jobs?state=waiting")).is_empty()
+    expect holds(dee.get("/users/{bo.id}/jobs?state=waiting")) == [8]
+    expect holds(dee.get("/users/{bo.id}/jobs?state=queued")).is_empty()
+    expect ann.client.get("/jobs?state=lost").status() == 400
+    expect dee.get("/users/{bo.id}/jobs?state=lost").status() == 400
+
+    next = ann.client.get("/jobs?state=queued&limit=2").text_at("next")
+    expect holds(ann.client.get("/jobs?state=queued&after={next}")) == [5]
   })
 }
