@@ -55,8 +55,11 @@ fn tap(caller: SignedIn<Text>, edit tx: Tx, sent: Tap) -> Released {
 data Recalled is Json { recalled: Int }
 
 fn recall_for_staff(_: Staff<Text>, edit tx: Tx, id: Int) -> Recalled {
+  recalled = recall(edit tx, id)
+
+  // This comes second, since the printer may have been deleted during the wait for its lock.
   _ = error.found(tx.find<Printer>(access.printers(), id))
-  Recalled { recalled: recall(edit tx, id) }
+  Recalled { recalled }
 }
 
 fn recall_for_printer(caller: SignedIn<Text>, edit tx: Tx) -> Recalled {

@@ -1,4 +1,4 @@
-// Requests for one user's pages that arrive together.
+// Requests for one user's pages or jobs that arrive together.
 import keys { KeyChecks }
 import tasks
 import server/scenarios { wait }
@@ -35,10 +35,10 @@ fn in_turn(take model: Model, actions: [Action]) -> (List<Answer?>, List<Text>) 
   (answers, model.account(:ann))
 }
 
-fn with_set_up(scene: fn(World, Model)) {
+fn with_set_up(actions: [Action], scene: fn(World, Model)) {
   with_world(world => {
     var model = Model {}
-    for action in set_up { world.act(edit model, action) }
+    for action in actions { world.act(edit model, action) }
     scene(world, model)
   })
 }
@@ -47,31 +47,40 @@ fn answer_to(world: World, action: Action) -> Answer? {
   world.request(action).map(reply => answer_in(reply, action))
 }
 
+fn expect_either_order(world: World, model: Model, pair: [Action], answers: List<Answer?>) {
+  account = world.account(:ann)
+  if (answers, account) != in_turn(model, pair) {
+    expect (answers.reversed(), account) == in_turn(model, pair.reversed())
+  }
+}
+
+// A random order seldom stops one request between its load and its save, so this forces that.
+fn with_first_held_up(world: World, pair: [Action]) -> List<Answer?> {
+  (_, answers) = tasks.all(
+    () => scenes.hold_up_saves("print_job, page_grant", 400ms),
+    () => tasks.map_index(2, turn => {
+      wait(50ms + 150ms * turn)
+      answer_to(world, pair[turn])
+    }),
+  )
+  answers
+}
+
 test "any two requests at once end as if they had taken turns" {
   set_time_limit(5m)
   first = each(0..rivals.size)
   pair = [rivals[first], rivals[each(first..rivals.size)]]
-  with_set_up((world, model) => {
+  with_set_up(set_up, (world, model) => {
     answers = simulate(only: [], () => tasks.map(pair, action => answer_to(world, action)))
-    account = world.account(:ann)
-    if (answers, account) != in_turn(model, pair) {
-      expect (answers.reversed(), account) == in_turn(model, pair.reversed())
-    }
+    expect_either_order(world, model, pair, answers)
   })
 }
 
-// A random order seldom stops one request between its load and its save, so this forces that.
 test "a request that arrives just before another is saved waits, and sees what that one did" {
   set_time_limit(5m)
   pair = [each(rivals), each(rivals)]
-  with_set_up((world, model) => {
-    (_, answers) = tasks.all(
-      () => scenes.hold_up_saves("print_job, page_grant", 400ms),
-      () => tasks.map_index(2, turn => {
-        wait(50ms + 150ms * turn)
-        answer_to(world, pair[turn])
-      }),
-    )
+  with_set_up(set_up, (world, model) => {
+    answers = with_first_held_up(world, pair)
     expect (answers, world.account(:ann)) == in_turn(model, pair)
   })
 }
@@ -98,5 +107,64 @@ test "a new page that races with expiry either saves its job or changes nothing"
     expect saved > 0 and too_late > 0 and saved + too_late == ids.size
     expect used_and_held(ann.client) == (0, 10 * saved)
     expect not since.was_logged("isn't due")
+  })
+}
+
+// ## Moving jobs
+
+// After these, Ann has a job that's waiting, and a later one that's queued at the lab.
+const unbegun: List<Action> = [:sends(:ann, none, 2, 1), :sends(:ann, :lab, 3, 1)]
+
+const movers: List<Action> = [
+  :picks_up(:lab, 0),
+  :reports(:lab, 0, 1, false),
+  :releases(:rightful, 0, :library),
+  :releases(:rightful, 1, :lab),
+  :cancels(:rightful, 1),
+  :sends(:ann, :lab, 1, 1),
+  :taps(:lab, :ann),
+  :taps(:library, :ann),
+  :desk_recalls(:lab),
+  :recalls(:lab),
+  :deletes_lab,
+]
+
+// A tap doesn't wait for a job that isn't waiting yet, so it may count as the earlier of the two.
+test "a request that arrives just before a job is moved or begun ends as if they had taken turns" {
+  set_time_limit(5m)
+  pair = [each(movers), each(movers)]
+  with_set_up(unbegun, (world, model) => {
+    since = scenarios.checkpoint()
+    expect_either_order(world, model, pair, with_first_held_up(world, pair))
+    expect not since.was_logged("deadlock")
+  })
+}
+
+test "a job that's moved, recalled or sent at the same moment as another step ends up in one place" {
+  set_time_limit(5m)
+  pair = each<List<Action>>(
+    [:picks_up(:lab, 0), :releases(:rightful, 0, :library)],
+    [:picks_up(:lab, 0), :desk_recalls(:lab)],
+    [:deletes_lab, :sends(:ann, :lab, 1, 1)],
+    [:deletes_lab, :releases(:rightful, 1, :lab)],
+    [:deletes_lab, :taps(:lab, :ann)],
+  )
+  with_set_up(unbegun, (world, model) => {
+    answers = simulate(only: [], () => tasks.map(pair, action => answer_to(world, action)))
+    expect_either_order(world, model, pair, answers)
+  })
+}
+
+test "if two printers send one card at once, each waiting job goes to just one of them" {
+  scenes.with_site((scenes.Site { root, ann, one, two, .. }) => {
+    _ = scenes.set_card(root, ann.id, "A-1001")
+    for pages in [5, 10, 15] { _ = scenes.send_to_wait(ann.client, pages) }
+    counts = simulate(only: [], () => {
+      tasks.map([one, two], printer => scenes.tap(printer, "A-1001").int_at("released"))
+    })
+
+    queues = [scenes.queue_of(one), scenes.queue_of(two)]
+    expect counts == queues.map(queue => queue.size)
+    expect (queues[0] + queues[1]).sorted() == [5, 10, 15]
   })
 }
