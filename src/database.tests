@@ -123,3 +123,27 @@ test "the rules can be added to a database that has jobs and grants" {
     expect_refused("held_adds_up", ["update quota set held = 1"])
   })
 }
+
+test "jobs from before there were releases can be recalled, unless they're begun" {
+  rows: List<Sql> = [
+    "insert into st_member (id, name, stamp) values ('m1', 'bo', '')",
+    "insert into print_user values ('m1', 'student')",
+    "insert into term values (1, 'Spring', '2027-01-10Z', '2027-04-01Z', 100, 500)",
+    "insert into printer (name) values ('Library')",
+    """
+      with quota as (insert into quota (user_id, term_id, allowance, held) values ('m1', 1, 100, 50))
+      insert into print_job
+        (user_id, term_id, printer_id, title, pages, copies, hold, printed, state, sent_at, expires_at)
+      values ('m1', 1, 1, 'Begun', 20, 1, 20, 7, 'printing', now(), now() + interval '1 day'),
+        ('m1', 1, 1, 'Queued', 30, 1, 30, 0, 'queued', now(), now() + interval '1 day')
+      """,
+  ]
+  settings: List<Str> = ["ADMIN_NAME=root", "ADMIN_PASSWORD=the password of root"]
+  test_db.run(main.main, Migrations.steps[..27], settings: settings, inserts: rows, () => {
+    root = scenes.log_in("root")
+    expect scenes.recall(root, 1).int_at("recalled") == 1
+    expect [1, 2].map(id => scenes.place(root.get("/jobs/{id}")))
+      == ["printing at 1", "waiting at null"]
+    expect scenes.quota_used_and_held(root, "/users/m1/quota") == (100, 0, 50)
+  })
+}

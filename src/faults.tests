@@ -80,6 +80,14 @@ test "whatever fails, a final report is charged once" {
   )
 }
 
+test "whatever fails, a recalled job waits with its hold" {
+  set_time_limit(5m)
+  expect_once(
+    "0 used and 20 held of 100: waiting",
+    campus => scenes.recall(campus.admin, campus.printer.id),
+  )
+}
+
 test "whatever fails, a job that's due expires once" {
   set_time_limit(5m)
   with_campus(campus => {

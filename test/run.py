@@ -4,6 +4,7 @@
 import http.client
 import json
 import os
+import random
 import select
 import socket
 import subprocess
@@ -15,6 +16,7 @@ PORTS = [int(os.environ["PORT"]), int(os.environ["PORT"]) + 1]
 PASSWORD = "a password for this test"
 MAX_JOBS = 5000
 LONGEST_TITLE = "\N{PRINTER}" * 200
+LONGEST_CARD = "\N{CREDIT CARD}" * 64
 servers = []
 
 
@@ -83,6 +85,16 @@ def report(job, printed, turn=0):
 def used_and_held(user):
     quota = ok(user, "GET", "/quota")
     return quota["used"], quota["held"]
+
+
+def list_all(token, path):
+    """`path` ends with its query, which may be empty."""
+    page = ok(token, "GET", path)
+    items = page["items"]
+    while page.get("next"):
+        page = ok(token, "GET", f"{path}&after={page['next']}")
+        items += page["items"]
+    return items
 
 
 def psql(statement):
@@ -161,6 +173,66 @@ def crowd_one_copy():
     assert send(fay, 5)[0] == 201 and used_and_held(fay) == (0, 37)
 
 
+def add_printer(name):
+    added = ok(admin, "POST", "/printers", {"name": name})["id"]
+    return added, ok(admin, "POST", f"/printers/{added}/key", {"password": PASSWORD})["key"]
+
+
+def move_jobs_on_two_copies():
+    printers = [add_printer(name) for name in ["North", "South"]]
+    jobs = []
+    for name in ["gil", "hal", "ida"]:
+        user_id, user = enrol(name, "student")
+        ok(admin, "PATCH", f"/users/{user_id}", {"card": name})
+        jobs += [(name, user, ok(user, "POST", "/jobs", {"title": "Essay", "pages": 2})) for _ in range(20)]
+
+    def act(turn):
+        """Returns each job that a printer was told to print, with that printer."""
+        rng, begun = random.Random(turn), []
+        for _ in range(100):
+            (card, user, job), (place, key) = rng.choice(jobs), rng.choice(printers)
+            step = rng.randrange(4)
+            if step == 0:
+                ok(key, "POST", "/printer/release", {"card": card}, turn)
+            elif step == 1:
+                ok(key, "POST", "/printer/recall", turn=turn)
+            elif step == 2:
+                status, body = call(user, "POST", f"/jobs/{job['id']}/release", {"printer_id": place}, turn)
+                assert body["printer_id"] == place if status == 200 else body["code"] == "begun", body
+            else:
+                status, body = call(key, "POST", f"/printer/jobs/{job['id']}/pickup", turn=turn)
+                assert status in (200, 404), body
+                begun += [(job["id"], place)] * (status == 200)
+        return begun
+
+    begun = {pair for pairs in at_once(8, act) for pair in pairs}
+    assert 0 < len(begun) == len(dict(begun)), begun
+    for _, user, sent in jobs:
+        job = ok(user, "GET", f"/jobs/{sent['id']}")
+        if job["id"] in dict(begun):
+            assert job["state"] == "printing" and (job["id"], job["printer_id"]) in begun, job
+        else:
+            assert job["state"] in ("waiting", "queued") and job["expires_at"] == sent["expires_at"], job
+        assert used_and_held(user) == (0, 40)
+
+
+def delete_a_busy_printer():
+    place, _ = add_printer("Busy")
+    _, jo = enrol("jo", "student")
+
+    # Jo never lets up, even once she's out of pages, so the deletion has to get in between.
+    def act(turn):
+        if turn == 0:
+            time.sleep(0.1)
+            return ok(admin, "DELETE", f"/printers/{place}")
+        deadline = time.monotonic() + 30
+        while call(jo, "POST", "/jobs", {"printer_id": place, "title": "Essay", "pages": 1}, turn)[0] != 400:
+            assert time.monotonic() < deadline, "the printer wasn't deleted"
+
+    at_once(17, act)
+    assert {job["state"] for job in ok(jo, "GET", "/jobs")["items"]} <= {"waiting"}
+
+
 def refuse_bad_rows():
     assert "within_quota" in psql("update quota set held = allowance + granted + 1").stderr
     assert "check constraint" in psql("update print_job set printed = hold + 1").stderr
@@ -196,6 +268,18 @@ def fill_a_term():
     assert used_and_held(bo) == (1, MAX_JOBS - 10 + 800_000)
     assert len(ok(bo, "GET", "/jobs")["items"]) == len(ok(printer, "GET", "/printer/jobs")["items"]) == 100
 
+    # All that are still queued move twice.
+    queued = MAX_JOBS - 2
+    place, key = add_printer("Spare")
+    ok(admin, "PATCH", f"/users/{user_id}", {"card": LONGEST_CARD})
+    others = len([job for job in list_all(printer, "/printer/jobs?") if job["state"] == "queued"]) - queued
+    began = time.monotonic()
+    assert ok(printer, "POST", "/printer/recall") == {"recalled": queued + others}
+    assert ok(key, "POST", "/printer/release", {"card": LONGEST_CARD}) == {"released": queued}
+    print(f"a recall and a tap of a full term took {time.monotonic() - began:.2f} s")
+    assert [job["printer_id"] for job in list_all(bo, "/jobs?state=queued")] == [place] * queued
+    assert used_and_held(bo) == (1, MAX_JOBS - 10 + 800_000)
+
 
 try:
     for port in PORTS:
@@ -204,13 +288,14 @@ try:
     now = datetime.now(timezone.utc)
     dates = {"starts_at": (now - timedelta(1)).isoformat(), "ends_at": (now + timedelta(90)).isoformat()}
     ok(admin, "POST", "/terms", {"name": "Spring", **dates, "student_pages": 100, "staff_pages": 1_000_000})
-    printer_id = ok(admin, "POST", "/printers", {"name": "Library"})["id"]
-    printer = ok(admin, "POST", f"/printers/{printer_id}/key", {"password": PASSWORD})["key"]
+    printer_id, printer = add_printer("Library")
 
     race_two_copies()
     expire_on_two_copies()
     disable_each_other()
     crowd_one_copy()
+    move_jobs_on_two_copies()
+    delete_a_busy_printer()
     refuse_bad_rows()
     fill_a_term()
 finally:
