@@ -361,6 +361,7 @@ pub fn Ledger.report(edit self, id: Int, printer_id: Int, report: Report, now: M
     job.expires_at = now + patience
   }
 
+  prove if (old self).is_sound() { @is_sound() }
   if job.printed >= job.hold {
     @close(id, :completed)
   } else if report.is_final {
