@@ -1,6 +1,6 @@
 # Print job page quotas
 
-An HTTP service on Postgres that holds print jobs against each user's page quota for the term. Sending a job holds pages × copies at once. Printers report what came out, and when a job ends, its unprinted pages go back to the user. The help desk can grant extra pages. The service counts pages, and never sees the documents.
+An HTTP service on Postgres that holds print jobs against each user's page quota for the term. Sending a job holds pages × copies at once. It goes to a named printer, or waits until its user releases it at any printer, by a request or by their card. Printers report what came out, and when a job ends, its unprinted pages go back to the user. The help desk can grant extra pages. The service counts pages, and never sees the documents.
 
 ## Running it
 
@@ -9,6 +9,8 @@ It needs Postgres 14 or later to be installed. This serves it on port 8080, with
     ADMIN_NAME=root ADMIN_PASSWORD='choose a long one' stet run
 
 `stet release` builds it into out/. That runs on the database that `DATABASE_URL` names, and any number of copies can share it. `HOST`, `PORT` and `HOSTS` say where it listens and which names it answers to.
+
+Builds from before jobs could wait can't read a waiting one. So stop those copies before you start this one. They won't start again once it has migrated the database.
 
 Each copy lets one user, or one printer, have 32 requests open at once, and answers the next with 429. Nobody else is refused for that, but a copy has only 16 database connections, so others may wait for one. `SQL_POOL=40` leaves some over, if Postgres's `max_connections` has room for that many for every copy. While one user with 5,000 jobs flooded a copy, other people's requests took about 150 ms with 16, and under 10 ms with 40.
 
@@ -33,11 +35,29 @@ call $printer /printer/jobs/1/report '{"printed": 7, "is_final": true}'         
 call $ann /quota                                       # "used":7,"held":0,"available":93
 ```
 
+Ann can also send jobs with no printer, and release them once she's standing at one:
+
+```sh
+call $ann /jobs '{"title": "Marks", "pages": 2}'          # "printer_id":null, "state":"waiting"
+call $ann /jobs/2/release '{"printer_id": 1}'             # "printer_id":1, "state":"queued"
+
+id=$(call $admin '/users?name=ann' | jq -r '.items[0].id')
+curl -s -X PATCH 127.0.0.1:8080/users/$id -H "Authorization: Bearer $admin" --json '{"card": "A-1001"}'
+call $ann /jobs '{"title": "Letter", "pages": 1}'
+call $printer /printer/release '{"card": "A-1001"}'       # {"released":1}
+```
+
 ### Connecting a printer
 
 **A printer has to stop at the job's `hold`,** counting every copy, however long the document turns out to be. The page count is the sender's word, since this service never sees the document, and pages beyond the hold aren't charged. So on a printer that doesn't stop, a job sent as one page prints any number for the price of one.
 
 It should also report as it goes, and stop once a reply shows that the job is `cancelling` or has ended. Pages that are reported after a job has ended aren't charged, and a job expires after 24 hours without a new page.
+
+**Print a job only once its pickup has succeeded.** Until then it can be moved or recalled, even if it was just listed, and the pickup gets 404. A released job takes its place in the order of sending, which may be ahead of those already seen, so read the list from its start each time.
+
+**Cards.** When someone taps, send `POST /printer/release` with the `card`, spelled exactly as the admin entered it, down to its case and spaces. Their waiting jobs join the printer's list, and `released` says how many, which may be 0. Jobs that they've queued elsewhere stay there. An unknown card, or a disabled user's, gets 404 `unknown_card`. Don't log or keep cards, since a copy of one releases its user's jobs too.
+
+**Jams.** Send the final report for the job that jammed, which refunds its unprinted pages. Then send `POST /printer/recall`, so that the jobs behind it are `waiting`, and can be released at another printer. A recall leaves any job that was picked up, so pick up one at a time. It doesn't stop new jobs from arriving, so repeat it while the jam lasts. If the printer can't, the help desk can.
 
 ### When an admin leaves
 
@@ -64,32 +84,39 @@ Bodies are JSON, and callers send a bearer token. An admin may do all that the h
 | | `POST /password` | `code` from an admin, `password` |
 | | `GET /healthz` | |
 | A user | `GET /quota` | `?term_id=`, or else the running term |
-| | `POST /jobs` | `printer_id`, `title`, `pages`, `copies` (1 if left out). It's 409 `over_quota` if they don't fit |
-| | `GET /jobs`, `GET /jobs/:id`, `POST /jobs/:id/cancel` | |
+| | `POST /jobs` | `printer_id` (left out or null to wait), `title`, `pages`, `copies` (1 if left out). It's 409 `over_quota` if they don't fit |
+| | `POST /jobs/:id/release` | `printer_id`. Queues their own waiting or queued job there. It's 409 `begun` or `ended` if it's too late |
+| | `GET /jobs` | `?state=`, for only the jobs in that state |
+| | `GET /jobs/:id`, `POST /jobs/:id/cancel` | |
 | | `POST /password/change` | `password`, `new_password`. All of their sessions end, and the reply has a new `token` |
 | | `GET /grants`, `GET /terms`, `GET /printers`, `POST /logout` | |
 | A printer | `GET /printer`, `GET /printer/jobs` | The list has its open jobs, oldest first |
 | | `POST /printer/jobs/:id/pickup` | Print only if this succeeds |
 | | `POST /printer/jobs/:id/report` | `printed`, the job's count so far over all copies, and `is_final` if no more will come out |
-| The help desk | `GET /users` | `?name=`, any part of one. Each user has their `id`, `name`, `kind`, `role` and `disabled` |
-| | `GET /users/:id/quota`, `/jobs` and `/grants` | It can also see or cancel any job by its id |
+| | `POST /printer/release` | `card`. Queues that user's waiting jobs here, and `released` is their number |
+| | `POST /printer/recall` | Makes its queued jobs wait, and `recalled` is their number |
+| The help desk | `GET /users` | `?name=`, any part of one. Each user has their `id`, `name`, `kind`, `role`, `disabled` and `has_card` |
+| | `GET /users/:id/quota`, `/jobs` and `/grants` | The jobs take `?state=`. It can also see or cancel any job by its id |
+| | `POST /printers/:id/recall` | The same as that printer's own recall |
 | | `POST /users/:id/grants` | `pages`, `reason`, and `term_id` if it isn't the running term. A grant to oneself gets 403 `own_grant` |
-| An admin | `POST /users` | `name`, `kind` (`student` or `staff`). The reply has their `code` |
-| | `PATCH /users/:id` | Any of `kind`, `role` (`user`, `help_desk` or `admin`) and `disabled`. Making an admin, or changing another admin's `role` or `disabled`, needs the caller's own `password` too. Nobody can change those two for themselves |
+| An admin | `POST /users` | `name`, `kind` (`student` or `staff`), and `card` if they have one. The reply has their `code` |
+| | `PATCH /users/:id` | Any of `kind`, `card` (null to remove it, and 409 `card_taken` if it's someone else's), `role` (`user`, `help_desk` or `admin`) and `disabled`. Making an admin, or changing another admin's `role` or `disabled`, needs the caller's own `password` too. Nobody can change those two for themselves |
 | | `POST /users/:id/code` | Ends a forgotten password, and gives a new `code`. For another admin, it needs the caller's own `password`. It's refused for oneself, or a disabled user |
 | | `POST /terms` | `name`, `starts_at`, `ends_at`, `student_pages`, `staff_pages` |
 | | `PATCH /terms/:id`, `DELETE /terms/:id` | Only the name and the dates can change |
-| | `POST /printers`, `DELETE /printers/:id` | `name` |
+| | `POST /printers`, `DELETE /printers/:id` | `name`. Deleting one recalls its jobs |
 | | `POST /printers/:id/key` | The admin's `password`. The printer's old key stops working |
 
-A job is open, and keeps its whole hold, while it's `queued`, `printing` or `cancelling`. A printer that sees `cancelling` in a reply should stop and send its final report. An ended job shows its `refund`, and is one of these:
+A job is open, and keeps its whole hold, while it's `waiting`, `queued`, `printing` or `cancelling`. A printer that sees `cancelling` in a reply should stop and send its final report. An ended job shows its `refund`, and is one of these:
 
 | State | Why it ended |
 |-|-|
 | `completed` | Every page came out |
 | `stopped` | The printer's final report came short, as after a jam |
 | `cancelled` | It was cancelled before its last page |
-| `expired` | For 24 hours, its printer didn't pick it up, or reported no new page |
+| `expired` | It wasn't picked up within 24 hours of its sending, or its printer reported no new page for as long |
+
+A tap or a recall moves all of its jobs or none, and has 30 seconds. It took about 2 s for one user's 5,000 jobs, and a recall about 7 s for 6,000 jobs of 3,000 users. Jobs that are sent to a printer wait for its recall to finish.
 
 ## What's proved, and what's tested
 
@@ -100,23 +127,30 @@ Of every change that a route or a timer makes to a user's quota and jobs for a t
 - The held total is the sum of the open jobs' holds, and the used total is the sum of the ended jobs' printed pages.
 - A job's hold is its pages × copies, and it's never charged more, so no refund is negative.
 - A job that has ended never changes.
-- A job starts as `queued` and never goes back there. A `cancelling` job can only become `cancelled` or `completed`, and a job is `completed` exactly if all of its pages were counted.
+- A job starts as `waiting` or `queued`, and never goes back to either once it's begun or has ended. An open job is `waiting` exactly if it has no printer, and has to be queued before it's begun.
+- A job changes printer only while it's `waiting` or `queued`, and that changes neither its hold, its time to expire nor the quota.
+- A `cancelling` job can only become `cancelled` or `completed`, and a job is `completed` exactly if all of its pages were counted.
 - An open job is due to expire 24 hours after it was sent, was picked up or last had a new page. Nothing else moves that time, and no job becomes `expired` before it.
 - Once a first job or grant has fixed a quota, it never shrinks, and grows only by its recorded grants.
 
 Of each step:
-- A job for a known printer in a running term is accepted exactly if its pages fit, and the user has sent fewer than 5,000 jobs that term.
+- A job for a known printer, or for none, in a running term is accepted exactly if its pages fit, and the user has sent fewer than 5,000 jobs that term.
 - When a cancel, a report or an expiry ends a job, the user gets back exactly its hold minus its printed pages, and their other jobs don't change.
-- A cancel ends a queued job at once. It makes a printing one `cancelling`, and refunds nothing yet.
-- A pickup succeeds exactly if the job is `queued` or `printing`.
-- A report for a job that has ended changes nothing. One for an open job counts the reported pages up to the hold, and no others.
+- A release succeeds exactly if the job is `waiting` or `queued`, or `printing` at that printer. It queues the first two there, and changes nothing else.
+- Recalling a job succeeds exactly if it's `queued`. It makes it `waiting` with no printer, and changes nothing else.
+- A cancel ends a waiting or queued job at once. It makes a printing one `cancelling`, and refunds nothing yet.
+- A pickup succeeds exactly if the job is `queued` or `printing` at the printer that asks. A report succeeds exactly if the job is at that printer, or ended there. If either is refused, nothing changes.
+- A report for a job that has ended changes nothing. One from an open job's printer counts the reported pages up to the hold, and no others.
 - A report that reaches the hold ends the job as `completed`. A final one that falls short ends it as `stopped`, or as `cancelled` if it was `cancelling`. No other report ends it.
 - Expiry refuses a job that isn't due. It ends one that is as `expired`, or as `cancelled` if it was `cancelling`.
 
 Of the route for grants:
 - It never asks for a change to its caller's own quota. That it grants to anyone else is only tested.
 
-The other proofs stop at one user's rows for one term, once they're in memory. They take it on trust that a route takes the right step, with the right user, term, job and time, and that the rows are locked, loaded and saved correctly. They say nothing of who may call a route or what it replies, or that the timer runs.
+Of the route for releasing a job:
+- It never asks for a change to anyone's job but its caller's. Which jobs a tap or a recall finds is only tested.
+
+The other proofs stop at one user's rows for one term, once they're in memory. They take it on trust that a route takes the right step, with the right user, term, job, printer and time, and that the rows are locked, loaded and saved correctly. They say nothing of who may call a route or what it replies, or that the timer runs.
 
 ### Checked at run time
 
@@ -124,17 +158,20 @@ Postgres refuses any commit, whoever makes it, in which:
 - used plus held is over the quota, or the held, used or granted total isn't the sum of its rows;
 - a job's hold isn't its pages × copies, or it's charged more than that;
 - an ended job, a grant or a starting quota is changed, or a job or a grant is deleted;
-- an open job changes its user, term, printer or hold, loses a printed page, or has no time to expire.
+- an open job changes its user, term or hold, loses a printed page, or has no time to expire;
+- a job that's begun changes printer or goes back to `waiting` or `queued`, or one that moves gets a new time to expire;
+- a waiting job has a printer, another open job has none, or two users have one card.
 
 Checking the sums adds about 1.5 ms to a write, and about 8 ms in a term of 5,000 jobs. The server also checks the totals before each save.
 
 ### Only tested
 
-- **Routes and replies,** against a plain model with two users, two printers and two terms. That covers which term and starting quota a user gets, jobs that outlast their term, their printer or their user's account, and that a job which is due does expire.
-- **Locking.** Each pair of eight competing requests runs in several orders, and again with one held up just before its save. Reports race with expiry, and two real servers race on one database.
-- **Failures and retries.** A send, a grant, a cancel, a pickup, a final report and an expiry each meet every single fault that the simulator offers. Several faults at once are only sampled, and Postgres itself is never crashed.
+- **Routes and replies,** against a plain model with two users, two printers and two terms. That covers which jobs a tap, a recall or deleting a printer moves, which term and starting quota a user gets, jobs that outlast their term, their printer or their user's account, and that a job which is due does expire.
+- **Locking.** Each pair of eight competing requests runs in several orders, and again with one held up just before its save. Each pair of eleven that move, begin, add or cancel a job runs with one held up, and five of those pairs in several orders too. Two taps of one card race each other. Reports race with expiry, and two real servers race on one database, where a printer is also deleted under a stream of jobs.
+- **Failures and retries.** A send, a grant, a cancel, a pickup, a final report, a recall and an expiry each meet every single fault that the simulator offers. Several faults at once are only sampled, and Postgres itself is never crashed.
 - **Access.** Every route is tried as another user and another printer, and their replies are compared for anything that depends on someone else's pages. How long a reply takes isn't compared.
+- **Cards.** A card that's replaced or removed, or whose user is disabled, releases nothing, and stopping one waits for a tap that's under way. No reply shows a card.
 - **Accounts.** No two steps by an admin lock a user out for good, and nor does a promotion that races with another step. A change of password ends every earlier session, and can't get round a code that's given at the same moment.
 - **Admins.** Each step that needs a password is tried with none, with a wrong one and on oneself, and changes nothing. One admin is left after each pair of a demotion, a disabling and a code at once, and after three admins each remove the next.
 - **Open requests.** A user's or a printer's 33rd gets 429 and other callers' don't, whether the 32 are waiting for their bodies or to be saved.
-- **Storage.** A send that's refused, a cancel, a pickup, a report and a change of password add no row to any table.
+- **Storage.** A send that's refused, a cancel, a pickup, a report, a release, a tap, a recall and a change of password add no row to any table.
