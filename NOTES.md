@@ -1,7 +1,7 @@
 # Notes
 
 ## Rules that must always hold
-1. The pages I've used plus the pages held for me never exceed my quota, even if I send two jobs at once.
+1. The pages I've used plus the pages held for me never exceed my quota, even if I send two jobs, or add copies to them, at once.
 2. When my job ends, I get back exactly its held pages minus the pages printed. That's never negative, and I pay for no page that wasn't reported.
 3. My held total is always the sum of the holds of my open jobs.
 4. Once my job is finished or cancelled, no printer's report changes it or my quota.
@@ -16,9 +16,11 @@
 13. Nobody adds pages to their own quota by a grant.
 14. Only one printer ever begins my job, whatever happens at the same moment, and it's the one that it was last sent or released to, by me or by my card.
 15. Releasing, moving or recalling my job never changes my quota, its hold or when it expires.
+16. Once a printer has begun my job, its copies and its hold never change, even if I ask at that very moment.
+17. Changing one job's copies never changes my used pages, or any other job.
 
 ## Other rules
-- A job counts against the term in which it was sent, even if it's released or printed after that has ended. Nothing carries over to the next term.
+- A job counts against the term in which it was sent, even if it's released, printed or given more or fewer copies after that has ended. Nothing carries over to the next term.
 - Terms can't overlap. Between them, sending a job gets 409 `no_term`, and so does asking for a quota without naming a term.
 - Each term has one number of pages for students and one for staff. A quota follows its user's kind, up or down, until their first job or grant in the term. A refused job doesn't count.
 - A term's pages can't be edited. It can be deleted and added again only until someone has a job or a grant in it, so a used term's pages are final.
@@ -34,10 +36,13 @@
 - A job that's sent with no printer is `waiting`, and is accepted, refused and held like any other. No printer can see it. Its `printer_id` is null, and stays so if it ends there.
 - Only a job's user can release it, which also moves it if it's queued. The help desk and admins get 403, and other users 404. After those comes 400 for an unknown or deleted printer, whatever the job's state.
 - Releasing a job to the printer at which it's `queued` or `printing` changes nothing. Any other that's `printing` or `cancelling` gets 409 `begun`, and an ended one 409 `ended`.
+- Only a job's user can change its copies, while it's `waiting` or `queued`. Its hold becomes its pages × the new copies, and its refund goes by that. It keeps its state, printer, place in the list and time to expire.
+- More copies get 409 `over_quota` unless the extra pages are available in the job's own term. Fewer always fit, and the number that it already has changes nothing.
+- A change of copies gets 400 for a bad body, whoever's job it is. Next, the help desk and admins get 403 for someone else's job, and other users 404. Then a `printing` or `cancelling` job gets 409 `begun`, and an ended one 409 `ended`, even for the number that it has or one that wouldn't fit.
 - A user has at most one card, which only an admin sets, and no reply shows. It's 1 to 64 characters, and is compared exactly. Another user's gets 409 `card_taken`, even if they're disabled.
 - A tap queues all of the user's waiting jobs, of any term, and none that's queued elsewhere. An unknown card, or a disabled user's, gets 404 `unknown_card`. Text that's too short or long for a card gets 400.
 - A recall makes all of a printer's queued jobs `waiting`, however they were sent. Those that it has begun stay with it, and it can still be sent more.
-- A release, a tap or a recall acts on the jobs as they are now, even if it's repeated under the same `Idempotency-Key`.
+- A release, a tap, a recall or a change of copies acts on the jobs as they are now, even if it's repeated under the same `Idempotency-Key`.
 - Deleting a printer recalls its jobs, even one that's sent or released at that moment. Those that it has begun end or expire in the usual way. A job whose printer was deleted before this rule stays `queued`, and its user can move it.
 - Disabling a user leaves their open jobs as they are, to end or expire in the usual way.
 - A password code works once, within a week. Disabling its user ends it. A disabled user has to be enabled before they get a code, so asking for one gets 409 `disabled`.
