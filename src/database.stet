@@ -251,5 +251,26 @@ pub Migrations is db.Schema {
         create unique index print_user_by_card on print_user (card) where card is not null
         """,
     ),
+
+    // These take over from the rule that fixed a job's hold, which is always its pages × copies.
+    // The last build keeps them too, so it's safe to go back.
+    db_rules.on_update(
+      "job_keeps_its_pages_3",
+      "print_job",
+      """
+        new.user_id = old.user_id and new.term_id = old.term_id
+          and new.pages = old.pages and new.printed >= old.printed
+        """,
+    ).ignorable(),
+    db_rules.on_update(
+      "copies_change_only_until_begun",
+      "print_job",
+      """
+        new.copies = old.copies
+          or (old.state in ('waiting', 'queued') and new.state = old.state
+            and new.printer_id is not distinct from old.printer_id and new.expires_at = old.expires_at)
+        """,
+    ).ignorable(),
+    db_rules.drop("job_keeps_its_pages_2").ignorable(),
   ]
 }

@@ -10,12 +10,16 @@ with scenarios
 with Keys, KeyChecks = scenes.database_password()
 
 // The statements are one transaction.
-fn expect_refused(rule: Str, statements: [Sql]) {
+fn commit(statements: [Sql]) {
   with db.Pool = db.new_pool(), db.Db = test_db.of_scene() {
-    expect db.transaction(tx => {
+    db.transaction(tx => {
       for statement in statements { tx.execute(db.unchecked(statement)) }
-    }) fails e and "{e}".contains(rule)
+    })
   }
+}
+
+fn expect_refused(rule: Str, statements: [Sql]) {
+  expect commit(statements) fails e and "{e}".contains(rule)
 }
 
 // Ann's job 1 jammed after 7 of its 20 pages, and job 2 has printed 5 of its 30. Job 3 was
@@ -96,6 +100,40 @@ test "the database refuses to move a job that's begun, or to give one that moves
     for move in moves { expect_refused("job_moves_only_until_begun", [move]) }
     expect_refused("held_adds_up", ["update quota set held = 30"])
     expect ann.post("/jobs/{id}/cancel", "").status() == 200
+  })
+}
+
+test "the database lets a job's copies change only by themselves, and before it's begun" {
+  with_jobs(() => {
+    ann = scenes.log_in("ann")
+    expect send(ann, 1, 10).int_at("id") == 4
+    (doubled, holding_more): (Sql, Sql) =
+      ("update print_job set copies = 2, hold = 20 where id = 4", "update quota set held = 50")
+    changes: List<Sql> = [
+      "update print_job set copies = 2, hold = 20, state = 'printing' where id = 4",
+      "update print_job set copies = 2, hold = 20, printer_id = 2 where id = 4",
+      "update print_job set copies = 2, hold = 20, expires_at = now() where id = 4",
+    ]
+    for change in changes {
+      expect_refused("copies_change_only_until_begun", [change, holding_more])
+    }
+
+    for state in ["printing", "cancelling"] {
+      expect_refused("copies_change_only_until_begun", [
+        "update print_job set state = {state} where id = 4",
+        doubled,
+        holding_more,
+      ])
+    }
+
+    expect_refused("job_keeps_its_pages", [
+      "update print_job set pages = 20, hold = 20 where id = 4",
+      holding_more,
+    ])
+    expect_refused("held_adds_up", [doubled])
+
+    commit([doubled, holding_more])
+    expect ann.post("/jobs/4/cancel", "").int_at("refund") == 20
   })
 }
 
