@@ -20,6 +20,9 @@ limits src/main.stet
   only src/jobs, src/queues may use src/ledger.Ledger.release
   only src/queues may use src/ledger.Ledger.recall, src/access.lock_queued_jobs, src/access.lock_waiting_jobs
 
+  // Only a job's user changes its copies.
+  only src/jobs may use src/ledger.Ledger.set_copies
+
   // Each opt-out is kept to the module that needs it.
   only src/access may use http.any_owner, http.owner_for, owned.Whole.shared, members_sql.member_names
   only src/access may use api_keys_sql.by_api_key, db.unchecked

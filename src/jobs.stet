@@ -10,7 +10,7 @@ import server/owned
 import server/row_ids { Id }
 import server/verbs { Verbs }
 import ./access { Jobs }
-import ./ledger { Job, NewJob, State }
+import ./ledger { Count, Job, NewJob, State }
 import ./ledger_store { StoredJob }
 import ./queues
 import ./terms
@@ -25,6 +25,7 @@ pub fn add_routes(edit router: http.Router<Text>) {
   // disk.
   router.change("POST /jobs/:id/cancel", cancel, key: :ignored)
   router.change("POST /jobs/:id/release", release, key: :ignored)
+  router.change("PATCH /jobs/:id", set_copies, key: :ignored)
 }
 
 pub data JobView is Json {
@@ -100,19 +101,41 @@ fn cancel(user: MaybeStaff<Text>, edit tx: Tx, id: Int) -> JobView {
   view(ledger_store.update_job(edit tx, owner, id, Clock.now(), (book, _) => book.cancel(id)))
 }
 
+// The job's user, who has to be the caller. The help desk can see anyone's job, so they get 403
+// where other users get 404.
+fn owner_if_caller(
+  edit tx: Tx,
+  user: MaybeStaff<Text>,
+  id: Int,
+  refusal: error.Sentence,
+) -> auth.Owner {
+  owner = access.job_owner(edit tx, user, id)
+  _ = error.found(tx.find<StoredJob>(access.jobs(owner), id))
+  if owner.id != user.caller.id { fail error.forbidden(refusal) }
+  owner
+}
+
 data Destination is Json { printer_id: Int }
 
 fn release(user: MaybeStaff<Text>, edit tx: Tx, id: Int, to: Destination) -> JobView {
   // Whoever chooses the printer can read the pages, so nobody does that for someone else.
   claim before ledger_store.update_job(_, owner, _, _, _) { owner.id == user.caller.id }
 
-  owner = access.job_owner(edit tx, user, id)
-  _ = error.found(tx.find<StoredJob>(access.jobs(owner), id))
-  if owner.id != user.caller.id { fail error.forbidden("only its user can release a job") }
-
+  owner = owner_if_caller(edit tx, user, id, "only its user can release a job")
   queues.join(edit tx, to.printer_id)
   now = Clock.now()
   view(
     ledger_store.update_job(edit tx, owner, id, now, (book, _) => book.release(id, to.printer_id))
   )
+}
+
+data JobChanges is Json { copies: Count }
+
+fn set_copies(user: MaybeStaff<Text>, edit tx: Tx, id: Int, changes: JobChanges) -> JobView {
+  // More copies spend the user's pages, so nobody changes them for someone else.
+  claim before ledger_store.update_job(_, owner, _, _, _) { owner.id == user.caller.id }
+
+  owner = owner_if_caller(edit tx, user, id, "only its user can change a job's copies")
+  (copies, now) = (changes.copies, Clock.now())
+  view(ledger_store.update_job(edit tx, owner, id, now, (book, _) => book.set_copies(id, copies)))
 }

@@ -43,7 +43,7 @@ claim every state: State {
 
 pub data NewJob is Json { printer_id: Int?, title: Title, pages: Count, copies: Count = 1 }
 
-// `hold` is what was held for the job when it was sent. It only counts while the job is open.
+// `hold` is the job's pages × copies. It only counts against the quota while the job is open.
 // `overrun` is the pages that came out beyond the hold. They aren't in `printed`, and aren't
 // charged.
 pub data Job is Row {
@@ -74,6 +74,12 @@ fn Job.begin(edit self, now: Moment) {
   @state = :printing
   @expires_at = now + patience
 }
+
+fn begun() -> error.Error {
+  error.conflict("a printer has begun that job", code: "begun")
+}
+
+fn ended() -> error.Error { error.conflict("that job has ended", code: "ended") }
 
 // ## The ledger
 
@@ -227,7 +233,7 @@ pub fn Ledger.cancel(edit self, id: Int) {
     :waiting | :queued => @close(id, :cancelled)
     :printing => @jobs[id].state = :cancelling
     :cancelling | :cancelled => {}
-    :completed | :stopped | :expired => fail error.conflict("that job has ended", code: "ended")
+    :completed | :stopped | :expired => fail ended()
   }
 }
 
@@ -252,9 +258,8 @@ pub fn Ledger.release(edit self, id: Int, printer_id: Int) {
       job.printer_id = printer_id
     }
     :printing if job.is_at(printer_id) => {}
-    :printing | :cancelling => fail error.conflict("a printer has begun that job", code: "begun")
-    :completed | :stopped | :cancelled | :expired =>
-      fail error.conflict("that job has ended", code: "ended")
+    :printing | :cancelling => fail begun()
+    :completed | :stopped | :cancelled | :expired => fail ended()
   }
 }
 
@@ -272,6 +277,54 @@ pub fn Ledger.recall(edit self, id: Int) {
   if job.state is not :queued { fail error.other("job {id} isn't queued") }
   job.state = :waiting
   job.printer_id = none
+}
+
+// Only the difference is held or given back, so a job's own hold counts toward its new one.
+pub fn Ledger.set_copies(edit self, id: Int, copies: Count) {
+  claim succeeds
+    == ((old @jobs).get(id) is some(job)
+      and job.state is :waiting | :queued
+      and job.pages * copies - job.hold <= (old @quota).available())
+  claim if succeeds and (old @jobs).get(id) is some(was) {
+    @jobs[id].hold == was.pages * copies
+      and @jobs[id] == Job { ..was, copies, hold: @jobs[id].hold }
+      and @quota.held == old @quota.held + @jobs[id].hold - was.hold
+  }
+
+  claim if fails { identical(self, old self) }
+  claim @quota.used == old @quota.used and @quota.total() == (old @quota).total()
+  claim every other: Int { other == id or @jobs.get(other) == (old @jobs).get(other) }
+
+  // Nobody is stuck with copies that they don't want, however full their quota is.
+  claim if (old self).is_sound()
+      and (old @jobs).get(id) is some(was)
+      and was.state is :waiting | :queued
+      and copies <= was.copies {
+    succeeds and @quota.available() >= (old @quota).available()
+  }
+
+  // The number that it already has changes nothing.
+  claim if (old self).is_sound() and (old @jobs).get(id) is some(was) and copies == was.copies {
+    @jobs[id] == was and @quota == old @quota
+  }
+
+  available = @quota.available()
+  edit job = @jobs.get(id) else fail error.not_found()
+  if not job.state.is_open { fail ended() }
+  if job.state is :printing | :cancelling { fail begun() }
+
+  hold = job.pages * copies
+  extra = hold - job.hold
+  if extra > available {
+    fail error.conflict(
+      "that needs {extra} more pages, and {available} are left",
+      code: "over_quota",
+    )
+  }
+
+  job.copies = copies
+  job.hold = hold
+  @quota.held += extra
 }
 
 // A printer may print a job only if this succeeds.

@@ -23,6 +23,14 @@ test "the largest job is refused, and doesn't overflow" {
   }
 }
 
+test "the most copies of the longest job are refused, and don't overflow" {
+  var ledger = with_quota(max_pages)
+  ledger.send(1, essay(1_000_000), noon)
+  expect ledger.set_copies(1, 1_000_000) fails error.Error { code: "over_quota", .. }
+  ledger.set_copies(1, 1_000)
+  expect ledger.quota.held == max_pages and ledger.is_sound()
+}
+
 test "a term has room for only so many jobs" {
   var ledger = with_quota(max_pages)
   for id in 0..max_jobs { ledger.send(id, essay(1), noon) }

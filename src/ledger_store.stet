@@ -43,10 +43,26 @@ fn keep_rules(
   // The totals agree with the jobs, and stay within the quota.
   claim if succeeds and (old book).is_sound() { book.is_sound() }
 
-  // A job is never lost, and keeps its hold.
+  // A job is never lost, and keeps its pages.
   claim every id: Int {
     if succeeds and (old book).jobs.get(id) is some(was) {
-      book.jobs.get(id) is some(job) and job.hold == was.hold
+      book.jobs.get(id) is some(job) and job.pages == was.pages
+    }
+  }
+
+  // A job's copies and hold only change before it's begun. Nothing else about it changes with them,
+  // and nor do the pages used or any other job.
+  claim every id: Int {
+    if succeeds
+        and (old book).jobs.get(id) is some(was)
+        and book.jobs.get(id) is some(job)
+        and (job.copies != was.copies or job.hold != was.hold) {
+      was.state is :waiting | :queued
+        and job == Job { ..was, copies: job.copies, hold: job.hold }
+        and book.quota.used == (old book).quota.used
+        and every other: Int {
+          other == id or book.jobs.get(other) == (old book).jobs.get(other)
+        }
     }
   }
 

@@ -104,13 +104,14 @@ fn set_up_user(name: Str) -> Customer {
   body = json.object().put("printer_id", printer.id).put("title", name).put("pages", 9).finish()
   ids = [1, 2, 3].map(_ => user.client.post("/jobs", body).int_at("id"))
   _ = scenes.release(user.client, ids[1], printer.id)
+  _ = scenes.set_copies(user.client, ids[2], 8)  // A smaller number would be taken for an id.
   _ = scenes.set_card(admin, user.id, "card of {name}")
   _ = scenes.tap(printer, "card of {name}")
   _ = pick_up(printer, ids[0])
   _ = report(printer, ids[0], 2)
   _ = admin.delete("/terms/{scenes.add_term(admin, "2028-01-10", "2028-04-01").int_at("id")}")
   _ = scenes.enrol_as_admin(admin, "Deputy {name.size}")
-  for _ in 0..2 { _ = grant(admin, user.id, 5) }
+  for _ in 0..2 { _ = grant(admin, user.id, 50) }
   for path in ["/jobs", "/grants"] {
     _ = user.client.get("{path}?after={user.client.get("{path}?limit=1").text_at("next")}")
   }
@@ -135,6 +136,10 @@ fn set_up_user(name: Str) -> Customer {
       ([user.client, printer.client], "select * from printer order by id"),
       ([user.client, printer.client], "select * from print_user order by id"),
       ([user.client], "select id, printed from print_job where printed > 0 order by id"),
+      (
+        [user.client, printer.client, admin],
+        "select copies, hold from print_job where id = {ids[0]}",
+      ),
     ],
   }
 }
@@ -170,6 +175,7 @@ test "another user or printer can't tell how many pages a user has held or used"
       },
     )
     expect send(bo.client, lab.id, 91).text_at("code") == "over_quota"
+    expect scenes.set_copies(bo.client, 2, 11).text_at("code") == "over_quota"
     expect keep_password(bo.client, "bo").status() == 200
     expect scenes.set_card(admin, bo.id, "B-1").status() == 204
     expect scenes.tap(lab, "B-1").status() == 200
@@ -186,6 +192,8 @@ test "even a user's own printer can't tell that they've been granted pages" {
     outsiders = [bo.client, printer.client]
     _ = worlds.secretly(owner: ann.client, outsiders: outsiders, () => grant(admin, ann.id, 37))
     expect report(printer, id, 3).status() == 200
+    own = scenes.send_to_wait(bo.client, 10).int_at("id")
+    expect scenes.set_copies(bo.client, own, 10).status() == 200
     expect keep_password(bo.client, "bo").status() == 200
     expect scenes.set_card(admin, ann.id, "A-1001").status() == 204
     expect scenes.tap(printer, "A-1001").status() == 200

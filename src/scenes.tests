@@ -192,6 +192,10 @@ pub fn release(client: TestClient, id: Int, printer_id: Int) -> Reply {
   client.post("/jobs/{id}/release", json.object().put("printer_id", printer_id).finish())
 }
 
+pub fn set_copies(client: TestClient, id: Int, copies: Int) -> Reply {
+  client.patch("/jobs/{id}", json.object().put("copies", copies).finish())
+}
+
 pub fn tap(printer: Device, card: Str) -> Reply {
   printer.client.post("/printer/release", json.object().put("card", card).finish())
 }
