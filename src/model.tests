@@ -14,6 +14,7 @@ pub type Printer = library | lab
 pub type Term = spring | summer
 pub type Tens = Int where 0 <= it <= 8
 pub type Copies = Int where 1 <= it <= 3
+pub type NewCopies = Int where 0 <= it <= 8
 
 // A slot counts back from the latest job.
 pub type Slot = Int where 0 <= it <= 3
@@ -29,6 +30,7 @@ pub type Action =
   | cancels(Caller, Slot)
   | desk_cancels(Slot)
   | releases(Caller, Slot, Printer)
+  | sets_copies(Caller, Slot, NewCopies)
   | picks_up(Printer, Slot)
   | reports(Printer, Slot, Tens, Bool)
   | grants(User, Term, Tens)
@@ -48,13 +50,16 @@ data ModelJob {
   user: User,
   printer: Printer?,
   term: Term,
-  hold: Int,
+  pages: Int,
+  copies: Int,
   printed: Int = 0,
   has_begun: Bool = false,
   is_unwanted: Bool = false,
   active_at: Int,
   ending: Text? = none,
 }
+
+fn ModelJob.hold(self) -> Int { @pages * @copies }
 
 fn ModelJob.state(self) -> Text {
   if @ending is some(ending) { return ending }
@@ -92,12 +97,12 @@ fn ModelJob.report(edit self, hour: Int, printed: Int, is_final: Bool) -> Int {
   if @ending is not none { return 200 }
   if not @has_begun or printed > @printed { @active_at = hour }
   @has_begun = true
-  @printed = min(max(@printed, printed), @hold)
+  @printed = min(max(@printed, printed), @hold())
   if is_final {
     @ending = if @is_unwanted { "cancelled" } else { "stopped" }
   }
 
-  if @printed == @hold { @ending = "completed" }
+  if @printed == @hold() { @ending = "completed" }
   200
 }
 
@@ -119,7 +124,7 @@ fn Model.totals(self, user: User, term: Term) -> (Int, Int, Int) {
   starting = (if term is :spring { 100 } else { 70 }) * (if @staff.has(user) { 5 } else { 1 })
   jobs = @jobs.filter(job => job.user == user and job.term == term)
   used = jobs.filter(job => job.ending is not none).sum(job => job.printed)
-  held = jobs.filter(job => job.ending is none).sum(job => job.hold)
+  held = jobs.filter(job => job.ending is none).sum(job => job.hold())
   (@quotas.get((user, term)) else starting, used, held)
 }
 
@@ -133,6 +138,16 @@ fn Model.user_refusal(self, caller: Caller, job: ModelJob) -> Int? {
 
 fn Model.printer_refusal(self, printer: Printer, job: ModelJob) -> Int? {
   if @is_deleted(printer) { 401 } else if job.printer != some(printer) { 404 } else { none }
+}
+
+fn Model.set_copies(edit self, at: Int, copies: Int) -> Int {
+  ModelJob { user, term, copies: before, .. } = @jobs[at]
+  if @jobs[at].state() != "waiting" and @jobs[at].state() != "queued" { return 409 }
+  @jobs[at].copies = copies
+  (quota, used, held) = @totals(user, term)
+  if used + held <= quota { return 200 }
+  @jobs[at].copies = before
+  409
 }
 
 fn Model.recall(edit self, printer: Printer) {
@@ -153,13 +168,18 @@ fn Model.status(edit self, action: Action, latest: Int?) -> Int? {
       (quota, used, held) = @totals(user, term)
       if used + held + hold > quota { return 409 }
       @quotas[(user, term)] = quota
-      @jobs.push(ModelJob { user, printer, term, hold, active_at: @hour })
+      @jobs.push(ModelJob { user, printer, term, pages: tens * 10, copies, active_at: @hour })
       201
     }
     :cancels(caller, slot) =>
       @user_refusal(caller, try @jobs.get(last - slot)) else @jobs[last - slot].cancel()
     :releases(caller, slot, printer) => @user_refusal(caller, try @jobs.get(last - slot))
       else if @is_deleted(printer) { 400 } else { @jobs[last - slot].release(printer) }
+    :sets_copies(caller, slot, copies) => {
+      refusal = @user_refusal(caller, try @jobs.get(last - slot))
+      if copies == 0 and refusal != some(401) { return 400 }
+      refusal else @set_copies(last - slot, copies)
+    }
     :desk_cancels(slot) => if slot <= last { @jobs[last - slot].cancel() } else { none }
     :picks_up(printer, slot) =>
       @printer_refusal(printer, try @jobs.get(last - slot)) else @jobs[last - slot].pick_up(@hour)
@@ -249,9 +269,10 @@ pub fn Model.account(self, user: User) -> List<Text> {
   })
 
   jobs = @jobs.filter(job => job.user == user).map(job => {
-    refund = if job.ending is none { "none" } else { "{job.hold - job.printed}" }
+    refund = if job.ending is none { "none" } else { "{job.hold() - job.printed}" }
     printer = job.printer.map(it => "{it}") else "no printer"
-    "{job.term} at {printer}: {job.state()}, {job.printed} of {job.hold}, refund {refund}"
+    "{job.term} at {printer}: {job.state()}, {job.copies} copies, "
+      + "{job.printed} of {job.hold()}, refund {refund}"
   })
 
   quotas + jobs.sorted()
@@ -300,6 +321,10 @@ pub fn World.request(self, action: Action) -> Reply? {
       job = try @jobs.get(last - slot)
       client = @users[(Int(job.user) + Int(caller)) % 2].client
       scenes.release(client, job.id, @printers[Int(printer)].id)
+    }
+    :sets_copies(caller, slot, copies) => {
+      job = try @jobs.get(last - slot)
+      scenes.set_copies(@users[(Int(job.user) + Int(caller)) % 2].client, job.id, copies)
     }
     :desk_cancels(slot) => @admin.post("/jobs/{(try @jobs.get(last - slot)).id}/cancel", "")
     :picks_up(printer, slot) =>
@@ -353,6 +378,7 @@ data ShownJob is json.Json {
   term_id: Int,
   printer_id: Int?,
   state: Text,
+  copies: Int,
   printed: Int,
   hold: Int,
   refund: Int?,
@@ -375,7 +401,8 @@ pub fn World.account(self, user: User) -> List<Text> {
     }) else "no printer"
 
     refund = job.refund.map(pages => "{pages}") else "none"
-    "{term} at {printer}: {job.state}, {job.printed} of {job.hold}, refund {refund}"
+    "{term} at {printer}: {job.state}, {job.copies} copies, "
+      + "{job.printed} of {job.hold}, refund {refund}"
   })
 
   quotas + jobs.sorted()
@@ -413,7 +440,7 @@ fn likely_action(edit rng: random.Rng, model: Model) -> Action {
   any_printer = pick(edit rng, Printer.all)
   its_printer = model.jobs.get(model.jobs.size - 1 - slot)?.printer else any_printer
   printer = if caller is :rightful { its_printer } else { Printer.all[1 - Int(its_printer)] }
-  match rng.below(53) {
+  match rng.below(59) {
     0..=6 => :sends(user, any_printer, tens, pick<Copies>(edit rng, [1, 1, 2]))
     7..=9 => :sends(user, none, tens, 1)
     10..=13 => :cancels(caller, slot)
@@ -429,6 +456,7 @@ fn likely_action(edit rng: random.Rng, model: Model) -> Action {
     41 | 42 => :recalls(any_printer)
     43..=46 => :taps(any_printer, user)
     47 => :sets_card(user, rng.below(2) == 0)
+    48..=53 => :sets_copies(caller, slot, pick<NewCopies>(edit rng, [0, 1, 1, 2, 2, 3, 4, 8]))
     else => :waits(pick<Shifts>(edit rng, [1, 1, 2, 3, 4]))
   }
 }
