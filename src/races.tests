@@ -168,3 +168,76 @@ test "if two printers send one card at once, each waiting job goes to just one o
     expect (queues[0] + queues[1]).sorted() == [5, 10, 15]
   })
 }
+
+// ## Changing copies
+
+// After these, Ann has a waiting job of 20 pages, a later one of 10 pages × 3 copies that's queued
+// at the lab, and 50 pages left.
+const changeable: List<Action> = [:sends(:ann, none, 2, 1), :sends(:ann, :lab, 1, 3)]
+
+const changes: List<Action> = [
+  :sets_copies(:rightful, 0, 1),
+  :sets_copies(:rightful, 0, 8),  // It takes her last pages.
+  :sets_copies(:rightful, 1, 4),  // It only fits after a refund, a grant or fewer copies.
+]
+
+const rivals_of_changes: List<Action> = [
+  :picks_up(:lab, 0),
+  :reports(:lab, 0, 2, false),
+  :cancels(:rightful, 0),
+  :sends(:ann, :lab, 5, 1),
+  :grants(:ann, :spring, 1),
+  :releases(:rightful, 0, :library),
+  :taps(:library, :ann),
+  :desk_recalls(:lab),
+]
+
+test "a change of copies and a request just before or after it take turns" {
+  set_time_limit(5m)
+  (change, rival) = (each(changes), each(changes + rivals_of_changes))
+  pair = if changes.has(rival) or each(true, false) { [change, rival] } else { [rival, change] }
+  with_set_up(changeable, (world, model) => {
+    since = scenarios.checkpoint()
+    answers = with_first_held_up(world, pair)
+    expect (answers, world.account(:ann)) == in_turn(model, pair)
+    expect not since.was_logged("deadlock")
+  })
+}
+
+test "a pickup at the same moment as a change of copies shows the hold that the job keeps" {
+  set_time_limit(5m)
+  leader = each(0..=2)  // The last of these is nobody, so they start together.
+  with_campus((Campus { ann, printer, .. }) => {
+    id = send(ann.client, printer.id, 10, copies: 3).int_at("id")
+    replies = simulate(only: [], () => tasks.map_index(2, turn => {
+      if turn != leader { wait(10ms) }
+      if turn == 0 { scenes.set_copies(ann.client, id, 1) } else { scenes.pick_up(printer, id) }
+    }))
+
+    ending = (scenes.outcome(replies[0]), replies[1].int_at("hold"), used_and_held(ann.client))
+    expect ending == ("200", 10, (0, 10)) or ending == ("409 begun", 30, (0, 30))
+    expect ann.client.get("/jobs/{id}").body == replies[1].body
+  })
+}
+
+test "a change of copies that races with expiry is either refunded or refused" {
+  set_time_limit(5m)
+  with_campus((Campus { ann, printer, .. }) => {
+    ids = List.filled_by(10, _ => send(ann.client, printer.id, 5).int_at("id"))
+    scenarios.move_clock(25h)
+
+    // All ten are due, and the changes begin once the first has expired.
+    while test_db.rows("select 1 from print_job where state = 'expired'").is_empty() { wait(20ms) }
+    outcomes = tasks.map(ids, id => scenes.outcome(scenes.set_copies(ann.client, id, 2)))
+
+    wait(5s)
+    ended = List.filled_by(ids.size, at => {
+      (outcomes[at], ann.client.get("/jobs/{ids[at]}").int_at("refund"))
+    })
+
+    (in_time, too_late) =
+      (ended.count(job => job == ("200", 10)), ended.count(job => job == ("409 ended", 5)))
+    expect in_time > 0 and too_late > 0 and in_time + too_late == ids.size
+    expect used_and_held(ann.client) == (0, 0)
+  })
+}
