@@ -120,6 +120,7 @@ pub fn Ledger.is_sound(self) -> Bool {
     and @quota.used == maps.sum(@jobs, job => if job.state.is_open { 0 } else { job.printed })
     and every _, job in @jobs { job.printed <= job.hold == job.pages * job.copies }
     and every _, job in @jobs { job.state.is_open == (job.expires_at is not none) }
+    and every _, job in @jobs { job.state is not :waiting | :queued or job.printed == 0 }
 }
 
 pub fn Ledger.grant(edit self, id: Int, grant: Grant) {
