@@ -88,6 +88,14 @@ test "whatever fails, a recalled job waits with its hold" {
   )
 }
 
+test "whatever fails, more copies are held once" {
+  set_time_limit(5m)
+  expect_once(
+    "0 used and 60 held of 100: queued",
+    campus => scenes.set_copies(campus.ann.client, 1, 3),
+  )
+}
+
 test "whatever fails, a job that's due expires once" {
   set_time_limit(5m)
   with_campus(campus => {

@@ -216,6 +216,33 @@ def move_jobs_on_two_copies():
         assert used_and_held(user) == (0, 40)
 
 
+def change_copies_on_two_copies():
+    _, kim = enrol("kim", "student")
+    jobs = [send(kim, 5)[1] for _ in range(10)]
+
+    def set_copies(job, copies, turn):
+        status, body = call(kim, "PATCH", f"/jobs/{job['id']}", {"copies": copies}, turn)
+        return "changed" if status == 200 else body["code"]
+
+    # Each needs 10 more of her last 50 pages.
+    outcomes = at_once(10, lambda turn: set_copies(jobs[turn], 3, turn))
+    assert sorted(outcomes) == ["changed"] * 5 + ["over_quota"] * 5, outcomes
+    assert used_and_held(kim) == (0, 100)
+
+    # One copy of the server hears of each pickup, and the other of a change to the same job.
+    def act(turn):
+        job = jobs[turn // 2]
+        if turn % 2:
+            return set_copies(job, 1, turn)
+        return ok(printer, "POST", f"/printer/jobs/{job['id']}/pickup", turn=turn)
+
+    replies = at_once(20, act)
+    for raised, begun, lowered in zip(outcomes, replies[0::2], replies[1::2]):
+        assert (lowered, begun["hold"]) in [("changed", 5), ("begun", 15 if raised == "changed" else 5)], begun
+        assert ok(kim, "GET", f"/jobs/{begun['id']}") == begun
+    assert used_and_held(kim) == (0, sum(begun["hold"] for begun in replies[0::2]))
+
+
 def delete_a_busy_printer():
     place, _ = add_printer("Busy")
     _, jo = enrol("jo", "student")
@@ -245,7 +272,8 @@ def refuse_bad_rows():
 def fill_a_term():
     user_id, bo = enrol("bo", "staff")
     ok(admin, "POST", f"/users/{user_id}/grants", {"pages": 1_000_000, "reason": LONGEST_TITLE})
-    assert send(bo, 1, LONGEST_TITLE)[0] == 201
+    status, first = send(bo, 1, LONGEST_TITLE)
+    assert status == 201
 
     # Sending them all would take minutes, so most are copies of the first.
     copies = MAX_JOBS - 11
@@ -267,6 +295,13 @@ def fill_a_term():
     assert ok(bo, "POST", f"/jobs/{jobs[1]['id']}/cancel")["refund"] == 100_000
     assert used_and_held(bo) == (1, MAX_JOBS - 10 + 800_000)
     assert len(ok(bo, "GET", "/jobs")["items"]) == len(ok(printer, "GET", "/printer/jobs")["items"]) == 100
+
+    began = time.monotonic()
+    most = {"copies": 1_000_000}
+    assert call(bo, "PATCH", f"/jobs/{jobs[2]['id']}", most)[1]["code"] == "over_quota"
+    assert ok(bo, "PATCH", f"/jobs/{first['id']}", most)["hold"] == 1_000_000
+    assert ok(bo, "PATCH", f"/jobs/{first['id']}", {"copies": 1}) == first
+    print(f"three changes of copies in a full term took {time.monotonic() - began:.2f} s")
 
     # All that are still queued move twice.
     queued = MAX_JOBS - 2
@@ -295,6 +330,7 @@ try:
     disable_each_other()
     crowd_one_copy()
     move_jobs_on_two_copies()
+    change_copies_on_two_copies()
     delete_a_busy_printer()
     refuse_bad_rows()
     fill_a_term()
