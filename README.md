@@ -1,6 +1,6 @@
 # Print job page quotas
 
-An HTTP service on Postgres that holds print jobs against each user's page quota for the term. Sending a job holds pages × copies at once. It goes to a named printer, or waits until its user releases it at any printer, by a request or by their card. Printers report what came out, and when a job ends, its unprinted pages go back to the user. The help desk can grant extra pages. The service counts pages, and never sees the documents.
+An HTTP service on Postgres that holds print jobs against each user's page quota for the term. Sending a job holds pages × copies at once. It goes to a named printer, or waits until its user releases it at any printer, by a request or by their card. Until a printer begins it, they can change its copies. Printers report what came out, and when a job ends, its unprinted pages go back to the user. The help desk can grant extra pages. The service counts pages, and never sees the documents.
 
 ## Running it
 
@@ -47,6 +47,14 @@ call $ann /jobs '{"title": "Letter", "pages": 1}'
 call $printer /printer/release '{"card": "A-1001"}'       # {"released":1}
 ```
 
+Until a printer begins a job, she can change its copies, and it keeps its place:
+
+```sh
+curl -s -X PATCH 127.0.0.1:8080/jobs/2 -H "Authorization: Bearer $ann" --json '{"copies": 3}'  # "hold":6
+```
+
+**Admins and printers are trusted with everyone's waiting jobs.** Setting a card needs no password, so an admin can give anyone a card that the admin holds. A printer's taps aren't limited, so it can guess at cards. And a recall, which has 30 seconds, makes all of a printer's queued jobs wait, where a card can release them.
+
 ### Connecting a printer
 
 **A printer has to stop at the job's `hold`,** counting every copy, however long the document turns out to be. The page count is the sender's word, since this service never sees the document, and pages beyond the hold aren't charged. So on a printer that doesn't stop, a job sent as one page prints any number for the price of one.
@@ -54,6 +62,8 @@ call $printer /printer/release '{"card": "A-1001"}'       # {"released":1}
 It should also report as it goes, and stop once a reply shows that the job is `cancelling` or has ended. Pages that are reported after a job has ended aren't charged, and a job expires after 24 hours without a new page.
 
 **Print a job only once its pickup has succeeded.** Until then it can be moved or recalled, even if it was just listed, and the pickup gets 404. A released job takes its place in the order of sending, which may be ahead of those already seen, so read the list from its start each time.
+
+**Take `copies` and `hold` from the pickup's reply,** since the list may be out of date. A user can change a job's copies until its pickup, and never after.
 
 **Cards.** When someone taps, send `POST /printer/release` with the `card`, spelled exactly as the admin entered it, down to its case and spaces. Their waiting jobs join the printer's list, and `released` says how many, which may be 0. Jobs that they've queued elsewhere stay there. An unknown card, or a disabled user's, gets 404 `unknown_card`. Don't log or keep cards, since a copy of one releases its user's jobs too.
 
@@ -86,6 +96,7 @@ Bodies are JSON, and callers send a bearer token. An admin may do all that the h
 | A user | `GET /quota` | `?term_id=`, or else the running term |
 | | `POST /jobs` | `printer_id` (left out or null to wait), `title`, `pages`, `copies` (1 if left out). It's 409 `over_quota` if they don't fit |
 | | `POST /jobs/:id/release` | `printer_id`. Queues their own waiting or queued job there. It's 409 `begun` or `ended` if it's too late |
+| | `PATCH /jobs/:id` | `copies`, from 1 to 1,000,000, for their own waiting or queued job. Its hold follows, in the term in which it was sent. It's 409 `over_quota` if the extra pages don't fit, and `begun` or `ended` if it's too late |
 | | `GET /jobs` | `?state=`, for only the jobs in that state |
 | | `GET /jobs/:id`, `POST /jobs/:id/cancel` | |
 | | `POST /password/change` | `password`, `new_password`. All of their sessions end, and the reply has a new `token` |
@@ -126,6 +137,7 @@ Of every change that a route or a timer makes to a user's quota and jobs for a t
 - The pages used plus the pages held never exceed the quota.
 - The held total is the sum of the open jobs' holds, and the used total is the sum of the ended jobs' printed pages.
 - A job's hold is its pages × copies, and it's never charged more, so no refund is negative.
+- A job's pages never change. Its copies and hold change only while it's `waiting` or `queued`, and so never once it's begun. Nothing else about it changes with them, and nor do the pages used or any other job.
 - A job that has ended never changes.
 - A job starts as `waiting` or `queued`, and never goes back to either once it's begun or has ended. An open job is `waiting` exactly if it has no printer, and has to be queued before it's begun.
 - A job changes printer only while it's `waiting` or `queued`, and that changes neither its hold, its time to expire nor the quota.
@@ -137,6 +149,7 @@ Of each step:
 - A job for a known printer, or for none, in a running term is accepted exactly if its pages fit, and the user has sent fewer than 5,000 jobs that term.
 - When a cancel, a report or an expiry ends a job, the user gets back exactly its hold minus its printed pages, and their other jobs don't change.
 - A release succeeds exactly if the job is `waiting` or `queued`, or `printing` at that printer. It queues the first two there, and changes nothing else.
+- A change of copies succeeds exactly if the job is `waiting` or `queued` and the extra pages are available. The held total moves by just the difference, and a refusal changes nothing. If the rules above held before it, fewer copies always fit, and the number that the job already has changes nothing.
 - Recalling a job succeeds exactly if it's `queued`. It makes it `waiting` with no printer, and changes nothing else.
 - A cancel ends a waiting or queued job at once. It makes a printing one `cancelling`, and refunds nothing yet.
 - A pickup succeeds exactly if the job is `queued` or `printing` at the printer that asks. A report succeeds exactly if the job is at that printer, or ended there. If either is refused, nothing changes.
@@ -147,8 +160,8 @@ Of each step:
 Of the route for grants:
 - It never asks for a change to its caller's own quota. That it grants to anyone else is only tested.
 
-Of the route for releasing a job:
-- It never asks for a change to anyone's job but its caller's. Which jobs a tap or a recall finds is only tested.
+Of the routes for releasing a job and changing its copies:
+- They never ask for a change to anyone's job but their caller's. Which jobs a tap or a recall finds is only tested.
 
 The other proofs stop at one user's rows for one term, once they're in memory. They take it on trust that a route takes the right step, with the right user, term, job, printer and time, and that the rows are locked, loaded and saved correctly. They say nothing of who may call a route or what it replies, or that the timer runs.
 
@@ -158,7 +171,8 @@ Postgres refuses any commit, whoever makes it, in which:
 - used plus held is over the quota, or the held, used or granted total isn't the sum of its rows;
 - a job's hold isn't its pages × copies, or it's charged more than that;
 - an ended job, a grant or a starting quota is changed, or a job or a grant is deleted;
-- an open job changes its user, term or hold, loses a printed page, or has no time to expire;
+- an open job changes its user, term or pages, loses a printed page, or has no time to expire;
+- a job's copies change once it's begun, or along with its state, printer or time to expire;
 - a job that's begun changes printer or goes back to `waiting` or `queued`, or one that moves gets a new time to expire;
 - a waiting job has a printer, another open job has none, or two users have one card.
 
@@ -167,11 +181,11 @@ Checking the sums adds about 1.5 ms to a write, and about 8 ms in a term of 5,00
 ### Only tested
 
 - **Routes and replies,** against a plain model with two users, two printers and two terms. That covers which jobs a tap, a recall or deleting a printer moves, which term and starting quota a user gets, jobs that outlast their term, their printer or their user's account, and that a job which is due does expire.
-- **Locking.** Each pair of eight competing requests runs in several orders, and again with one held up just before its save. Each pair of eleven that move, begin, add or cancel a job runs with one held up, and five of those pairs in several orders too. Two taps of one card race each other. Reports race with expiry, and two real servers race on one database, where a printer is also deleted under a stream of jobs.
-- **Failures and retries.** A send, a grant, a cancel, a pickup, a final report, a recall and an expiry each meet every single fault that the simulator offers. Several faults at once are only sampled, and Postgres itself is never crashed.
+- **Locking.** Each pair of eight competing requests runs in several orders, and again with one held up just before its save. Each pair of eleven that move, begin, add or cancel a job runs with one held up, and five of those pairs in several orders too. Two taps of one card race each other. Three changes of copies each run just before and after one another and eight other requests, and one races a pickup in several orders. Reports and changes of copies race with expiry, and two real servers race on one database, where a printer is also deleted under a stream of jobs.
+- **Failures and retries.** A send, a grant, a cancel, a pickup, a final report, a recall, a change of copies and an expiry each meet every single fault that the simulator offers. Several faults at once are only sampled, and Postgres itself is never crashed.
 - **Access.** Every route is tried as another user and another printer, and their replies are compared for anything that depends on someone else's pages. How long a reply takes isn't compared.
 - **Cards.** A card that's replaced or removed, or whose user is disabled, releases nothing, and stopping one waits for a tap that's under way. No reply shows a card.
 - **Accounts.** No two steps by an admin lock a user out for good, and nor does a promotion that races with another step. A change of password ends every earlier session, and can't get round a code that's given at the same moment.
 - **Admins.** Each step that needs a password is tried with none, with a wrong one and on oneself, and changes nothing. One admin is left after each pair of a demotion, a disabling and a code at once, and after three admins each remove the next.
 - **Open requests.** A user's or a printer's 33rd gets 429 and other callers' don't, whether the 32 are waiting for their bodies or to be saved.
-- **Storage.** A send that's refused, a cancel, a pickup, a report, a release, a tap, a recall and a change of password add no row to any table.
+- **Storage.** A send that's refused, a cancel, a pickup, a report, a release, a tap, a recall and a change of copies or of password add no row to any table.
