@@ -133,37 +133,39 @@ A tap or a recall moves all of its jobs or none, and has 30 seconds. It took abo
 
 ### Proved
 
-Of every change that a route or a timer makes to a user's quota and jobs for a term, if those kept the rules before it:
+If a user's quota and jobs for a term keep these rules, they still do after any change that a route or the timer makes:
 - The pages used plus the pages held never exceed the quota.
 - The held total is the sum of the open jobs' holds, and the used total is the sum of the ended jobs' printed pages.
 - A job's hold is its pages × copies, and it's never charged more, so no refund is negative.
-- A job's pages never change. Its copies and hold change only while it's `waiting` or `queued`, and so never once it's begun. Nothing else about it changes with them, and nor do the pages used or any other job.
+- A job's pages never change. Its copies and hold change only while it's `waiting` or `queued`, and that leaves the rest of the job, the pages used and the other jobs as they were.
 - A job that has ended never changes.
-- A job starts as `waiting` or `queued`, and never goes back to either once it's begun or has ended. An open job is `waiting` exactly if it has no printer, and has to be queued before it's begun.
-- A job changes printer only while it's `waiting` or `queued`, and that changes neither its hold, its time to expire nor the quota.
+- A job starts as `waiting` or `queued`, and never goes back to either once it's begun or has ended.
+- An open job is `waiting` exactly if it has no printer. A waiting job has to be queued before it's begun.
+- A job changes printer only while it's `waiting` or `queued`, and that leaves its hold, its time to expire and the quota as they were.
 - A `cancelling` job can only become `cancelled` or `completed`, and a job is `completed` exactly if all of its pages were counted.
 - An open job is due to expire 24 hours after it was sent, was picked up or last had a new page. Nothing else moves that time, and no job becomes `expired` before it.
 - Once a first job or grant has fixed a quota, it never shrinks, and grows only by its recorded grants.
 
-Of each step:
+As long as those rules hold, each step does this:
 - A job for a known printer, or for none, in a running term is accepted exactly if its pages fit, and the user has sent fewer than 5,000 jobs that term.
 - When a cancel, a report or an expiry ends a job, the user gets back exactly its hold minus its printed pages, and their other jobs don't change.
-- A release succeeds exactly if the job is `waiting` or `queued`, or `printing` at that printer. It queues the first two there, and changes nothing else.
-- A change of copies succeeds exactly if the job is `waiting` or `queued` and the extra pages are available. The held total moves by just the difference, and a refusal changes nothing. If the rules above held before it, fewer copies always fit, and the number that the job already has changes nothing.
-- Recalling a job succeeds exactly if it's `queued`. It makes it `waiting` with no printer, and changes nothing else.
+- A release to a known printer queues a `waiting` or `queued` job there, and changes nothing else. For a job that's already `printing` there, it succeeds and changes nothing. Any other is refused.
+- A change of copies succeeds exactly if the job is `waiting` or `queued` and the extra pages are available. The held total moves by just the difference, and fewer copies always fit. A refusal changes nothing, and nor does asking for the number that the job already has.
+- Recalling a job succeeds exactly if it's `queued`. The job is then `waiting` with no printer, and nothing else changes.
 - A cancel ends a waiting or queued job at once. It makes a printing one `cancelling`, and refunds nothing yet.
-- A pickup succeeds exactly if the job is `queued` or `printing` at the printer that asks. A report succeeds exactly if the job is at that printer, or ended there. If either is refused, nothing changes.
-- A report for a job that has ended changes nothing. One from an open job's printer counts the reported pages up to the hold, and no others.
+- A pickup succeeds exactly if the job is `queued` or `printing` at the printer that asks, so a second pickup succeeds too. A report succeeds exactly if the job is at that printer, or ended there. If either is refused, nothing changes.
+- A report for a job that has ended changes nothing. For an open job, it raises the printed pages to the number reported, up to the hold, and never lowers them.
 - A report that reaches the hold ends the job as `completed`. A final one that falls short ends it as `stopped`, or as `cancelled` if it was `cancelling`. No other report ends it.
-- Expiry refuses a job that isn't due. It ends one that is as `expired`, or as `cancelled` if it was `cancelling`.
+- The timer can't end a job before it's due. When it reaches an open job that's due, that job ends as `expired`, or as `cancelled` if it was `cancelling`.
 
-Of the route for grants:
-- It never asks for a change to its caller's own quota. That it grants to anyone else is only tested.
+Three routes also have a proof of whose pages they ask to change:
+- The route for grants never asks to change its caller's own quota. That it grants to anyone else is only tested.
+- The routes for releasing a job and changing its copies never ask to change anyone's job but their caller's.
 
-Of the routes for releasing a job and changing its copies:
-- They never ask for a change to anyone's job but their caller's. Which jobs a tap or a recall finds is only tested.
-
-The other proofs stop at one user's rows for one term, once they're in memory. They take it on trust that a route takes the right step, with the right user, term, job, printer and time, and that the rows are locked, loaded and saved correctly. They say nothing of who may call a route or what it replies, or that the timer runs.
+**What the proofs leave out.**
+- **That a job expires on time.** One that's overdue keeps its hold, and can still be picked up and charged, until the timer reaches it. That can take minutes when thousands of jobs come due together, even if they're someone else's.
+- **The database.** The proofs are about one user's quota and jobs for one term, in memory. Locking, loading and saving those is only tested, and so is what happens when two requests come at once.
+- **The rest of each route.** Who may call it and what it replies are only tested. So is that it takes the right step, with the right user, term, job, printer, numbers and time, and which jobs a tap or a recall finds.
 
 ### Checked at run time
 
