@@ -30,3 +30,36 @@ I saw each of these. They follow README.md and NOTES.md, or look deliberate, but
 5. **Should an ended term's pages be spendable?** A job of one page, sent before its term ended, was raised to 100 copies afterward. A grant for that term got 409 `term_ended`, so the help desk can't help someone whose extra copies don't fit there.
 6. **Should a large recall hold up other people?** During a recall of 20,000 jobs, 16 sends to that printer waited, and an unrelated user's `GET /quota` took 4.4 s. A recall of 80,000 took 22 s, and one of 120,000 got 503 after 30 s.
 7. **Does rule 10 cover the help desk?** Each repeat of a one-page grant adds a row that's kept for good. I made over 1,000 for five users, and only a quota's limit of 1,000,000,000 pages would stop them.
+
+## 2027-01-07, of a1d6236
+
+A second look at the same code, where the first review didn't go. I found one more bug, which is minor too. No page was lost or counted twice.
+
+### What I tried
+All of it ran on the real server and Postgres. To pass a day, I moved `expires_at` by SQL.
+- About 32,000 requests on two copies, each retried until it succeeded, while Postgres crashed, its connections were cut and one copy was frozen, four times each. Every refund and total matched what the callers had sent, and a job still expired afterward.
+- Upgrading data from the builds of 5496bb2 and cd1673d, going back one build, and retrying a send across each of those. The oldest build then refused to start, as README.md says.
+- 30,000 users with 936,000 jobs. Each request that I timed took about 10 ms or less, paging listed each user once, and 30,000 users' jobs that came due together expired in 23 s.
+- Replacing a key, deleting a printer, stopping a card, and disabling, demoting or giving a code to a user, while 24 callers kept using it. Each took under a second.
+- Codes that were replaced, used twice or outlived a disabling, retried enrolments and keys, other spellings of one's own id, repeated logins, searches for names in other scripts, and odd edits to terms.
+- README.md's steps for an admin who leaves and for lost passwords, and a quota, a hold and a report of 1,000,000,000 pages.
+
+### Bug: repeating a request keeps a job from expiring
+**Input.**
+1. Ann, a student with 100 pages, sends a job of 10 pages to a printer. Nobody picks it up.
+2. From just before its `expires_at`, she keeps sending `PATCH /jobs/:id` with `{"copies": 1}`, the number that it already has, on 16 connections. That's within her limit of 32.
+3. Eight minutes after its `expires_at`, the printer picks it up.
+
+**The right answer.** By rule 8 in NOTES.md, only a pickup or a new page gives a job longer than 24 hours, and the ticket says that this request changes nothing. So the job is `expired` with a refund of 10, and the pickup gets 409 `not_wanted`.
+
+**What it did.** The job stayed open, with its 10 pages held, for all eight minutes. The pickup got 200 and another 24 hours. This isn't the first review's backlog: only two other jobs were due, one of them Ann's, and both expired within a second.
+
+Eight connections also held a job, for the 40 s that I tried, and four for only a second. A printer can do it too, against rule 7. While it repeated a report of the same one page on 24 connections, its job stayed `printing` and kept the user's whole hold, for the two minutes that I tried. That job expired once the reports stopped.
+
+### For the owner to decide
+I saw each of these. They follow README.md and NOTES.md, but could hurt someone. The numbers go on from the first review's.
+
+8. **Should an admin who has left keep a way in?** With no password, an admin set a student's card to one that they held. They also gave a help desk user a code, and used it themselves. After they were demoted and disabled, the card still released the student's next job, and the help desk account still listed the student's jobs and granted 1,000,000 pages. `GET /users` showed nothing odd about either. README.md's steps for an admin who leaves, or whose password is stolen, cover neither cards nor codes that were already used.
+9. **Should a slip in a term or a grant be final?** Next year's term was added with 10 pages for students. After one help desk grant of one page in it, deleting it got 409, so its pages can't be corrected, though it hasn't begun. Nor can a mistaken grant of 1,000,000 pages be taken back.
+10. **Should disabling a user stop their queued jobs?** A disabled user's job of 90 pages was picked up and charged in full. If the account was disabled because it was stolen, its owner pays for the thief's jobs unless the help desk cancels each one.
+11. **Should pages that are reported after an expiry leave no trace?** A job of 20 pages was picked up, and expired while its printer was silent. Its final report of 20 got 200, and it still shows 0 printed, an overrun of 0 and a refund of 20. SPEC.md asks for that, but nobody can then tell from the jobs how many pages an offline printer gave away.
