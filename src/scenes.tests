@@ -259,6 +259,14 @@ pub fn skip(time: Duration) {
   scenarios.wait(3s)
 }
 
+// The date jumps to when this job is due, or to just before. The timer has yet to notice.
+pub fn jump_to_expiry(id: Int, early_by: Duration = 0s) {
+  [[some(left)]] = test_db.rows(
+    "select ceil(extract(epoch from expires_at - now()) * 1000) from print_job where id = {id}"
+  ) else panic("that job isn't open")
+  scenarios.move_clock(Duration.from_ms(left.to_int() else panic("that's a number")) - early_by)
+}
+
 // Ends the running term at this time, and starts one of 70 pages then. Returns the new one's id.
 pub fn change_terms_at(campus: Campus, time: Str) -> Int {
   ending = json.object().put("ends_at", time).finish()

@@ -8,13 +8,16 @@ import random
 import select
 import socket
 import subprocess
+import threading
 import time
 from concurrent.futures import ThreadPoolExecutor
+from contextlib import contextmanager
 from datetime import datetime, timedelta, timezone
 
 PORTS = [int(os.environ["PORT"]), int(os.environ["PORT"]) + 1]
 PASSWORD = "a password for this test"
 MAX_JOBS = 5000
+BACKLOG_SECONDS = int(os.environ.get("BACKLOG_SECONDS", 9))
 LONGEST_TITLE = "\N{PRINTER}" * 200
 LONGEST_CARD = "\N{CREDIT CARD}" * 64
 servers = []
@@ -102,6 +105,38 @@ def psql(statement):
     return subprocess.run(command, capture_output=True, text=True)
 
 
+def commit(statement):
+    done = psql(statement)
+    assert done.returncode == 0, done.stderr
+
+
+def copy_only_job(user_id, copies):
+    """Sending thousands would take minutes, so this copies the user's one job, which has one page."""
+    columns = "user_id, term_id, printer_id, title, pages, copies, hold, printed, state, sent_at, expires_at"
+    commit(f"""
+        insert into print_job ({columns})
+        select {columns} from print_job, generate_series(1, {copies}) where user_id = '{user_id}';
+        update quota set held = held + {copies} where user_id = '{user_id}'""")
+
+
+def set_due(job, due):
+    commit(f"update print_job set expires_at = to_timestamp({due}) where id = {job['id']}")
+
+
+def sleep_until(moment):
+    time.sleep(max(moment - time.time(), 0))
+
+
+def wait_for_totals(user, totals, deadline):
+    while (shown := used_and_held(user)) != totals:
+        assert time.time() < deadline, shown
+        time.sleep(0.1)
+
+
+def ending(job):
+    return job["state"], job["printed"], job.get("refund")
+
+
 def race_two_copies():
     _, ann = enrol("ann", "student")
     replies = at_once(40, lambda turn: send(ann, 7, turn=turn))
@@ -128,14 +163,88 @@ def expire_on_two_copies():
         ok(printer, "POST", f"/printer/jobs/{job['id']}/report", {"printed": 3})
 
     # Half of them come due now, by the real clock, and both copies' timers are looking.
-    moved = psql(f"update print_job set expires_at = now() where id between {jobs[0]['id']} and {jobs[4]['id']}")
-    assert moved.returncode == 0, moved.stderr
-    deadline = time.monotonic() + 30
-    while used_and_held(cy) != (15, 50):
-        assert time.monotonic() < deadline, used_and_held(cy)
-        time.sleep(0.1)
+    commit(f"update print_job set expires_at = now() where id between {jobs[0]['id']} and {jobs[4]['id']}")
+    wait_for_totals(cy, (15, 50), time.time() + 10)
     states = [ok(cy, "GET", f"/jobs/{job['id']}")["state"] for job in jobs]
     assert states == ["expired"] * 5 + ["printing"] * 5, states
+
+
+def expire_among_a_backlog():
+    (ivy_id, ivy), (_, kay), (_, lee) = enrol("ivy", "staff"), enrol("kay", "student"), enrol("lee", "student")
+    jobs = [send(user, 50)[1] for user in [kay, kay, lee]]
+    first = send(ivy, 1)[1]
+    copy_only_job(ivy_id, MAX_JOBS - 1)
+
+    # Ivy's come due evenly, and the others two thirds of the way through.
+    start = time.time() + 3
+    due = start + BACKLOG_SECONDS * 2 / 3
+    commit(f"""
+        update print_job set expires_at = to_timestamp({start} + (id - {first['id']}) * {BACKLOG_SECONDS / MAX_JOBS})
+        where user_id = '{ivy_id}'""")
+    for job in jobs:
+        set_due(job, due)
+
+    sleep_until(due + 1)
+    assert send(kay, 1)[0] == 201
+    assert call(printer, "POST", f"/printer/jobs/{jobs[0]['id']}/pickup")[1].get("code") == "not_wanted"
+    assert ending(report(jobs[0], 50)) == ("expired", 0, 50)
+    wait_for_totals(kay, (0, 1), due + 10)
+
+    # Lee and Ivy ask for no change, so theirs are left to the timer.
+    wait_for_totals(lee, (0, 0), due + 10)
+    assert [ending(ok(admin, "GET", f"/jobs/{job['id']}")) for job in jobs] == [("expired", 0, 50)] * 3
+    wait_for_totals(ivy, (0, 0), start + BACKLOG_SECONDS + 10)
+    print(f"the last of a full term's jobs expired {time.time() - start - BACKLOG_SECONDS:.2f} s after its time")
+
+
+@contextmanager
+def repeating(connections, request):
+    """Keeps making a request. Yields a list, which gets each reply and the time when it was asked for."""
+    replies, stop = [], threading.Event()
+
+    def repeat():
+        while not stop.is_set():
+            replies.append((time.time(), request()))
+
+    with ThreadPoolExecutor(connections) as pool:
+        runs = [pool.submit(repeat) for _ in range(connections)]
+        try:
+            yield replies
+        finally:
+            stop.set()
+    for run in runs:
+        run.result()
+
+
+def expire_under_repeated_changes():
+    _, may = enrol("may", "student")
+    job, due = send(may, 10)[1], time.time() + 1
+    set_due(job, due)
+    with repeating(16, lambda: call(may, "PATCH", f"/jobs/{job['id']}", {"copies": 1})) as replies:
+        sleep_until(due)
+        assert call(printer, "POST", f"/printer/jobs/{job['id']}/pickup")[1].get("code") == "not_wanted"
+        wait_for_totals(may, (0, 0), due + 10)
+        assert ending(ok(may, "GET", f"/jobs/{job['id']}")) == ("expired", 0, 10)
+        assert job["id"] not in [listed["id"] for listed in list_all(printer, "/printer/jobs?")]
+        sleep_until(due + 1)
+    assert {(status, body.get("code")) for sent, (status, body) in replies if sent >= due} == {(409, "ended")}
+
+
+def expire_under_repeated_reports(name, state):
+    _, user = enrol(name, "student")
+    job = send(user, 10)[1]
+    path = f"/printer/jobs/{job['id']}/report"
+    ok(printer, "POST", path, {"printed": 1})
+    if state == "cancelled":
+        ok(user, "POST", f"/jobs/{job['id']}/cancel")
+
+    due = time.time() + 1
+    set_due(job, due)
+    with repeating(24, lambda: ok(printer, "POST", path, {"printed": 1})) as replies:
+        sleep_until(due + 1)
+        assert ending(ok(printer, "POST", path, {"printed": 5})) == (state, 1, 9)
+        wait_for_totals(user, (1, 0), due + 10)
+    assert {ending(body) for sent, body in replies if sent >= due} == {(state, 1, 9)}
 
 
 def disable_each_other():
@@ -274,15 +383,7 @@ def fill_a_term():
     ok(admin, "POST", f"/users/{user_id}/grants", {"pages": 1_000_000, "reason": LONGEST_TITLE})
     status, first = send(bo, 1, LONGEST_TITLE)
     assert status == 201
-
-    # Sending them all would take minutes, so most are copies of the first.
-    copies = MAX_JOBS - 11
-    columns = "user_id, term_id, printer_id, title, pages, copies, hold, printed, state, sent_at, expires_at"
-    filled = psql(f"""
-        insert into print_job ({columns})
-        select {columns} from print_job, generate_series(1, {copies}) where user_id = '{user_id}';
-        update quota set held = held + {copies} where user_id = '{user_id}'""")
-    assert filled.returncode == 0, filled.stderr
+    copy_only_job(user_id, MAX_JOBS - 11)
 
     began = time.monotonic()
     replies = at_once(12, lambda turn: send(bo, 100_000, LONGEST_TITLE, turn))
@@ -327,6 +428,10 @@ try:
 
     race_two_copies()
     expire_on_two_copies()
+    expire_among_a_backlog()
+    expire_under_repeated_changes()
+    expire_under_repeated_reports("ned", "expired")
+    expire_under_repeated_reports("oz", "cancelled")
     disable_each_other()
     crowd_one_copy()
     move_jobs_on_two_copies()
