@@ -145,6 +145,34 @@ fn keep_rules(
   change(edit book, now)
 }
 
+// What an open job becomes when its time is up.
+spec fn timed_out(job: Job) -> Job {
+  Job {
+    ..job,
+    state: if job.state is :cancelling { :cancelled } else { :expired },
+    expires_at: none,
+  }
+}
+
+// All that's done to a ledger between its load and its save.
+fn change_at(edit book: Ledger, now: Moment, change: pure fn(edit Ledger) fails error.Error) {
+  // Once a job's time is up, nothing begins it, moves it, charges more for it or leaves it open.
+  claim every id: Int {
+    if succeeds
+        and (old book).jobs.get(id) is some(was)
+        and was.state.is_open
+        and was.expires_at is some(due)
+        and due <= now {
+      book.jobs.get(id) == some(timed_out(was))
+    }
+  }
+
+  // Only open jobs' pages are held, so its pages aren't kept from its user.
+  claim if succeeds and (old book).is_sound() { book.is_sound() }
+
+  change(edit book)
+}
+
 fn key_of(user: auth.Owner, term_id: Int) -> db_group.Key {
   db_group.owned_tables(access.writable_quotas(user))
     .with_table(access.writable_jobs(user))
@@ -165,7 +193,7 @@ fn update(
     Ledger.empty(),
     Ledger.tables,
     Ledger.is_sound,
-    book => keep_rules(edit book, now, change),
+    loaded => change_at(edit loaded, now, book => keep_rules(edit book, now, change)),
   )
   saved
 }
@@ -215,11 +243,11 @@ pub fn update_jobs(
     items,
     Ledger.empty(),
     (book, groups, (key, _)) => groups.add(key, edit book, Ledger.tables, Ledger.is_sound),
-    (book, (_, ids)) => {
+    (loaded, (_, ids)) => change_at(edit loaded, now, book => {
       for id in ids {
         keep_rules(edit book, now, (same, _) => change(edit same, id))
       }
-    },
+    }),
   )
   locked.sum(jobs => jobs.ids.size)
 }

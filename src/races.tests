@@ -241,3 +241,64 @@ test "a change of copies that races with expiry is either refunded or refused" {
     expect used_and_held(ann.client) == (0, 0)
   })
 }
+
+// ## Jobs whose time is up
+
+// After each of these, Ann's first job is in another of the open states, and holds 80 pages.
+const open_states: List<List<Action>> = [
+  [:sends(:ann, none, 8, 1)],
+  [:sends(:ann, :lab, 8, 1)],
+  [:sends(:ann, :lab, 8, 1), :reports(:lab, 0, 1, false)],
+  [:sends(:ann, :lab, 8, 1), :reports(:lab, 0, 1, false), :cancels(:rightful, 0)],
+]
+
+// Each request that could change that job, which is in slot 1, or that needs its pages.
+const latecomers: List<Action> = [
+  :picks_up(:lab, 1),
+  :reports(:lab, 1, 2, false),
+  :reports(:lab, 1, 8, true),
+  :cancels(:rightful, 1),
+  :desk_cancels(1),
+  :releases(:rightful, 1, :library),
+  :sets_copies(:rightful, 1, 1),
+  :taps(:library, :ann),
+  :desk_recalls(:lab),
+  :recalls(:lab),
+  :deletes_lab,
+  :sends(:ann, :lab, 8, 1),
+  :sets_copies(:rightful, 0, 5),
+]
+
+// Ann also has a second job, which is due five hours later. The model is already past the first
+// one's time.
+fn with_job_coming_due(scene: fn(World, Model)) {
+  with_set_up(each(open_states) + [:waits(1), :sends(:ann, none, 2, 1)], (world, before) => {
+    var model = copy before
+    _ = model.act(:waits(4))
+    scene(world, model)
+  })
+}
+
+test "any request that comes before the timer finds that an overdue job has ended" {
+  set_time_limit(5m)
+  action = each(latecomers)
+  with_job_coming_due((world, model) => {
+    scenes.jump_to_expiry(1)
+    answer = answer_to(world, action)
+    wait(3s)
+    expect ([answer], world.account(:ann)) == in_turn(model, [action])
+  })
+}
+
+test "so does one that arrives in time, but has to wait its turn until too late" {
+  set_time_limit(5m)
+  pair: List<Action> = [:releases(:rightful, 0, :lab), each(latecomers)]
+  with_job_coming_due((world, model) => {
+    since = scenarios.checkpoint()
+    scenes.jump_to_expiry(1, early_by: 350ms)
+    answers = with_first_held_up(world, pair)
+    wait(3s)
+    expect (answers, world.account(:ann)) == in_turn(model, pair)
+    expect not since.was_logged("deadlock")
+  })
+}
