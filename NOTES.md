@@ -17,7 +17,8 @@
 14. Only one printer ever begins my job, whatever happens at the same moment, and it's the one that it was last sent or released to, by me or by my card.
 15. Releasing, moving or recalling my job never changes my quota, its hold or when it expires.
 16. Once a printer has begun my job, its copies and its hold never change, even if I ask at that very moment.
-17. Changing one job's copies never changes my used pages, or any other job.
+17. Changing one job's copies never changes my used pages, or any other job. An overdue job that's saved as ended along with it is the expiry's doing.
+18. Once my job's time is up, nothing begins it, charges more for it or keeps its pages from me, whatever anyone else does.
 
 ## Other rules
 - A job counts against the term in which it was sent, even if it's released, printed or given more or fewer copies after that has ended. Nothing carries over to the next term.
@@ -31,6 +32,7 @@
 - Cancelling a waiting or queued job ends it at once. One that its printer has begun is `cancelling`, and keeps its hold, until its last report.
 - Once it's picked up, a job has 24 hours for each new page.
 - A report that's lower than an earlier one doesn't lower the charge, though a final one still ends the job. A report for a queued job counts as its pickup.
+- A change counts as made when its turn at the user's quota comes, by the database's clock. So one that arrives just before a job's `expires_at`, and has to wait, may be too late.
 - An expired job pays for the pages that were reported. If it was `cancelling`, it ends as `cancelled`.
 - Cancelling a job twice is harmless, and shows the job as it is now, even under the same `Idempotency-Key`. Cancelling one that ended in another way gets 409 `ended`.
 - A job that's sent with no printer is `waiting`, and is accepted, refused and held like any other. No printer can see it. Its `printer_id` is null, and stays so if it ends there.

@@ -10,7 +10,7 @@ It needs Postgres 14 or later to be installed. This serves it on port 8080, with
 
 `stet release` builds it into out/. That runs on the database that `DATABASE_URL` names, and any number of copies can share it. `HOST`, `PORT` and `HOSTS` say where it listens and which names it answers to.
 
-Builds from before jobs could wait can't read a waiting one. So stop those copies before you start this one. They won't start again once it has migrated the database.
+Builds from before jobs could wait can't read a waiting one. So stop those copies before you start this one. They won't start again once it has migrated the database. Replace any other older copies too, since they let an overdue job be printed.
 
 Each copy lets one user, or one printer, have 32 requests open at once, and answers the next with 429. Nobody else is refused for that, but a copy has only 16 database connections, so others may wait for one. `SQL_POOL=40` leaves some over, if Postgres's `max_connections` has room for that many for every copy. While one user with 5,000 jobs flooded a copy, other people's requests took about 150 ms with 16, and under 10 ms with 40.
 
@@ -127,13 +127,17 @@ A job is open, and keeps its whole hold, while it's `waiting`, `queued`, `printi
 | `cancelled` | It was cancelled before its last page |
 | `expired` | It wasn't picked up within 24 hours of its sending, or its printer reported no new page for as long |
 
+From its `expires_at`, every change treats a job as `expired`, or as `cancelled` if it was `cancelling`, however busy the service is. A request for it gets the answer for an ended job, a tap or a recall neither moves nor counts it, and its refund is available for a new job or more copies in its term.
+
+Jobs, lists and quotas show that within 10 seconds, even if one user's 5,000 jobs come due, or someone keeps repeating a request. **They can lag further when thousands of users' jobs come due together.** On two copies, it took about 3 s for 3,000 users, and 30 to 50 s for 30,000. The users whose jobs a large recall is moving also wait for that to finish.
+
 A tap or a recall moves all of its jobs or none, and has 30 seconds. It took about 2 s for one user's 5,000 jobs, and a recall about 7 s for 6,000 jobs of 3,000 users. Jobs that are sent to a printer wait for its recall to finish.
 
 ## What's proved, and what's tested
 
 ### Proved
 
-If a user's quota and jobs for a term keep these rules, they still do after any change that a route or the timer makes:
+If a user's quota and jobs for a term keep these rules, they still do after any change that a route or the timer makes. Each change begins by ending exactly the jobs that are overdue, which never fails, and counts here as a step of its own:
 - The pages used plus the pages held never exceed the quota.
 - The held total is the sum of the open jobs' holds, and the used total is the sum of the ended jobs' printed pages.
 - A job's hold is its pages × copies, and it's never charged more, so no refund is negative.
@@ -144,6 +148,7 @@ If a user's quota and jobs for a term keep these rules, they still do after any 
 - A job changes printer only while it's `waiting` or `queued`, and that leaves its hold, its time to expire and the quota as they were.
 - A `cancelling` job can only become `cancelled` or `completed`, and a job is `completed` exactly if all of its pages were counted.
 - An open job is due to expire 24 hours after it was sent, was picked up or last had a new page. Nothing else moves that time, and no job becomes `expired` before it.
+- From that time, any change that's saved leaves the job `expired`, or `cancelled` if it was `cancelling`, with its printer, copies and printed pages as they were and nothing held.
 - Once a first job or grant has fixed a quota, it never shrinks, and grows only by its recorded grants.
 
 As long as those rules hold, each step does this:
@@ -156,14 +161,13 @@ As long as those rules hold, each step does this:
 - A pickup succeeds exactly if the job is `queued` or `printing` at the printer that asks, so a second pickup succeeds too. A report succeeds exactly if the job is at that printer, or ended there. If either is refused, nothing changes.
 - A report for a job that has ended changes nothing. For an open job, it raises the printed pages to the number reported, up to the hold, and never lowers them.
 - A report that reaches the hold ends the job as `completed`. A final one that falls short ends it as `stopped`, or as `cancelled` if it was `cancelling`. No other report ends it.
-- The timer can't end a job before it's due. When it reaches an open job that's due, that job ends as `expired`, or as `cancelled` if it was `cancelling`.
 
 Three routes also have a proof of whose pages they ask to change:
 - The route for grants never asks to change its caller's own quota. That it grants to anyone else is only tested.
 - The routes for releasing a job and changing its copies never ask to change anyone's job but their caller's.
 
 **What the proofs leave out.**
-- **That a job expires on time.** One that's overdue keeps its hold, and can still be picked up and charged, until the timer reaches it. That can take minutes when thousands of jobs come due together, even if they're someone else's.
+- **The clock and the timer.** The proofs go by the time that a change is given. That it's read once the quota is locked is only tested, and so is how soon a job that nobody changes shows as ended.
 - **The database.** The proofs are about one user's quota and jobs for one term, in memory. Locking, loading and saving those is only tested, and so is what happens when two requests come at once.
 - **The rest of each route.** Who may call it and what it replies are only tested. So is that it takes the right step, with the right user, term, job, printer, numbers and time, and which jobs a tap or a recall finds.
 
@@ -184,6 +188,7 @@ Checking the sums adds about 1.5 ms to a write, and about 8 ms in a term of 5,00
 
 - **Routes and replies,** against a plain model with two users, two printers and two terms. That covers which jobs a tap, a recall or deleting a printer moves, which term and starting quota a user gets, jobs that outlast their term, their printer or their user's account, and that a job which is due does expire.
 - **Locking.** Each pair of eight competing requests runs in several orders, and again with one held up just before its save. Each pair of eleven that move, begin, add or cancel a job runs with one held up, and five of those pairs in several orders too. Two taps of one card race each other. Three changes of copies each run just before and after one another and eight other requests, and one races a pickup in several orders. Reports and changes of copies race with expiry, and two real servers race on one database, where a printer is also deleted under a stream of jobs.
+- **Overdue jobs.** Thirteen requests each meet an overdue job in each open state before the timer does, and again when it comes due while they wait their turn. On two real servers, jobs end on time among another user's 5,000, and under repeated changes of copies and reports. slow/backlog.sh, which the gate doesn't run, spreads those 5,000 over three minutes.
 - **Failures and retries.** A send, a grant, a cancel, a pickup, a final report, a recall, a change of copies and an expiry each meet every single fault that the simulator offers. Several faults at once are only sampled, and Postgres itself is never crashed.
 - **Access.** Every route is tried as another user and another printer, and their replies are compared for anything that depends on someone else's pages. How long a reply takes isn't compared.
 - **Cards.** A card that's replaced or removed, or whose user is disabled, releases nothing, and stopping one waits for a tap that's under way. No reply shows a card.

@@ -12,9 +12,9 @@ limits src/main.stet
   only src/ledger_store may use src/access.writable_quotas, src/access.writable_jobs, src/access.writable_grants
   only src/grants may use src/ledger.Ledger.grant
 
-  // Only a printer's routes count pages as printed, and only the timer expires a job.
+  // Only a printer's routes count pages as printed, and no route chooses to expire a job.
   only src/printing may use src/ledger.Ledger.pick_up, src/ledger.Ledger.report
-  only src/expiry may use src/ledger.Ledger.expire
+  only src/ledger_store may use src/ledger.Ledger.expire
 
   // Only a job's user or their card chooses its printer, and only a recall takes that away.
   only src/jobs, src/queues may use src/ledger.Ledger.release
@@ -26,7 +26,7 @@ limits src/main.stet
   // Each opt-out is kept to the module that needs it.
   only src/access may use http.any_owner, http.owner_for, owned.Whole.shared, members_sql.member_names
   only src/access may use api_keys_sql.by_api_key, db.unchecked
-  only src/expiry may use jobs_sql.Times.when_due_as_owner
+  only src/expiry may use jobs_sql.run_due_as_owner
   only src/printers may use api_keys_sql.device_key_rights, api_keys_sql.revoke_device_keys
   only src/printers, src/users may use idempotency_sql.write
   only src/users may use password_reset.invite_by_hand, members.allowed_by_app

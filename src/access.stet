@@ -8,8 +8,8 @@ import server/api_keys_sql
 import server/auth
 import server/db { Tx }
 import server/http { MaybeStaff, SignedIn, Staff }
-import server/jobs_sql
 import server/members_sql
+import server/owned
 import server/row_ids { Id }
 import server/tables
 import server/verbs
@@ -222,7 +222,8 @@ pub fn job_owner_at(edit tx: Tx, printer: SignedInPrinter, id: Int) -> auth.Owne
   )
 }
 
-// Some of one user's jobs for one term, whose rows this transaction has locked.
+// Some of one user's jobs for one term, whose ledger this transaction has locked. They may have
+// moved or ended during the wait for that.
 pub check LockedJobs {
   pub readonly user: auth.Owner,
   pub readonly term_id: Int,
@@ -231,13 +232,15 @@ pub check LockedJobs {
 
 data JobIds is sql.Row { user_id: Text, term_id: Int, ids: List<Int> }
 
-// They're locked in the order of their ids, so that two callers can't deadlock. One that stops
-// being among `rows` during the wait is left out.
+// A ledger's lock is its quota's row. Those are locked in order, so that two callers can't
+// deadlock.
 fn lock_jobs(edit tx: Tx, rows: sql.Writable<Jobs, sql.Everyone>) -> List<LockedJobs> {
   found = tx.all<JobIds>("""
-    select user_id, term_id, array_agg(id) as ids
-    from (select id, user_id, term_id from {rows} order by id for no key update) locked
-    group by user_id, term_id
+    select user_id, term_id, ids
+    from {Quotas.whole().shared()}
+    join (select user_id, term_id, array_agg(id) as ids from {rows} group by user_id, term_id) found
+      using (user_id, term_id)
+    order by user_id, term_id for no key update of quota
     """)
   found.map(row => LockedJobs {
     user: http.any_owner(row.user_id),
@@ -267,6 +270,9 @@ pub fn lock_queued_jobs(edit tx: Tx, printer_id: Int) -> List<LockedJobs> {
   lock_jobs(edit tx, Jobs.whole().shared().where("printer_id = {printer_id} and state = 'queued'"))
 }
 
-pub fn job_expiries() -> jobs_sql.Times<Jobs, auth.MemberMarker> {
-  jobs_sql.times(Jobs.whole(), "expires_at", key: "id")
+pub fn quotas_with_overdue_jobs() -> owned.Due<Quotas, auth.MemberMarker> {
+  Quotas.whole().due_when("""
+    (user_id, term_id) in (
+      select job.user_id, job.term_id from {Jobs.whole().shared()} job where job.expires_at <= now())
+    """)
 }

@@ -1,17 +1,35 @@
-// Releases the hold of a job that its printer never picked up, or has stopped reporting on.
+// Releases the hold of a job that its printer never picked up, or has stopped reporting on. Any
+// change to its ledger does that too, so this is for the ledgers that nobody changes.
+import sql { Row }
 import server/auth
 import server/db { Tx }
-import server/row
+import server/jobs
+import server/jobs_sql
 import ./access
 import ./ledger_store
 
-pub fn run() { access.job_expiries().when_due_as_owner(expire) }
+// A backlog leaves some of the pool for requests, and a copy that dies is soon taken over.
+const options = jobs.Options { max_concurrent: 8, lease: 5s }
 
-// The job's row is locked, and its time has been checked again since.
-fn expire(user: auth.Owner, edit tx: Tx, key: Str) {
-  id = key.to_int() else panic("a job's id is a number")
+// A turn is for a whole ledger, so one user's thousands of jobs don't hold up anyone else's, and it
+// waits in line for that ledger's lock. It calls no other service, so the last two steps are empty.
+pub fn run() {
+  jobs_sql.run_due_as_owner(
+    "expiry",
+    access.quotas_with_overdue_jobs,
+    none,
+    once_per: "term_id",
+    expire,
+    (_, _) => {},
+    (_, _, _, _) => {},
+    options,
+    key: "term_id",
+  )
+}
 
-  // It's the database's clock that found the job due, and this server's may be behind that.
-  now = row.required(tx.one<Moment>("select now()"))
-  _ = ledger_store.update_job(edit tx, user, id, now, (book, at) => book.expire(id, at))
+data InTerm is Row { term_id: Int }
+
+fn expire(user: auth.Owner, edit tx: Tx, quota: InTerm, _was_cut_short: Bool) -> ()? {
+  ledger_store.expire_term(edit tx, user, quota.term_id)
+  none
 }

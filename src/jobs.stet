@@ -53,11 +53,10 @@ pub fn view_page(page: Page<StoredJob>) -> Page<JobView> {
 
 fn send(user: SignedIn<Text>, edit tx: Tx, new: NewJob) -> Created<JobView> {
   if new.printer_id is some(printer_id) { queues.join(edit tx, printer_id) }
-  now = Clock.now()
-  term = terms.running_at(edit tx, now)
+  term = terms.running_at(edit tx, Clock.now())
   id = db_group.next_id(edit tx, "print_job (id)")
   saved =
-    ledger_store.update_term(edit tx, user.owner(), term, now, (book, at) => book.send(id, new, at))
+    ledger_store.update_term(edit tx, user.owner(), term, (book, at) => book.send(id, new, at))
   Created(view(StoredJob { id, term_id: term.id.value, job: saved.jobs[id] }))
 }
 
@@ -98,7 +97,7 @@ fn show_job(user: MaybeStaff<Text>, edit tx: Tx, id: Int) -> JobView {
 
 fn cancel(user: MaybeStaff<Text>, edit tx: Tx, id: Int) -> JobView {
   owner = access.job_owner(edit tx, user, id)
-  view(ledger_store.update_job(edit tx, owner, id, Clock.now(), (book, _) => book.cancel(id)))
+  view(ledger_store.update_job(edit tx, owner, id, (book, _) => book.cancel(id)))
 }
 
 // The job's user, who has to be the caller. The help desk can see anyone's job, so they get 403
@@ -119,23 +118,20 @@ data Destination is Json { printer_id: Int }
 
 fn release(user: MaybeStaff<Text>, edit tx: Tx, id: Int, to: Destination) -> JobView {
   // Whoever chooses the printer can read the pages, so nobody does that for someone else.
-  claim before ledger_store.update_job(_, owner, _, _, _) { owner.id == user.caller.id }
+  claim before ledger_store.update_job(_, owner, _, _) { owner.id == user.caller.id }
 
   owner = owner_if_caller(edit tx, user, id, "only its user can release a job")
   queues.join(edit tx, to.printer_id)
-  now = Clock.now()
-  view(
-    ledger_store.update_job(edit tx, owner, id, now, (book, _) => book.release(id, to.printer_id))
-  )
+  view(ledger_store.update_job(edit tx, owner, id, (book, _) => book.release(id, to.printer_id)))
 }
 
 data JobChanges is Json { copies: Count }
 
 fn set_copies(user: MaybeStaff<Text>, edit tx: Tx, id: Int, changes: JobChanges) -> JobView {
   // More copies spend the user's pages, so nobody changes them for someone else.
-  claim before ledger_store.update_job(_, owner, _, _, _) { owner.id == user.caller.id }
+  claim before ledger_store.update_job(_, owner, _, _) { owner.id == user.caller.id }
 
   owner = owner_if_caller(edit tx, user, id, "only its user can change a job's copies")
-  (copies, now) = (changes.copies, Clock.now())
-  view(ledger_store.update_job(edit tx, owner, id, now, (book, _) => book.set_copies(id, copies)))
+  copies = changes.copies
+  view(ledger_store.update_job(edit tx, owner, id, (book, _) => book.set_copies(id, copies)))
 }

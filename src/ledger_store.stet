@@ -5,6 +5,7 @@ import sql { Row }
 import server/auth
 import server/db { Tx }
 import server/db_group
+import server/row
 import ./access { LockedJobs, Term }
 import ./ledger { Job, Ledger, State }
 import ./terms
@@ -154,8 +155,44 @@ spec fn timed_out(job: Job) -> Job {
   }
 }
 
-// All that's done to a ledger between its load and its save.
-fn change_at(edit book: Ledger, now: Moment, change: pure fn(edit Ledger) fails error.Error) {
+spec fn as_of(job: Job, now: Moment) -> Job {
+  if job.state.is_open and job.expires_at is some(due) and due <= now {
+    timed_out(job)
+  } else {
+    job
+  }
+}
+
+fn expire_overdue(edit book: Ledger, now: Moment) {
+  // It ends just the jobs whose time is up, and can't be the reason that a request is refused.
+  claim succeeds
+  claim every id: Int {
+    book.jobs.get(id) == (old book).jobs.get(id).map(was => as_of(was, now))
+  }
+
+  claim if (old book).is_sound() { book.is_sound() }
+
+  ids = book.jobs.keys()
+  for done, id in ids {
+    invariant if (old book).is_sound() { book.is_sound() }
+    invariant every other: Int {
+      book.jobs.get(other) == (old book).jobs.get(other)
+        .map(was => if ids[..done].has(other) { as_of(was, now) } else { was })
+    }
+
+    if book.jobs[id].expires_at is some(due) and due <= now {
+      keep_rules(edit book, now, (same, at) => same.expire(id, at))
+    }
+  }
+}
+
+// All that's done to a ledger between its load and its save. The timer may be late, so overdue jobs
+// are ended here, and `change` never meets one.
+fn change_at<T: Owned>(
+  edit book: Ledger,
+  now: Moment,
+  change: pure fn(edit Ledger) -> T fails error.Error,
+) -> T {
   // Once a job's time is up, nothing begins it, moves it, charges more for it or leaves it open.
   claim every id: Int {
     if succeeds
@@ -170,6 +207,7 @@ fn change_at(edit book: Ledger, now: Moment, change: pure fn(edit Ledger) fails 
   // Only open jobs' pages are held, so its pages aren't kept from its user.
   claim if succeeds and (old book).is_sound() { book.is_sound() }
 
+  expire_overdue(edit book, now)
   change(edit book)
 }
 
@@ -180,13 +218,21 @@ fn key_of(user: auth.Owner, term_id: Int) -> db_group.Key {
     .key(["{term_id}"])
 }
 
+// Call this once the ledger is locked. Every copy then goes by one clock, and a change can't find a
+// job in time after an earlier one has found it overdue.
+fn current_time(edit tx: Tx) -> Moment { row.required(tx.one<Moment>("select clock_timestamp()")) }
+
 fn update(
   edit tx: Tx,
   user: auth.Owner,
   term_id: Int,
-  now: Moment,
   change: pure fn(edit Ledger, Moment) fails error.Error,
 ) -> Ledger {
+  // The group has a lock of its own, but the time can't be read between that and the change.
+  tx.execute(
+    "select 1 from {access.writable_quotas(user)} where term_id = {term_id} for no key update"
+  )
+  now = current_time(edit tx)
   (_, saved) = db_group.update(
     edit tx,
     key_of(user, term_id),
@@ -203,7 +249,6 @@ pub fn update_term(
   edit tx: Tx,
   user: auth.Owner,
   term: Term,
-  now: Moment,
   change: pure fn(edit Ledger, Moment) fails error.Error,
 ) -> Ledger {
   allowance = terms.allowance(edit tx, user, term)
@@ -211,7 +256,12 @@ pub fn update_term(
     insert into {access.writable_quotas(user)} (term_id, allowance) values ({term.id}, {allowance})
     on conflict (user_id, term_id) do nothing
     """)
-  update(edit tx, user, term.id.value, now, change)
+  update(edit tx, user, term.id.value, change)
+}
+
+// Ends the user's overdue jobs for this term, as any other change would.
+pub fn expire_term(edit tx: Tx, user: auth.Owner, term_id: Int) {
+  _ = update(edit tx, user, term_id, (_, _) => {})
 }
 
 pub data StoredJob is Row { id: Int, term_id: Int, job: Job }
@@ -221,33 +271,35 @@ pub fn update_job(
   edit tx: Tx,
   user: auth.Owner,
   id: Int,
-  now: Moment,
   change: pure fn(edit Ledger, Moment) fails error.Error,
 ) -> StoredJob {
-  // Expiry locks a job's row before its ledger, so everything else does too, or they could
-  // deadlock.
-  term_id = error.found(tx.find_for_update<StoredJob>(access.writable_jobs(user), id)).term_id
-  StoredJob { id, term_id, job: update(edit tx, user, term_id, now, change).jobs[id] }
+  term_id = error.found(tx.find<StoredJob>(access.jobs(user), id)).term_id
+  StoredJob { id, term_id, job: update(edit tx, user, term_id, change).jobs[id] }
 }
 
-// Makes a change to each of these jobs, whichever ledgers they're in, and returns their number.
+// Makes a change to each of these jobs that `is_wanted` still picks, whichever ledgers they're in,
+// and returns their number.
 pub fn update_jobs(
   edit tx: Tx,
   locked: [LockedJobs],
-  now: Moment,
+  is_wanted: pure fn(Job) -> Bool,
   change: pure fn(edit Ledger, Int) fails error.Error,
 ) -> Int {
+  now = current_time(edit tx)
   items = locked.map(jobs => (key_of(jobs.user, jobs.term_id), jobs.ids))
-  _ = db_group.update_each(
+  counts = db_group.update_each(
     edit tx,
     items,
     Ledger.empty(),
     (book, groups, (key, _)) => groups.add(key, edit book, Ledger.tables, Ledger.is_sound),
     (loaded, (_, ids)) => change_at(edit loaded, now, book => {
-      for id in ids {
+      wanted = ids.filter(id => is_wanted(book.jobs[id]))
+      for id in wanted {
         keep_rules(edit book, now, (same, _) => change(edit same, id))
       }
+
+      wanted.size
     }),
   )
-  locked.sum(jobs => jobs.ids.size)
+  counts.sum()
 }

@@ -26,23 +26,15 @@ fn list_open_jobs(caller: SignedIn<Text>, paging: Paging) -> Page<JobView> {
 fn pick_up(caller: SignedIn<Text>, edit tx: Tx, id: Int) -> JobView {
   printer = access.lock_printer(edit tx, caller)
   owner = access.job_owner_at(edit tx, printer, id)
-  now = Clock.now()
   jobs.view(
-    ledger_store.update_job(edit tx, owner, id, now, (book, at) => book.pick_up(id, printer.id, at))
+    ledger_store.update_job(edit tx, owner, id, (book, at) => book.pick_up(id, printer.id, at))
   )
 }
 
 fn report(caller: SignedIn<Text>, edit tx: Tx, id: Int, sent: Report) -> JobView {
   printer = access.lock_printer(edit tx, caller)
   owner = access.job_owner_at(edit tx, printer, id)
-  now = Clock.now()
   jobs.view(
-    ledger_store.update_job(
-      edit tx,
-      owner,
-      id,
-      now,
-      (book, at) => book.report(id, printer.id, sent, at),
-    )
+    ledger_store.update_job(edit tx, owner, id, (book, at) => book.report(id, printer.id, sent, at))
   )
 }

@@ -1,8 +1,8 @@
 // A printer's queue as a whole. Whoever adds to one shares its lock, and a recall takes that alone,
 // so it misses no job that's on its way in.
 //
-// Locks are taken in this order: a printer's key, its queue, a card's user, jobs, and then their
-// ledgers.
+// Locks are taken in this order: a printer's key, its queue, a card's user, and then ledgers. A
+// job's row is only written under its ledger's lock.
 import error
 import json { Json }
 import server/db { Tx }
@@ -36,7 +36,12 @@ pub fn join(edit tx: Tx, printer_id: Int) {
 pub fn recall(edit tx: Tx, printer_id: Int) -> Int {
   tx.execute("select pg_advisory_xact_lock(hashtextextended({lock_name(printer_id)}, 0))")
   queued = access.lock_queued_jobs(edit tx, printer_id)
-  ledger_store.update_jobs(edit tx, queued, Clock.now(), (book, id) => book.recall(id))
+  ledger_store.update_jobs(
+    edit tx,
+    queued,
+    job => job.state is :queued and job.printer_id == some(printer_id),
+    (book, id) => book.recall(id),
+  )
 }
 
 data Tap is Json { card: Card }
@@ -46,9 +51,12 @@ fn tap(caller: SignedIn<Text>, edit tx: Tx, sent: Tap) -> Released {
   printer = access.lock_printer(edit tx, caller)
   join(edit tx, printer.id)
   waiting = access.lock_waiting_jobs(edit tx, printer, sent.card)
-  now = Clock.now()
-  released =
-    ledger_store.update_jobs(edit tx, waiting, now, (book, id) => book.release(id, printer.id))
+  released = ledger_store.update_jobs(
+    edit tx,
+    waiting,
+    job => job.state is :waiting,
+    (book, id) => book.release(id, printer.id),
+  )
   Released { released }
 }
 

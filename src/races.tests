@@ -1,8 +1,7 @@
 // Requests for one user's pages or jobs that arrive together.
 import keys { KeyChecks }
 import tasks
-import server/scenarios { wait }
-import server/test_db
+import server/scenarios { Reply, wait }
 import ./model { Action, Answer, Model, World, answer_in, with_world }
 import ./scenes { Campus, report, send, used_and_held, with_campus }
 
@@ -85,16 +84,18 @@ test "a request that arrives just before another is saved waits, and sees what t
   })
 }
 
+// Makes a request for each job at once, when the middle one is due, and the rest soon will be.
+fn as_they_come_due(ids: [Int], request: concurrent fn(Int) -> Reply) -> List<Reply> {
+  scenes.jump_to_expiry(ids[ids.size / 2])
+  tasks.map(ids.reversed(), request).reversed()
+}
+
 test "a new page that races with expiry either saves its job or changes nothing" {
   set_time_limit(5m)
   with_campus((Campus { ann, printer, .. }) => {
     ids = List.filled_by(10, _ => send(ann.client, printer.id, 10).int_at("id"))
     since = scenarios.checkpoint()
-    scenarios.move_clock(25h)
-
-    // All ten are due, and the reports begin once the first has expired.
-    while test_db.rows("select 1 from print_job where state = 'expired'").is_empty() { wait(20ms) }
-    replies = tasks.map(ids, id => report(printer, id, 3))
+    replies = as_they_come_due(ids, id => report(printer, id, 3))
 
     wait(5s)
     for reply in replies {
@@ -224,11 +225,7 @@ test "a change of copies that races with expiry is either refunded or refused" {
   set_time_limit(5m)
   with_campus((Campus { ann, printer, .. }) => {
     ids = List.filled_by(10, _ => send(ann.client, printer.id, 5).int_at("id"))
-    scenarios.move_clock(25h)
-
-    // All ten are due, and the changes begin once the first has expired.
-    while test_db.rows("select 1 from print_job where state = 'expired'").is_empty() { wait(20ms) }
-    outcomes = tasks.map(ids, id => scenes.outcome(scenes.set_copies(ann.client, id, 2)))
+    outcomes = as_they_come_due(ids, id => scenes.set_copies(ann.client, id, 2)).map(scenes.outcome)
 
     wait(5s)
     ended = List.filled_by(ids.size, at => {

@@ -247,6 +247,19 @@ def expire_under_repeated_reports(name, state):
     assert {ending(body) for sent, body in replies if sent >= due} == {(state, 1, 9)}
 
 
+def expire_a_busy_full_term():
+    user_id, pat = enrol("pat", "staff")
+    first = send(pat, 1, LONGEST_TITLE)[1]
+    copy_only_job(user_id, MAX_JOBS - 1)
+    due = time.time() + 3
+    commit(f"update print_job set expires_at = to_timestamp({due}) where user_id = '{user_id}'")
+
+    # Once they're due, each of these is refused and saves nothing, so the timer has to get in between.
+    with repeating(16, lambda: call(pat, "PATCH", f"/jobs/{first['id']}", {"copies": 1}, turn=1)):
+        wait_for_totals(pat, (0, 0), due + 10)
+        print(f"a full term's jobs, all due at once and under repeats, expired in {time.time() - due:.2f} s")
+
+
 def disable_each_other():
     pair = [enrol(name, "staff") for name in ["dee", "eve"]]
     for user_id, _ in pair:
@@ -432,6 +445,7 @@ try:
     expire_under_repeated_changes()
     expire_under_repeated_reports("ned", "expired")
     expire_under_repeated_reports("oz", "cancelled")
+    expire_a_busy_full_term()
     disable_each_other()
     crowd_one_copy()
     move_jobs_on_two_copies()
