@@ -196,8 +196,9 @@ pub fn set_copies(client: TestClient, id: Int, copies: Int) -> Reply {
   client.patch("/jobs/{id}", json.object().put("copies", copies).finish())
 }
 
-pub fn tap(printer: Device, card: Str) -> Reply {
-  printer.client.post("/printer/release", json.object().put("card", card).finish())
+pub fn tap(printer: Device, card: Str, key: Str? = none) -> Reply {
+  client = key.map(text => printer.client.with_header("idempotency-key", text)) else printer.client
+  client.post("/printer/release", json.object().put("card", card).finish())
 }
 
 pub fn recall(client: TestClient, printer_id: Int) -> Reply {
