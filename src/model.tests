@@ -12,6 +12,7 @@ with Keys, KeyChecks = scenes.database_password()
 pub type User = ann | bo
 pub type Printer = library | lab
 pub type Term = spring | summer
+pub type TapKey = red | blue
 pub type Tens = Int where 0 <= it <= 8
 pub type Copies = Int where 1 <= it <= 3
 pub type NewCopies = Int where 0 <= it <= 8
@@ -37,6 +38,7 @@ pub type Action =
   | sets_staff(User, Bool)
   | sets_disabled(User, Bool)
   | taps(Printer, User)
+  | taps_under(TapKey, Printer, User)
   | sets_card(User, Bool)
   | desk_recalls(Printer)
   | recalls(Printer)
@@ -106,6 +108,8 @@ fn ModelJob.report(edit self, hour: Int, printed: Int, is_final: Bool) -> Int {
   200
 }
 
+data ModelTap { user: User, hour: Int, answer: Answer }
+
 pub data Model {
   hour: Int = 0,
   jobs: List<ModelJob> = [],
@@ -114,6 +118,7 @@ pub data Model {
   disabled: Set<User> = Set(),
   without_card: Set<User> = Set(),
   is_lab_deleted: Bool = false,
+  taps: Map<(TapKey, Printer), ModelTap> = Map(),
 }
 
 fn Model.term(self) -> Term {
@@ -203,7 +208,7 @@ fn Model.status(edit self, action: Action, latest: Int?) -> Int? {
       if has_card { _ = @without_card.swap_remove(user) } else { @without_card.add(user) }
       204
     }
-    :taps(printer, user) => {
+    :taps(printer, user) | :taps_under(_, printer, user) => {
       if @is_deleted(printer) { return 401 }
       if @without_card.has(user) or @disabled.has(user) { return 404 }
       for edit job in @jobs {
@@ -243,17 +248,29 @@ pub data Answer { status: Int, moved: Int? }
 
 fn Action.counted_as(self) -> Text? {
   match self {
-    :taps(_, _) => "released"
+    :taps(_, _) | :taps_under(_, _, _) => "released"
     :desk_recalls(_) | :recalls(_) => "recalled"
     else => none
   }
 }
 
 pub fn Model.act(edit self, action: Action, latest: Int? = none) -> Answer? {
+  if action is :taps_under(key, printer, user)
+      and not @is_deleted(printer)
+      and @taps.get((key, printer)) is some(first)
+      and @hour < first.hour + 24 {
+    return if first.user == user { first.answer } else { Answer { status: 409, moved: none } }
+  }
+
   before = @jobs.count(job => job.printer is none)
   status = try @status(action, latest)
   if status != 200 or action.counted_as() is none { return Answer { status, moved: none } }
-  Answer { status, moved: (@jobs.count(job => job.printer is none) - before).abs() }
+  answer = Answer { status, moved: (@jobs.count(job => job.printer is none) - before).abs() }
+  if action is :taps_under(key, printer, user) {
+    @taps[(key, printer)] = ModelTap { user, hour: @hour, answer }
+  }
+
+  answer
 }
 
 pub fn answer_in(reply: Reply, action: Action) -> Answer {
@@ -345,6 +362,8 @@ pub fn World.request(self, action: Action) -> Reply? {
     :sets_card(user, true) => scenes.set_card(@admin, @users[Int(user)].id, "card of {user}")
     :sets_card(user, false) => @edit_user(user, `{"card": null}`)
     :taps(printer, user) => scenes.tap(@printers[Int(printer)], "card of {user}")
+    :taps_under(key, printer, user) =>
+      scenes.tap(@printers[Int(printer)], "card of {user}", key.name)
     :desk_recalls(printer) => scenes.recall(@admin, @printers[Int(printer)].id)
     :recalls(printer) => @printers[Int(printer)].client.post("/printer/recall", "")
     :deletes_lab => @admin.delete("/printers/{@printers[Int(Printer.lab)].id}")
@@ -465,6 +484,20 @@ test "it agrees over several busy days" (seed: u64) {
   set_time_limit(5m)
   var rng = random.new(seed)
   compare(50, (_, model) => likely_action(edit rng, model))
+}
+
+// Each tap follows a new waiting job, so one that's wrongly made again has something to release.
+test "it agrees when taps are repeated under a few keys, whatever happens in between" (seed: u64) {
+  set_time_limit(5m)
+  var rng = random.new(seed), actions = List<Action>()
+  for _ in 0..12 {
+    user = pick<User>(edit rng, [:ann, :ann, :ann, :bo])
+    actions.push(:sends(user, none, 1, 1))
+    actions.push(:taps_under(pick(edit rng, TapKey.all), pick(edit rng, Printer.all), user))
+    for _ in 0..2 { actions.push(likely_action(edit rng, Model {})) }
+  }
+
+  compare(actions.size, (turn, _) => actions[turn])
 }
 
 // From now on, each user and printer sends this idempotency key.

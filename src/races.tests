@@ -170,6 +170,15 @@ test "if two printers send one card at once, each waiting job goes to just one o
   })
 }
 
+test "a tap that's repeated while the first is being saved waits for it, and releases nothing" {
+  set_time_limit(5m)
+  pair: List<Action> = [:taps_under(:red, :lab, :ann), :taps_under(:red, :lab, each(:ann, :bo))]
+  with_set_up(unbegun, (world, model) => {
+    answers = with_first_held_up(world, pair)
+    expect (answers, world.account(:ann)) == in_turn(model, pair)
+  })
+}
+
 // ## Changing copies
 
 // After these, Ann has a waiting job of 20 pages, a later one of 10 pages × 3 copies that's queued
