@@ -19,6 +19,7 @@
 16. Once a printer has begun my job, its copies and its hold never change, even if I ask at that very moment.
 17. Changing one job's copies never changes my used pages, or any other job. An overdue job that's saved as ended along with it is the expiry's doing.
 18. Once my job's time is up, nothing begins it, charges more for it or keeps its pages from me, whatever anyone else does.
+19. A remembered tap, repeated, releases nothing.
 
 ## Other rules
 - A job counts against the term in which it was sent, even if it's released, printed or given more or fewer copies after that has ended. Nothing carries over to the next term.
@@ -44,7 +45,9 @@
 - A user has at most one card, which only an admin sets, and no reply shows. It's 1 to 64 characters, and is compared exactly. Another user's gets 409 `card_taken`, even if they're disabled.
 - A tap queues all of the user's waiting jobs, of any term, and none that's queued elsewhere. An unknown card, or a disabled user's, gets 404 `unknown_card`. Text that's too short or long for a card gets 400.
 - A recall makes all of a printer's queued jobs `waiting`, however they were sent. Those that it has begun stay with it, and it can still be sent more.
-- A release, a tap, a recall or a change of copies acts on the jobs as they are now, even if it's repeated under the same `Idempotency-Key`.
+- A tap's `Idempotency-Key` can be any text, and an empty one counts as none. It belongs to the printer, even if that gets a new key to sign in with.
+- A remembered tap's repeat gets its first reply even if the card has since been changed, or its user disabled. Another card under its key gets 409 `key_reused` even if it's unknown. Neither extends its day.
+- A release, a recall or a change of copies acts on the jobs as they are now, even if it's repeated under the same `Idempotency-Key`.
 - Deleting a printer recalls its jobs, even one that's sent or released at that moment. Those that it has begun end or expire in the usual way. A job whose printer was deleted before this rule stays `queued`, and its user can move it.
 - Disabling a user leaves their open jobs as they are, to end or expire in the usual way.
 - A password code works once, within a week. Disabling its user ends it. A disabled user has to be enabled before they get a code, so asking for one gets 409 `disabled`.

@@ -10,7 +10,7 @@ It needs Postgres 14 or later to be installed. This serves it on port 8080, with
 
 `stet release` builds it into out/. That runs on the database that `DATABASE_URL` names, and any number of copies can share it. `HOST`, `PORT` and `HOSTS` say where it listens and which names it answers to.
 
-Builds from before jobs could wait can't read a waiting one. So stop those copies before you start this one. They won't start again once it has migrated the database. Replace any other older copies too, since they let an overdue job be printed.
+Builds from before jobs could wait can't read a waiting one. So stop those copies before you start this one. They won't start again once it has migrated the database. Replace any other older copies too, since they let an overdue job be printed, and don't remember taps.
 
 Each copy lets one user, or one printer, have 32 requests open at once, and answers the next with 429. Nobody else is refused for that, but a copy has only 16 database connections, so others may wait for one. `SQL_POOL=40` leaves some over, if Postgres's `max_connections` has room for that many for every copy. While one user with 5,000 jobs flooded a copy, other people's requests took about 150 ms with 16, and under 10 ms with 40.
 
@@ -67,6 +67,8 @@ It should also report as it goes, and stop once a reply shows that the job is `c
 
 **Cards.** When someone taps, send `POST /printer/release` with the `card`, spelled exactly as the admin entered it, down to its case and spaces. Their waiting jobs join the printer's list, and `released` says how many, which may be 0. Jobs that they've queued elsewhere stay there. An unknown card, or a disabled user's, gets 404 `unknown_card`. Don't log or keep cards, since a copy of one releases its user's jobs too.
 
+**Retrying a tap.** Send a new `Idempotency-Key` with each tap, and the same one with its retries. A repeat of a successful tap then gets the first reply and releases nothing, and another card under that key gets 409 `key_reused`. That lasts for a day, and only for the printer's latest 100 successful taps that had keys. After that, a repeat is a new tap. A tap that's refused, or has no key, isn't remembered. **Don't retry once the user may have left,** since the first try may never have arrived, and the retry would then release their jobs with nobody there.
+
 **Jams.** Send the final report for the job that jammed, which refunds its unprinted pages. Then send `POST /printer/recall`, so that the jobs behind it are `waiting`, and can be released at another printer. A recall leaves any job that was picked up, so pick up one at a time. It doesn't stop new jobs from arriving, so repeat it while the jam lasts. If the printer can't, the help desk can.
 
 ### When an admin leaves
@@ -86,7 +88,7 @@ Start a copy with an `ADMIN_NAME` that has never been used, and a new `ADMIN_PAS
 
 ## Routes
 
-Bodies are JSON, and callers send a bearer token. An admin may do all that the help desk does, and both are users too. A list takes `limit` and `after`, which is the last page's `next`. To retry a job or a grant safely, send an `Idempotency-Key` header, which is remembered for a day.
+Bodies are JSON, and callers send a bearer token. An admin may do all that the help desk does, and both are users too. A list takes `limit` and `after`, which is the last page's `next`. To retry a job or a grant safely, send an `Idempotency-Key` header, which is remembered for a day. A tap takes one too, within the limits above.
 
 | Who | Route | Body or query |
 |-|-|-|
@@ -189,10 +191,11 @@ Checking the sums adds about 1.5 ms to a write, and about 8 ms in a term of 5,00
 - **Routes and replies,** against a plain model with two users, two printers and two terms. That covers which jobs a tap, a recall or deleting a printer moves, which term and starting quota a user gets, jobs that outlast their term, their printer or their user's account, and that a job which is due does expire.
 - **Locking.** Each pair of eight competing requests runs in several orders, and again with one held up just before its save. Each pair of eleven that move, begin, add or cancel a job runs with one held up, and five of those pairs in several orders too. Two taps of one card race each other. Three changes of copies each run just before and after one another and eight other requests, and one races a pickup in several orders. Reports and changes of copies race with expiry, and two real servers race on one database, where a printer is also deleted under a stream of jobs.
 - **Overdue jobs.** Thirteen requests each meet an overdue job in each open state before the timer does, and again when it comes due while they wait their turn. On two real servers, jobs end on time among another user's 5,000, and under repeated changes of copies and reports. slow/backlog.sh, which the gate doesn't run, spreads those 5,000 over three minutes.
-- **Failures and retries.** A send, a grant, a cancel, a pickup, a final report, a recall, a change of copies and an expiry each meet every single fault that the simulator offers. Several faults at once are only sampled, and Postgres itself is never crashed.
+- **Failures and retries.** A send, a grant, a cancel, a pickup, a final report, a tap, a recall, a change of copies and an expiry each meet every single fault that the simulator offers. Several faults at once are only sampled, and Postgres itself is never crashed.
 - **Access.** Every route is tried as another user and another printer, and their replies are compared for anything that depends on someone else's pages. How long a reply takes isn't compared.
 - **Cards.** A card that's replaced or removed, or whose user is disabled, releases nothing, and stopping one waits for a tap that's under way. No reply shows a card.
+- **Repeated taps.** That a remembered tap releases nothing is compared with the model, and tried while the first is still being saved, after a restart and on two real servers. Its limits of a day and 100 taps are tested too.
 - **Accounts.** No two steps by an admin lock a user out for good, and nor does a promotion that races with another step. A change of password ends every earlier session, and can't get round a code that's given at the same moment.
 - **Admins.** Each step that needs a password is tried with none, with a wrong one and on oneself, and changes nothing. One admin is left after each pair of a demotion, a disabling and a code at once, and after three admins each remove the next.
 - **Open requests.** A user's or a printer's 33rd gets 429 and other callers' don't, whether the 32 are waiting for their bodies or to be saved.
-- **Storage.** A send that's refused, a cancel, a pickup, a report, a release, a tap, a recall and a change of copies or of password add no row to any table.
+- **Storage.** A send that's refused, a cancel, a pickup, a report, a release, a recall and a change of copies or of password add no row to any table. A successful tap that has a key adds one, up to 100 for each printer.

@@ -156,6 +156,13 @@ pub fn printers_for_admin(admin: Admin) -> sql.Writable<Printers, sql.Everyone> 
   Printers.whole().for_staff(admin.staff)
 }
 
+pub type Taps {}
+Taps is tables.Shared { name = "tap" }
+
+pub fn taps_at(printer: SignedInPrinter) -> sql.Writable<Taps, sql.Everyone> {
+  Taps.rows().restrict_to("printer_id = {printer.id}")
+}
+
 // The help desk may act for any user who exists.
 pub fn user_for_staff(edit tx: Tx, staff: Staff<Text>, id: Str) -> auth.Owner {
   _ = error.found(tx.find<User>(users(staff), id))

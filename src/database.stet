@@ -272,5 +272,18 @@ pub Migrations is db.Schema {
         """,
     ).ignorable(),
     db_rules.drop("job_keeps_its_pages_2").ignorable(),
+    db.step(
+      "create_tap",
+      """
+        create table tap (
+          id bigserial primary key,
+          printer_id bigint not null references printer,
+          key_hash bytea not null,
+          card_hash bytea not null,
+          released bigint not null,
+          tapped_at timestamptz not null);
+        create index tap_by_printer on tap (printer_id, id)
+        """,
+    ).ignorable(),
   ]
 }

@@ -88,6 +88,17 @@ test "whatever fails, a recalled job waits with its hold" {
   )
 }
 
+test "whatever fails, a tap is remembered exactly if it released its jobs" {
+  set_time_limit(5m)
+  with_campus((Campus { admin, ann, printer, .. }) => {
+    _ = scenes.set_card(admin, ann.id, "A")
+    _ = scenes.send_to_wait(ann.client, 20)
+    _ = with_faults(() => scenes.tap(printer, "A", key: "first"))
+    expect scenes.tap(printer, "A", key: "first").body == `{"released":1}`
+    expect account() == "0 used and 20 held of 100: queued"
+  })
+}
+
 test "whatever fails, more copies are held once" {
   set_time_limit(5m)
   expect_once(

@@ -383,14 +383,15 @@ fn World.edit_user(self, user: User, body: Str) -> Reply {
 }
 
 // Takes the action here and in the model, which have to give the same answer.
-pub fn World.act(edit self, edit model: Model, action: Action) {
-  reply = @request(action)
-  expect reply.map(sent => answer_in(sent, action)) == model.act(action)
+pub fn World.act(edit self, edit model: Model, action: Action) -> ignorable Answer? {
+  (reply, answer) = (@request(action), model.act(action))
+  expect reply.map(sent => answer_in(sent, action)) == answer
   if action is :sends(user, _, _, _) and reply is some(sent) and sent.status() == 201 {
     @jobs.push(SentJob { id: sent.int_at("id"), user })
   }
 
   if action is :sets_disabled(user, false) { @users[Int(user)].client = scenes.log_in(user.name) }
+  answer
 }
 
 data ShownJob is json.Json {
@@ -511,8 +512,9 @@ fn World.use_key(edit self, key: Str) {
   }
 }
 
-// A term has room for only so many of a user's jobs, so this limits what they can store.
-test "only a job that's accepted lets a user or a printer store more" (seed: u64) {
+// A term has room for only so many of a user's jobs, and a printer for only so many taps, so this
+// limits what they can store.
+test "only a job or a tap that's accepted lets a user or a printer store more" (seed: u64) {
   set_time_limit(5m)
   var rng = random.new(seed)
   with_world(world => {
@@ -521,11 +523,12 @@ test "only a job that's accepted lets a user or a printer store more" (seed: u64
       action = likely_action(edit rng, model)
       (rows, jobs) = (stored_rows(), world.jobs.size)
       world.use_key("key {turn}")
-      world.act(edit model, action)
+      answer = world.act(edit model, action)
 
       // A user who's enabled signs in again, which adds a session.
       may_store = world.jobs.size > jobs or action is :grants(_, _, _) | :sets_disabled(_, false)
-      expect may_store or stored_rows() <= rows
+      remembered = if action is :taps(_, _) and answer?.status == some(200) { 1 } else { 0 }
+      expect may_store or stored_rows() <= rows + remembered
     }
   })
 }

@@ -1,18 +1,19 @@
 // A printer's queue as a whole. Whoever adds to one shares its lock, and a recall takes that alone,
 // so it misses no job that's on its way in.
 //
-// Locks are taken in this order: a printer's key, its queue, a card's user, and then ledgers. A
-// job's row is only written under its ledger's lock.
+// Locks are taken in this order: a printer's key, its taps, its queue, a card's user, and then
+// ledgers. A job's row is only written under its ledger's lock.
 import error
 import json { Json }
 import server/db { Tx }
-import server/http { SignedIn, Staff }
+import server/http { Request, SignedIn, Staff }
 import server/verbs { Verbs }
-import ./access { Card, Printer }
+import ./access { Card, Printer, SignedInPrinter }
 import ./ledger_store
+import ./taps
 
 // These succeed however often they're repeated, so keeping each key would let a caller fill the
-// disk.
+// disk. A tap keeps only its printer's latest keys, in taps.stet.
 pub fn add_routes(edit router: http.Router<Text>) {
   router.change("POST /printers/:id/recall", recall_for_staff, key: :ignored)
   router.with(access.for_printers, group => {
@@ -47,17 +48,32 @@ pub fn recall(edit tx: Tx, printer_id: Int) -> Int {
 data Tap is Json { card: Card }
 data Released is Json { released: Int }
 
-fn tap(caller: SignedIn<Text>, edit tx: Tx, sent: Tap) -> Released {
+fn tap(caller: SignedIn<Text>, edit tx: Tx, request: Request, sent: Tap) -> Released {
   printer = access.lock_printer(edit tx, caller)
+  released = if request.header_bytes("idempotency-key") is some(key) and not key.is_empty() {
+    taps.once(
+      edit tx,
+      printer,
+      key,
+      sent.card,
+      same => release_waiting(edit same, printer, sent.card),
+    )
+  } else {
+    release_waiting(edit tx, printer, sent.card)
+  }
+
+  Released { released }
+}
+
+fn release_waiting(edit tx: Tx, printer: SignedInPrinter, card: Card) -> Int {
   join(edit tx, printer.id)
-  waiting = access.lock_waiting_jobs(edit tx, printer, sent.card)
-  released = ledger_store.update_jobs(
+  waiting = access.lock_waiting_jobs(edit tx, printer, card)
+  ledger_store.update_jobs(
     edit tx,
     waiting,
     job => job.state is :waiting,
     (book, id) => book.release(id, printer.id),
   )
-  Released { released }
 }
 
 data Recalled is Json { recalled: Int }

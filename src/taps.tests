@@ -1,5 +1,6 @@
 // A tap that's repeated under its idempotency key.
 import keys { KeyChecks }
+import tasks
 import server/scenarios
 import ./scenes { Site, holds, outcome, send_to_wait, tap, with_site }
 
@@ -53,5 +54,53 @@ test "a printer's latest 100 keyed taps are remembered, even one that released n
     expect tap(one, "A", key: "first").body == `{"released":0}`
     expect holds(ann.client.get("/jobs?state=waiting")) == [1]
     expect tap(one, "A").body == `{"released":1}`
+  })
+}
+
+test "past those 100, more taps store no more" {
+  set_time_limit(5m)
+  with_cards((Site { one, .. }) => {
+    rows = scenes.stored_rows()
+    for turn in 0..100 { _ = tap(one, "A", key: "key {turn}") }
+    statuses = tasks.map_index(10, turn => tap(one, "A", key: "at once {turn}").status())
+    expect statuses.all(status => status == 200) and scenes.stored_rows() == rows + 100
+  })
+}
+
+test "a tap is remembered for a day, which a repeat doesn't extend" {
+  with_cards((Site { ann, one, .. }) => {
+    expect tap(one, "A", key: "first").body == `{"released":0}`
+    scenes.skip(24h - 1m)
+    _ = send_to_wait(ann.client, 1)
+    expect tap(one, "A", key: "first").body == `{"released":0}`
+
+    scenes.skip(1m)
+    for _ in 0..2 { expect tap(one, "A", key: "first").body == `{"released":1}` }
+  })
+}
+
+test "a tap that's refused, or has an empty key, isn't remembered" {
+  with_cards((Site { ann, one, .. }) => {
+    expect outcome(tap(one, "unknown", key: "first")) == "404 unknown_card"
+    for key in ["first", "", ""] {
+      _ = send_to_wait(ann.client, 1)
+      expect tap(one, "A", key).body == `{"released":1}`
+    }
+
+    expect scenes.queue_of(one) == [1, 1, 1]
+  })
+}
+
+test "a repeat gets its first reply even once the card and the printer's own key have changed" {
+  with_cards((Site { root, ann, bo, one, .. }) => {
+    expect tap(one, "A", key: "first").body == `{"released":0}`
+    for (user, card) in [(ann.id, "C"), (bo.id, "A")] {
+      expect scenes.set_card(root, user, card).status() == 204
+    }
+
+    _ = send_to_wait(bo.client, 1)
+    client = scenes.with_key("Library", scenes.try_new_key(root, one.id))
+    expect tap(scenes.Device { id: one.id, client }, "A", key: "first").body == `{"released":0}`
+    expect holds(bo.client.get("/jobs?state=waiting")) == [1]
   })
 }

@@ -43,11 +43,13 @@ def kill_all():
         server.wait()
 
 
-def call(token, method, path, body=None, turn=0):
+def call(token, method, path, body=None, turn=0, key=None):
     """Returns the reply's status and JSON. Odd turns go to the second copy."""
     headers = {"Content-Type": "application/json"}
     if token:
         headers["Authorization"] = f"Bearer {token}"
+    if key:
+        headers["Idempotency-Key"] = key
     connection = http.client.HTTPConnection("127.0.0.1", PORTS[turn % 2], timeout=60)
     connection.request(method, path, None if body is None else json.dumps(body), headers)
     reply = connection.getresponse()
@@ -101,7 +103,7 @@ def list_all(token, path):
 
 
 def psql(statement):
-    command = ["psql", os.environ["DATABASE_URL"], "-qc", statement]
+    command = ["psql", os.environ["DATABASE_URL"], "-qAtc", statement]
     return subprocess.run(command, capture_output=True, text=True)
 
 
@@ -338,6 +340,24 @@ def move_jobs_on_two_copies():
         assert used_and_held(user) == (0, 40)
 
 
+def repeat_taps_on_two_copies():
+    user_id, quin = enrol("quin", "student")
+    ok(admin, "PATCH", f"/users/{user_id}", {"card": "Q"})
+
+    def tap(key, turn):
+        return ok(printer, "POST", "/printer/release", {"card": "Q"}, turn, key)["released"]
+
+    # Only the first of these 16 taps releases a job. Its key is about as long as a header can be, and isn't UTF-8.
+    for _ in range(2):
+        ok(quin, "POST", "/jobs", {"title": "Essay", "pages": 1})
+        assert at_once(8, lambda turn: tap("\xff" * 30_000, turn)) == [1] * 8
+    assert [job["state"] for job in ok(quin, "GET", "/jobs")["items"]] == ["waiting", "queued"]
+
+    for batch in range(2):
+        at_once(8, lambda turn: [tap(f"{batch}-{turn}-{count}", turn) for count in range(125)])
+        assert psql("select count(*) from tap").stdout == "100\n"
+
+
 def change_copies_on_two_copies():
     _, kim = enrol("kim", "student")
     jobs = [send(kim, 5)[1] for _ in range(10)]
@@ -424,7 +444,7 @@ def fill_a_term():
     others = len([job for job in list_all(printer, "/printer/jobs?") if job["state"] == "queued"]) - queued
     began = time.monotonic()
     assert ok(printer, "POST", "/printer/recall") == {"recalled": queued + others}
-    assert ok(key, "POST", "/printer/release", {"card": LONGEST_CARD}) == {"released": queued}
+    assert ok(key, "POST", "/printer/release", {"card": LONGEST_CARD}, key="all") == {"released": queued}
     print(f"a recall and a tap of a full term took {time.monotonic() - began:.2f} s")
     assert [job["printer_id"] for job in list_all(bo, "/jobs?state=queued")] == [place] * queued
     assert used_and_held(bo) == (1, MAX_JOBS - 10 + 800_000)
@@ -449,6 +469,7 @@ try:
     disable_each_other()
     crowd_one_copy()
     move_jobs_on_two_copies()
+    repeat_taps_on_two_copies()
     change_copies_on_two_copies()
     delete_a_busy_printer()
     refuse_bad_rows()
