@@ -10,7 +10,7 @@
 7. My pages aren't held for ever by a job that no printer is working on.
 8. My job has 24 hours from its sending to be picked up, wherever it has been, and then expires with a full refund. Only a pickup or a new page gives it longer.
 9. Once I've cancelled my job, it never goes back to `waiting`, `queued` or `printing`.
-10. No user or printer can fill the database by repeating a request.
+10. No user or printer can fill the database by repeating a request. That doesn't cover what only admins and the help desk can do.
 11. An admin can let any other user back in.
 12. Whatever admins do, even at the same moment, one enabled admin who knows their password remains.
 13. Nobody adds pages to their own quota by a grant.

@@ -55,6 +55,8 @@ curl -s -X PATCH 127.0.0.1:8080/jobs/2 -H "Authorization: Bearer $ann" --json '{
 
 **Admins and printers are trusted with everyone's waiting jobs.** Setting a card needs no password, so an admin can give anyone a card that the admin holds. A printer's taps aren't limited, so it can guess at cards. And a recall, which has 30 seconds, makes all of a printer's queued jobs wait, where a card can release them.
 
+**Admins and the help desk are trusted with quotas and storage too.** An admin may change their own `kind`, and so their starting quota. No user or printer can fill the database by repeating a request, but that doesn't cover what only those two roles can do, such as making grants.
+
 ### Connecting a printer
 
 **A printer has to stop at the job's `hold`,** counting every copy, however long the document turns out to be. The page count is the sender's word, since this service never sees the document, and pages beyond the hold aren't charged. So on a printer that doesn't stop, a job sent as one page prints any number for the price of one.
@@ -79,8 +81,17 @@ Another admin takes these steps, sending their own `password` with the first two
 2. `POST /printers/:id/key` for each printer whose key they made or saw, and put the new key in the printer. The old keys work until then.
 3. Look through `GET /users` for accounts and roles that shouldn't be there. Grants that they made stay.
 4. Give a new code to anyone who hasn't used one that they handed out, since it works for a week, for whoever has it.
+5. Watch for passwords and cards that stop working. **Nothing records who set a card or used a code.** They may have given someone a card that they hold, which still releases that user's jobs, or used someone's code themselves, and so still have that account and its role.
+
+If in doubt, go on to these:
+
+6. Give everyone with a role a new code, admins first, and hand it over in person. That ends their passwords and sessions. Give one to anyone who's disabled as soon as they're enabled. You can't give one to yourself, so change your own password.
+7. Take steps 2 to 4 again, for whatever they could have done from those accounts.
+8. Set the cards again, from the university's own records. First remove every card with `"card": null`, since one may be on the wrong account, or on one that should have none.
 
 If an admin's password is stolen and they're staying, give them a code in place of step 1. That ends the password and the thief's sessions. Disabling them isn't enough, since the password works again once they're enabled.
+
+**Whoever's account is stolen, its open jobs need cancelling.** Neither a code nor disabling it stops them, so its owner would pay for the thief's jobs. The help desk can list them with `GET /users/:id/jobs`, and cancel each.
 
 ### If every admin's password is lost
 
@@ -196,6 +207,6 @@ Checking the sums adds about 1.5 ms to a write, and about 8 ms in a term of 5,00
 - **Cards.** A card that's replaced or removed, or whose user is disabled, releases nothing, and stopping one waits for a tap that's under way. No reply shows a card.
 - **Repeated taps.** That a remembered tap releases nothing is compared with the model, and tried while the first is still being saved, after a restart and on two real servers. Its limits of a day and 100 taps are tested too.
 - **Accounts.** No two steps by an admin lock a user out for good, and nor does a promotion that races with another step. A change of password ends every earlier session, and can't get round a code that's given at the same moment.
-- **Admins.** Each step that needs a password is tried with none, with a wrong one and on oneself, and changes nothing. One admin is left after each pair of a demotion, a disabling and a code at once, and after three admins each remove the next.
+- **Admins.** Each step that needs a password is tried with none, with a wrong one and on oneself, and changes nothing. One admin is left after each pair of a demotion, a disabling and a code at once, and after three admins each remove the next. The steps for an admin who leaves stop a card that they set, and take back an account whose code they used.
 - **Open requests.** A user's or a printer's 33rd gets 429 and other callers' don't, whether the 32 are waiting for their bodies or to be saved.
 - **Storage.** A send that's refused, a cancel, a pickup, a report, a release, a recall and a change of copies or of password add no row to any table. A successful tap that has a key adds one, up to 100 for each printer.

@@ -87,6 +87,38 @@ test "a removed admin's printer keys and grants stay" {
   })
 }
 
+test "README.md's steps stop a card that a departed admin set, and an account that they took" {
+  with_bob((Campus { admin, ann, printer, .. }, bob) => {
+    dee = enrol_at_help_desk(admin, "dee")
+    expect scenes.set_card(admin, ann.id, "A").status() == 204
+    _ = scenes.send_to_wait(ann.client, 10)
+
+    expect scenes.set_card(bob.client, ann.id, "E").status() == 204
+    code = take_step(bob.client, dee.id, :gives_code).text_at("code")
+    expect use_code(code, "chosen by bob").status() == 204
+    impostor = as_user("impostor").with_login(try_log_in("dee", "chosen by bob"))
+
+    // The first steps leave him Dee's account.
+    for step in [demotion, disabling] {
+      expect take_step(admin, bob.id, step, root_password).status() == 204
+    }
+
+    client = scenes.with_key("Library", scenes.try_new_key(admin, printer.id))
+    library = scenes.Device { id: printer.id, client }
+    expect impostor.get("/users").status() == 200
+
+    expect take_step(admin, dee.id, :gives_code).status() == 201
+    root = admin.with_login(scenes.change_password(admin, root_password, "a second password"))
+    expect root.patch("/users/{ann.id}", `{"card": null}`).status() == 204
+    expect scenes.set_card(root, ann.id, "A").status() == 204
+
+    expect impostor.get("/users").status() == 401
+    expect try_log_in("dee", "chosen by bob").status() == 401
+    expect outcome(scenes.tap(library, "E")) == "404 unknown_card"
+    expect scenes.tap(library, "A").body == `{"released":1}`
+  })
+}
+
 test "a refused step changes nothing, whatever else is in its body" {
   step: Step = match each(guarded) {
     :edits(fields) => :edits(fields + `, "kind": "student"`)
