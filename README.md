@@ -67,6 +67,8 @@ It should also report as it goes, and stop once a reply shows that the job is `c
 
 **Take `copies` and `hold` from the pickup's reply,** since the list may be out of date. A user can change a job's copies until its pickup, and never after.
 
+**Go on from the pickup's `printed`, and count on from there.** A job that's been begun stays in the list, and a second pickup succeeds, as after a restart. If that shows 40 of 150, start at page 41, and report it as 41. Starting again would print those pages twice, and counting from 0 would leave pages uncharged.
+
 **Cards.** When someone taps, send `POST /printer/release` with the `card`, spelled exactly as the admin entered it, down to its case and spaces. Their waiting jobs join the printer's list, and `released` says how many, which may be 0. Jobs that they've queued elsewhere stay there. An unknown card, or a disabled user's, gets 404 `unknown_card`. Don't log or keep cards, since a copy of one releases its user's jobs too.
 
 **Retrying a tap.** Send a new `Idempotency-Key` with each tap, and the same one with its retries. A repeat of a successful tap then gets the first reply and releases nothing, and another card under that key gets 409 `key_reused`. That lasts for a day, and only for the printer's latest 100 successful taps that had keys. After that, a repeat is a new tap. A tap that's refused, or has no key, isn't remembered. **Don't retry once the user may have left,** since the first try may never have arrived, and the retry would then release their jobs with nobody there.
@@ -115,7 +117,7 @@ Bodies are JSON, and callers send a bearer token. An admin may do all that the h
 | | `POST /password/change` | `password`, `new_password`. All of their sessions end, and the reply has a new `token` |
 | | `GET /grants`, `GET /terms`, `GET /printers`, `POST /logout` | |
 | A printer | `GET /printer`, `GET /printer/jobs` | The list has its open jobs, oldest first |
-| | `POST /printer/jobs/:id/pickup` | Print only if this succeeds |
+| | `POST /printer/jobs/:id/pickup` | Print only if this succeeds, and go on from its `printed` |
 | | `POST /printer/jobs/:id/report` | `printed`, the job's count so far over all copies, and `is_final` if no more will come out |
 | | `POST /printer/release` | `card`. Queues that user's waiting jobs here, and `released` is their number |
 | | `POST /printer/recall` | Makes its queued jobs wait, and `recalled` is their number |

@@ -25,6 +25,21 @@ test "a job is held while it prints, and charged when its last page is out" {
   })
 }
 
+test "a printer that restarts learns from its second pickup where to go on from" {
+  with_campus((Campus { admin, printer, .. }) => {
+    id = send(admin, printer.id, 150).int_at("id")
+    expect scenes.pick_up(printer, id).int_at("printed") == 0
+    _ = scenes.report(printer, id, 40)
+
+    expect scenes.queue_of(printer) == [150]
+    again = scenes.pick_up(printer, id)
+    expect again.status() == 200 and again.int_at("printed") == 40
+    expect scenes.report(printer, id, 41).int_at("printed") == 41
+    expect scenes.report(printer, id, 150).text_at("state") == "completed"
+    expect used_and_held(admin) == (150, 0)
+  })
+}
+
 test "a jam refunds the unprinted pages, and later reports change nothing" {
   with_campus((Campus { ann, printer, .. }) => {
     id = send(ann.client, printer.id, 20).int_at("id")
