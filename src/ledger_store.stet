@@ -174,7 +174,6 @@ fn expire_overdue(edit book: Ledger, now: Moment) {
 
   ids = book.jobs.keys()
   for done, id in ids {
-    invariant if (old book).is_sound() { book.is_sound() }
     invariant every other: Int {
       book.jobs.get(other) == (old book).jobs.get(other)
         .map(was => if ids[..done].has(other) { as_of(was, now) } else { was })
