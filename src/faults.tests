@@ -119,3 +119,17 @@ test "whatever fails, a job that's due expires once" {
     expect becomes_true(5m, () => account() == "7 used and 0 held of 100: expired")
   })
 }
+
+test "a copy still starts if its connection is reset as it looks for the first admin" {
+  with_campus(campus => {
+    _ = report(campus.printer, send(campus.ann.client, campus.printer.id, 20).int_at("id"), 7)
+    faults = "random_fault(step, 1), random_fault(step, 3), random_fault(step, 4), "
+      + "random_fault(step, 5), order(4083029824), dice(752322)"
+    simulate(replay: faults, () => {
+      scenarios.move_clock(25h)
+      scenarios.wait(1s)
+    })
+
+    expect becomes_true(5m, () => account() == "7 used and 0 held of 100: expired")
+  })
+}
