@@ -1,6 +1,7 @@
 // A university's print quotas, as an HTTP API on Postgres. Any number of copies can share the
 // database. NOTES.md lists the rules that must always hold.
 
+import backoff
 import cores
 import settings
 import system
@@ -58,7 +59,9 @@ pub fn main() {
   // Every write to a quota takes its lock, so those wait their turn and aren't run again.
   var opened = db.open_from_settings(db.all_read_committed())
   opened.migrate<database.Migrations>()
-  with Db = opened { users.add_first_admin() }
+
+  // A name is only ever added once, so this is safe to repeat if the connection is lost.
+  with Db = opened { backoff.retry_any_failure(() => users.add_first_admin()) }
 
   cores.each(config.core_count(port), _ => {
     with Db = opened, session.Sessions = session_sql.in_db() {
