@@ -43,14 +43,9 @@ test "a grant is for one term, which mustn't have ended" {
   with_campus((Campus { admin, ann, .. }) => {
     past = scenes.add_term(admin, "2026-09-01", "2026-12-20").int_at("id")
     next = scenes.add_term(admin, "2027-04-01", "2027-07-01").int_at("id")
-    path = "/users/{ann.id}/grants"
-    expect admin.post(path, for_term(past)).text_at("code") == "term_ended"
-    expect admin.post(path, for_term(next)).status() == 201
+    expect grant(admin, ann.id, 30, term_id: past).text_at("code") == "term_ended"
+    expect grant(admin, ann.id, 30, term_id: next).status() == 201
     expect ann.client.get("/quota").int_at("quota") == 100
     expect ann.client.get("/quota?term_id={next}").int_at("quota") == 130
   })
-}
-
-fn for_term(term_id: Int) -> Text {
-  json.object().put("pages", 30).put("reason", "Thesis").put("term_id", term_id).finish()
 }

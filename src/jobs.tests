@@ -130,3 +130,37 @@ test "a list of jobs can be limited to one state" {
     expect holds(ann.client.get("/jobs?state=queued&after={next}")) == [5]
   })
 }
+
+test "a send that's repeated under its key gets its first reply, and the key is its user's own" {
+  scenes.with_site((scenes.Site { dee, ann, .. }) => {
+    keyed = scenes.with_idempotency_key(ann.client)
+    first = scenes.send_to_wait(keyed, 10)
+    id = first.int_at("id")
+    expect ann.client.post("/jobs/{id}/cancel", "").text_at("state") == "cancelled"
+
+    again = scenes.send_to_wait(keyed, 10)
+    expect again.status() == 201 and again.body == first.body
+    expect again.text_at("state") == "waiting"
+    expect scenes.outcome(scenes.send_to_wait(keyed, 11)) == "409 key_reused"
+    expect used_and_held(ann.client) == (0, 0)
+
+    dees = scenes.send_to_wait(scenes.with_idempotency_key(dee), 10)
+    expect dees.status() == 201 and dees.int_at("id") != id and used_and_held(dee) == (0, 10)
+  })
+}
+
+test "a job's title and a grant's reason have 1 to 200 characters" {
+  scenes.with_site((scenes.Site { dee, ann, .. }) => {
+    for (text, status) in [("é".repeat(200), 201), ("é".repeat(201), 400), ("", 400)] {
+      sent = ann.client.post("/jobs", json.object().put("title", text).put("pages", 1).finish())
+      body = json.object().put("pages", 5).put("reason", text).finish()
+      granted = dee.post("/users/{ann.id}/grants", body)
+      expect sent.status() == status and granted.status() == status
+      if status == 400 {
+        expect sent.text_at("field") == "title" and granted.text_at("field") == "reason"
+      }
+    }
+
+    expect scenes.quota_used_and_held(ann.client, "/quota") == (105, 0, 1)
+  })
+}

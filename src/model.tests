@@ -348,13 +348,8 @@ pub fn World.request(self, action: Action) -> Reply? {
       scenes.pick_up(@printers[Int(printer)], (try @jobs.get(last - slot)).id)
     :reports(printer, slot, tens, is_final) =>
       scenes.report(@printers[Int(printer)], (try @jobs.get(last - slot)).id, tens * 10, is_final)
-    :grants(user, term, tens) => {
-      body = json.object()
-        .put("pages", tens * 10)
-        .put("reason", "Thesis")
-        .put("term_id", @term_ids[Int(term)])
-      @admin.post("/users/{@users[Int(user)].id}/grants", body.finish())
-    }
+    :grants(user, term, tens) =>
+      scenes.grant(@admin, @users[Int(user)].id, tens * 10, @term_ids[Int(term)])
     :sets_staff(user, is_staff) =>
       @edit_user(user, if is_staff { `{"kind": "staff"}` } else { `{"kind": "student"}` })
     :sets_disabled(user, is_disabled) =>

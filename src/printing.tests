@@ -1,3 +1,4 @@
+import json
 import keys { KeyChecks }
 import tasks
 import server/scenarios
@@ -101,5 +102,20 @@ test "only the printer that a job was sent to sees it or reports on it" {
 
     expect printer.client.post("/jobs/{id}/cancel", "").status() == 401
     expect ann.client.get("/jobs/{id}").text_at("state") == "queued"
+  })
+}
+
+test "a printer's jobs are listed oldest first, up to 100 at a time" {
+  with_campus((Campus { ann, printer, .. }) => {
+    for pages in 1..=3 { _ = send(ann.client, printer.id, pages) }
+    first = printer.client.get("/printer/jobs?limit=2")
+    expect scenes.holds(first) == [1, 2]
+    last = printer.client.get("/printer/jobs?limit=2&after={first.text_at("next")}")
+    expect scenes.holds(last) == [3] and json.parse(last.body).at("next").opt_text() is none
+
+    expect printer.client.get("/printer/jobs?limit=100").status() == 200
+    for query in ["limit=0", "limit=101", "after=zz"] {
+      expect printer.client.get("/printer/jobs?{query}").status() == 400
+    }
   })
 }

@@ -249,9 +249,10 @@ pub fn report(printer: Device, id: Int, printed: Int, is_final: Bool = false) ->
   printer.client.post("/printer/jobs/{id}/report", body)
 }
 
-pub fn grant(client: TestClient, user_id: Str, pages: Int) -> Reply {
-  body = json.object().put("pages", pages).put("reason", "Thesis").finish()
-  client.post("/users/{user_id}/grants", body)
+pub fn grant(client: TestClient, user_id: Str, pages: Int, term_id: Int? = none) -> Reply {
+  var body = json.object().put("pages", pages).put("reason", "Thesis")
+  if term_id is some(id) { body = body.put("term_id", id) }
+  client.post("/users/{user_id}/grants", body.finish())
 }
 
 // The date jumps, and the server has a few seconds to expire whatever is then due.

@@ -104,3 +104,19 @@ test "a repeat gets its first reply even once the card and the printer's own key
     expect holds(bo.client.get("/jobs?state=waiting")) == [1]
   })
 }
+
+test "a printer that takes a deleted one's name doesn't take its remembered taps" {
+  with_cards((Site { root, ann, two, .. }) => {
+    id = send_to_wait(ann.client, 1).int_at("id")
+    expect tap(two, "A", key: "first").body == `{"released":1}`
+    expect tap(two, "", key: "first").status() == 400
+
+    expect root.delete("/printers/{two.id}").status() == 204
+    expect scenes.place(ann.client.get("/jobs/{id}")) == "waiting at null"
+    expect tap(two, "A", key: "first").status() == 401
+
+    successor = scenes.add_printer(root, "Lab")
+    expect tap(successor, "A", key: "first").body == `{"released":1}`
+    expect scenes.place(ann.client.get("/jobs/{id}")) == "queued at {successor.id}"
+  })
+}

@@ -39,3 +39,36 @@ test "any user sees the terms, and only an admin changes them" {
     expect admin.get("/terms").int_at("items.size") == 0
   })
 }
+
+test "terms are listed by date, and one that has ended or doesn't exist takes no grant" {
+  scenes.with_site((scenes.Site { root, dee, ann, .. }) => {
+    next = scenes.add_term(root, "2028-01-10", "2028-04-01").int_at("id")
+    last = scenes.add_term(root, "2026-01-10", "2026-04-01").int_at("id")
+    listed = ann.client.get("/terms")
+    expect List.filled_by(listed.int_at("items.size"), at => listed.int_at("items.{at}.id"))
+      == [last, 1, next]
+
+    expect scenes.outcome(scenes.grant(dee, scenes.id_of(dee, "dee"), 5, term_id: last))
+      == "403 own_grant"
+    expect scenes.outcome(scenes.grant(dee, ann.id, 5, term_id: last)) == "409 term_ended"
+    expect scenes.grant(dee, ann.id, 5, term_id: 99).status() == 404
+    expect ann.client.get("/quota?term_id=99").status() == 404
+  })
+}
+
+test "between terms, no job is taken, and a grant has to name its term" {
+  scenes.with_site((scenes.Site { root, dee, ann, one, .. }) => {
+    next = scenes.add_term(root, "2028-01-10", "2028-04-01").int_at("id")
+    expect root.patch("/terms/1", `{"ends_at": "2027-03-01T08:00:00Z"}`).status() == 200
+
+    misdirected = scenes.send(ann.client, 99, 1)
+    expect misdirected.status() == 400 and misdirected.text_at("field") == "printer_id"
+    expect scenes.outcome(scenes.send(ann.client, one.id, 1)) == "409 no_term"
+    expect scenes.outcome(scenes.send_to_wait(ann.client, 1)) == "409 no_term"
+    expect scenes.outcome(scenes.grant(dee, ann.id, 5)) == "409 no_term"
+
+    expect scenes.grant(dee, ann.id, 5, term_id: next).status() == 201
+    expect ann.client.get("/quota?term_id={next}").int_at("quota") == 105
+    expect scenarios.anonymous().get("/healthz").status() == 200
+  })
+}

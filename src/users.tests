@@ -100,3 +100,30 @@ test "a code for a disabled user is refused, and the reply says why" {
     expect try_log_in("ann", password_of("ann")).status() == 200
   })
 }
+
+test "a search for a name has no wildcards" {
+  scenes.with_site((scenes.Site { root, dee, .. }) => {
+    id = scenes.enrol(root, "a_n").id
+    for part in ["a_n", "A_"] {
+      found = dee.get("/users?name={part}")
+      expect found.int_at("items.size") == 1 and found.text_at("items.0.id") == id
+    }
+
+    expect dee.get("/users?name=%25").int_at("items.size") == 0
+  })
+}
+
+test "a user who's disabled before they use their code loses it, and can still be granted pages" {
+  scenes.with_site((scenes.Site { root, dee, .. }) => {
+    added = root.post("/users", `{"name": "cy", "kind": "student"}`)
+    id = added.text_at("id")
+    expect scenes.take_step(root, id, scenes.disabling).status() == 204
+    expect scenes.grant(dee, id, 5).status() == 201
+    expect scenes.take_step(root, id, scenes.enabling).status() == 204
+
+    expect scenes.outcome(use_code(added.text_at("code"), password_of("cy"))) == "403 bad_code"
+    code = scenes.take_step(root, id, :gives_code).text_at("code")
+    expect use_code(code, password_of("cy")).status() == 204
+    expect scenes.log_in("cy").get("/quota").int_at("quota") == 105
+  })
+}
