@@ -8,13 +8,13 @@ limits src/main.stet
   // One file says which rows a statement can reach.
   only src/access may use server/tables
 
-  // Quotas, jobs and grants are only written through the function whose claims cover every change.
+  // Quotas, jobs and grants are only written by the store, which puts every change through the rules.
   only src/ledger_store may use src/access.writable_quotas, src/access.writable_jobs, src/access.writable_grants
   only src/grants may use src/ledger.Ledger.grant
 
   // Only a printer's routes count pages as printed, and no route chooses to expire a job.
   only src/printing may use src/ledger.Ledger.pick_up, src/ledger.Ledger.report
-  only src/ledger_store may use src/ledger.Ledger.expire
+  only src/ledger_rules may use src/ledger.Ledger.expire
 
   // Only a job's user or their card chooses its printer, and only a recall takes that away.
   only src/jobs, src/queues may use src/ledger.Ledger.release

@@ -125,7 +125,7 @@ pub Migrations is db.Schema {
         """,
     ),
 
-    // The proofs in ledger_store.stet don't cover a migration, an operator or a lost lock, so the
+    // The proofs in ledger_rules.stet don't cover a migration, an operator or a lost lock, so the
     // database checks the main rules too. Earlier builds keep them all, so it's safe to go back.
     db.step(
       "check_job_state",

@@ -43,7 +43,7 @@ fn add_grant(staff: Staff<Text>, edit tx: Tx, id: Str, new: NewGrant) -> Created
 
   grant = Grant { pages: new.pages, reason: new.reason, granted_by: staff.id, granted_at: now }
   grant_id = db_group.next_id(edit tx, "page_grant (id)")
-  _ = ledger_store.update_term(edit tx, user, term, (book, _) => book.grant(grant_id, grant))
+  _ = ledger_store.update_term(edit tx, user, term, (ledger, _) => ledger.grant(grant_id, grant))
   Created(GrantView { id: Id(grant_id), term_id: term.id.value, grant: Flat(grant) })
 }
 

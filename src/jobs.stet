@@ -56,7 +56,7 @@ fn send(user: SignedIn<Text>, edit tx: Tx, new: NewJob) -> Created<JobView> {
   term = terms.running_at(edit tx, Clock.now())
   id = db_group.next_id(edit tx, "print_job (id)")
   saved =
-    ledger_store.update_term(edit tx, user.owner(), term, (book, at) => book.send(id, new, at))
+    ledger_store.update_term(edit tx, user.owner(), term, (ledger, at) => ledger.send(id, new, at))
   Created(view(StoredJob { id, term_id: term.id.value, job: saved.jobs[id] }))
 }
 
@@ -97,7 +97,7 @@ fn show_job(user: MaybeStaff<Text>, edit tx: Tx, id: Int) -> JobView {
 
 fn cancel(user: MaybeStaff<Text>, edit tx: Tx, id: Int) -> JobView {
   owner = access.job_owner(edit tx, user, id)
-  view(ledger_store.update_job(edit tx, owner, id, (book, _) => book.cancel(id)))
+  view(ledger_store.update_job(edit tx, owner, id, (ledger, _) => ledger.cancel(id)))
 }
 
 // The job's user, who has to be the caller. The help desk can see anyone's job, so they get 403
@@ -122,7 +122,9 @@ fn release(user: MaybeStaff<Text>, edit tx: Tx, id: Int, to: Destination) -> Job
 
   owner = owner_if_caller(edit tx, user, id, "only its user can release a job")
   queues.join(edit tx, to.printer_id)
-  view(ledger_store.update_job(edit tx, owner, id, (book, _) => book.release(id, to.printer_id)))
+  view(
+    ledger_store.update_job(edit tx, owner, id, (ledger, _) => ledger.release(id, to.printer_id))
+  )
 }
 
 data JobChanges is Json { copies: Count }
@@ -133,5 +135,5 @@ fn set_copies(user: MaybeStaff<Text>, edit tx: Tx, id: Int, changes: JobChanges)
 
   owner = owner_if_caller(edit tx, user, id, "only its user can change a job's copies")
   copies = changes.copies
-  view(ledger_store.update_job(edit tx, owner, id, (book, _) => book.set_copies(id, copies)))
+  view(ledger_store.update_job(edit tx, owner, id, (ledger, _) => ledger.set_copies(id, copies)))
 }

@@ -1,5 +1,4 @@
-// Loads and saves a ledger, under its lock. Every change to a quota or a job passes through
-// `keep_rules`, so its claims are proved for each route and job, including any that's added later.
+// Loads and saves a ledger, under its lock. In between, each change goes through ledger_rules.stet.
 import error
 import sql { Row }
 import server/auth
@@ -7,208 +6,9 @@ import server/db { Tx }
 import server/db_group
 import server/row
 import ./access { LockedJobs, Term }
-import ./ledger { Job, Ledger, State }
+import ./ledger { Job, Ledger }
+import ./ledger_rules
 import ./terms
-
-// A job that a printer has begun never waits or is queued again, and is only cancelled by way of
-// `cancelling`. One that its user has cancelled is never given back to be printed.
-spec fn may_become(was: State, next: State) -> Bool {
-  match was {
-    :waiting => next is :waiting | :queued | :cancelled | :expired
-    :queued => true
-    :printing => next is not :waiting | :queued | :cancelled
-    :cancelling => next is :cancelling | :cancelled | :completed
-    :completed | :stopped | :cancelled | :expired => next == was
-  }
-}
-
-// A job is `completed` just if all of its pages came out, and none of a waiting or queued one's
-// have. An open job is `waiting` just if it has no printer.
-spec fn is_state_true(job: Job) -> Bool {
-  (job.state is :completed) == (job.printed >= job.hold)
-    and (job.state is not :waiting | :queued or job.printed == 0)
-    and (not job.state.is_open or (job.state is :waiting) == (job.printer_id is none))
-}
-
-// A job can be picked up once, and has only so many pages, so this can't go on for ever.
-spec fn has_advanced(was: Job, job: Job) -> Bool {
-  (was.state is :queued and job.state is not :waiting | :queued) or job.printed > was.printed
-}
-
-// A change that needs the time has to use the one that it's given, since the claims go by that.
-fn keep_rules(
-  edit book: Ledger,
-  now: Moment,
-  change: pure fn(edit Ledger, Moment) fails error.Error,
-) {
-  // The totals agree with the jobs, and stay within the quota.
-  claim if succeeds and (old book).is_sound() { book.is_sound() }
-
-  // A job is never lost, and keeps its pages.
-  claim every id: Int {
-    if succeeds and (old book).jobs.get(id) is some(was) {
-      book.jobs.get(id) is some(job) and job.pages == was.pages
-    }
-  }
-
-  // A job's copies and hold only change before it's begun. Nothing else about it changes with them,
-  // and nor do the pages used or any other job.
-  claim every id: Int {
-    if succeeds
-        and (old book).jobs.get(id) is some(was)
-        and book.jobs.get(id) is some(job)
-        and (job.copies != was.copies or job.hold != was.hold) {
-      was.state is :waiting | :queued
-        and job == Job { ..was, copies: job.copies, hold: job.hold }
-        and book.quota.used == (old book).quota.used
-        and every other: Int {
-          other == id or book.jobs.get(other) == (old book).jobs.get(other)
-        }
-    }
-  }
-
-  // A job only changes printer before it's begun, and that changes neither its time nor the quota.
-  claim every id: Int {
-    if succeeds
-        and (old book).jobs.get(id) is some(was)
-        and book.jobs.get(id) is some(job)
-        and job.printer_id != was.printer_id {
-      was.state is :waiting | :queued
-        and job.state is :waiting | :queued
-        and job.expires_at == was.expires_at
-        and book.quota == (old book).quota
-    }
-  }
-
-  // A page that was printed stays counted.
-  claim every id: Int {
-    if succeeds and (old book).is_sound() and (old book).jobs.get(id) is some(was) {
-      book.jobs.get(id) is some(job) and job.printed >= was.printed
-    }
-  }
-
-  // A job that has ended never changes.
-  claim every id: Int {
-    if succeeds and (old book).jobs.get(id) is some(was) and not was.state.is_open {
-      book.jobs.get(id) == some(was)
-    }
-  }
-
-  // A job starts out waiting or queued, and once it's begun it only moves forward.
-  claim every id: Int {
-    if succeeds and book.jobs.get(id) is some(job) {
-      match (old book).jobs.get(id) {
-        some(was) => may_become(was.state, job.state)
-        none => job.state is :waiting | :queued and is_state_true(job)
-      }
-    }
-  }
-
-  claim every id: Int {
-    if succeeds and (old book).jobs.get(id) is some(was) and is_state_true(was) {
-      book.jobs.get(id) is some(job) and is_state_true(job)
-    }
-  }
-
-  // An open job expires a day after it was sent, was picked up or last had a new page. Nothing else
-  // moves that time.
-  claim every id: Int {
-    if succeeds and book.jobs.get(id) is some(job) and job.state.is_open {
-      job.expires_at == match (old book).jobs.get(id) {
-        some(was) if not has_advanced(was, job) => was.expires_at
-        else => some(now + 24h)
-      }
-    }
-  }
-
-  // No job expires before its time.
-  claim every id: Int {
-    if succeeds
-        and (old book).jobs.get(id) is some(was)
-        and was.expires_at is some(due)
-        and now < due {
-      book.jobs.get(id) is some(job) and (job.state is not :expired or was.state is :expired)
-    }
-  }
-
-  // A quota never shrinks, and only grows by a grant, which is final.
-  claim if succeeds {
-    book.quota.allowance == (old book).quota.allowance
-      and book.quota.granted >= (old book).quota.granted
-  }
-
-  claim every id: Int {
-    if succeeds and (old book).grants.get(id) is some(grant) { book.grants.get(id) == some(grant) }
-  }
-
-  // A new table won't compile until it's listed here. Decide what its rules are then.
-  Ledger { quota: _, jobs: _, grants: _ } = book
-  change(edit book, now)
-}
-
-// What an open job becomes when its time is up.
-spec fn timed_out(job: Job) -> Job {
-  Job {
-    ..job,
-    state: if job.state is :cancelling { :cancelled } else { :expired },
-    expires_at: none,
-  }
-}
-
-spec fn as_of(job: Job, now: Moment) -> Job {
-  if job.state.is_open and job.expires_at is some(due) and due <= now {
-    timed_out(job)
-  } else {
-    job
-  }
-}
-
-fn expire_overdue(edit book: Ledger, now: Moment) {
-  // It ends just the jobs whose time is up, and can't be the reason that a request is refused.
-  claim succeeds
-  claim every id: Int {
-    book.jobs.get(id) == (old book).jobs.get(id).map(was => as_of(was, now))
-  }
-
-  claim if (old book).is_sound() { book.is_sound() }
-
-  ids = book.jobs.keys()
-  for done, id in ids {
-    invariant every other: Int {
-      book.jobs.get(other) == (old book).jobs.get(other)
-        .map(was => if ids[..done].has(other) { as_of(was, now) } else { was })
-    }
-
-    if book.jobs[id].expires_at is some(due) and due <= now {
-      keep_rules(edit book, now, (same, at) => same.expire(id, at))
-    }
-  }
-}
-
-// All that's done to a ledger between its load and its save. The timer may be late, so overdue jobs
-// are ended here, and `change` never meets one.
-fn change_at<T: Owned>(
-  edit book: Ledger,
-  now: Moment,
-  change: pure fn(edit Ledger) -> T fails error.Error,
-) -> T {
-  // Once a job's time is up, nothing begins it, moves it, charges more for it or leaves it open.
-  claim every id: Int {
-    if succeeds
-        and (old book).jobs.get(id) is some(was)
-        and was.state.is_open
-        and was.expires_at is some(due)
-        and due <= now {
-      book.jobs.get(id) == some(timed_out(was))
-    }
-  }
-
-  // Only open jobs' pages are held, so its pages aren't kept from its user.
-  claim if succeeds and (old book).is_sound() { book.is_sound() }
-
-  expire_overdue(edit book, now)
-  change(edit book)
-}
 
 fn key_of(user: auth.Owner, term_id: Int) -> db_group.Key {
   db_group.owned_tables(access.writable_quotas(user))
@@ -238,7 +38,7 @@ fn update(
     Ledger.empty(),
     Ledger.tables,
     Ledger.is_sound,
-    loaded => change_at(edit loaded, now, book => keep_rules(edit book, now, change)),
+    ledger => ledger_rules.apply(edit ledger, now, change),
   )
   saved
 }
@@ -290,15 +90,8 @@ pub fn update_jobs(
     edit tx,
     items,
     Ledger.empty(),
-    (book, groups, (key, _)) => groups.add(key, edit book, Ledger.tables, Ledger.is_sound),
-    (loaded, (_, ids)) => change_at(edit loaded, now, book => {
-      wanted = ids.filter(id => is_wanted(book.jobs[id]))
-      for id in wanted {
-        keep_rules(edit book, now, (same, _) => change(edit same, id))
-      }
-
-      wanted.size
-    }),
+    (ledger, groups, (key, _)) => groups.add(key, edit ledger, Ledger.tables, Ledger.is_sound),
+    (ledger, (_, ids)) => ledger_rules.apply_to_jobs(edit ledger, now, ids, is_wanted, change),
   )
   counts.sum()
 }

@@ -27,7 +27,7 @@ fn pick_up(caller: SignedIn<Text>, edit tx: Tx, id: Int) -> JobView {
   printer = access.lock_printer(edit tx, caller)
   owner = access.job_owner_at(edit tx, printer, id)
   jobs.view(
-    ledger_store.update_job(edit tx, owner, id, (book, at) => book.pick_up(id, printer.id, at))
+    ledger_store.update_job(edit tx, owner, id, (ledger, at) => ledger.pick_up(id, printer.id, at))
   )
 }
 
@@ -35,6 +35,11 @@ fn report(caller: SignedIn<Text>, edit tx: Tx, id: Int, sent: Report) -> JobView
   printer = access.lock_printer(edit tx, caller)
   owner = access.job_owner_at(edit tx, printer, id)
   jobs.view(
-    ledger_store.update_job(edit tx, owner, id, (book, at) => book.report(id, printer.id, sent, at))
+    ledger_store.update_job(
+      edit tx,
+      owner,
+      id,
+      (ledger, at) => ledger.report(id, printer.id, sent, at),
+    )
   )
 }

@@ -41,7 +41,7 @@ pub fn recall(edit tx: Tx, printer_id: Int) -> Int {
     edit tx,
     queued,
     job => job.state is :queued and job.printer_id == some(printer_id),
-    (book, id) => book.recall(id),
+    (ledger, id) => ledger.recall(id),
   )
 }
 
@@ -72,7 +72,7 @@ fn release_waiting(edit tx: Tx, printer: SignedInPrinter, card: Card) -> Int {
     edit tx,
     waiting,
     job => job.state is :waiting,
-    (book, id) => book.release(id, printer.id),
+    (ledger, id) => ledger.release(id, printer.id),
   )
 }
 
