@@ -10,6 +10,7 @@ limits src/main.stet
 
   // Quotas, jobs and grants are only written by the store, which puts every change through the rules.
   only src/ledger_store may use src/access.writable_quotas, src/access.writable_jobs, src/access.writable_grants
+  only src/ledger_store may use src/access.jobs_to_move, src/access.all_quotas, src/access.owner_of_quota
   only src/grants may use src/ledger.Ledger.grant
 
   // Only a printer's routes count pages as printed, and no route chooses to expire a job.
@@ -18,7 +19,7 @@ limits src/main.stet
 
   // Only a job's user or their card chooses its printer, and only a recall takes that away.
   only src/jobs, src/queues may use src/ledger.Ledger.release
-  only src/queues may use src/ledger.Ledger.recall, src/access.lock_queued_jobs, src/access.lock_waiting_jobs
+  only src/queues may use src/ledger.Ledger.recall, src/ledger_store.lock_and_update_jobs, src/access.lock_user_with
 
   // Only a job's user changes its copies.
   only src/jobs may use src/ledger.Ledger.set_copies

@@ -229,52 +229,35 @@ pub fn job_owner_at(edit tx: Tx, printer: SignedInPrinter, id: Int) -> auth.Owne
   )
 }
 
-// Some of one user's jobs for one term, whose ledger this transaction has locked. They may have
-// moved or ended during the wait for that.
-pub check LockedJobs {
-  pub readonly user: auth.Owner,
-  pub readonly term_id: Int,
-  pub readonly ids: List<Int>,
+// The jobs that a tap or a recall moves.
+pub type JobsToMove = waiting_for(user_id: Text) | queued_at(printer_id: Int)
+
+// Those can be anyone's, so package.stet lets only ledger_store.stet call these three.
+pub fn jobs_to_move(which: JobsToMove) -> sql.Writable<Jobs, sql.Everyone> {
+  all = Jobs.whole().shared()
+  match which {
+    :waiting_for(user_id) => all.where("user_id = {user_id} and state = 'waiting'")
+    :queued_at(printer_id) => all.where("printer_id = {printer_id} and state = 'queued'")
+  }
 }
 
-data JobIds is sql.Row { user_id: Text, term_id: Int, ids: List<Int> }
+pub fn all_quotas() -> sql.Writable<Quotas, sql.Everyone> { Quotas.whole().shared() }
+pub fn owner_of_quota(user_id: Str) -> auth.Owner { http.any_owner(user_id) }
 
-// A ledger's lock is its quota's row. Those are locked in order, so that two callers can't
-// deadlock.
-fn lock_jobs(edit tx: Tx, rows: sql.Writable<Jobs, sql.Everyone>) -> List<LockedJobs> {
-  found = tx.all<JobIds>("""
-    select user_id, term_id, ids
-    from {Quotas.whole().shared()}
-    join (select user_id, term_id, array_agg(id) as ids from {rows} group by user_id, term_id) found
-      using (user_id, term_id)
-    order by user_id, term_id for no key update of quota
-    """)
-  found.map(row => LockedJobs {
-    user: http.any_owner(row.user_id),
-    term_id: row.term_id,
-    ids: row.ids,
-  })
-}
-
-// The waiting jobs of whoever has this card. Changing their card, or disabling them, then waits for
-// the commit, so a card that's been stopped releases nothing more.
-pub fn lock_waiting_jobs(edit tx: Tx, _printer: SignedInPrinter, card: Card) -> List<LockedJobs> {
+// The id of whoever has this card. Changing their card, or disabling them, then waits for the
+// commit, so a card that's been stopped releases nothing more.
+pub fn lock_user_with(edit tx: Tx, _printer: SignedInPrinter, card: Card) -> Text {
   user_id = tx.one<Text>(
     "select id from {Users.whole().shared()} where card = {card} for no key update"
   ) else fail unknown_card()
   _ = tx.one<Text>(
     db.unchecked("select id from st_member where id = {user_id} and not disabled for share")
   ) else fail unknown_card()
-  lock_jobs(edit tx, Jobs.whole().shared().where("user_id = {user_id} and state = 'waiting'"))
+  user_id
 }
 
 fn unknown_card() -> error.Error {
   error.new(404, "that card isn't known", code: "unknown_card")
-}
-
-// These are anyone's, so package.stet lets only a recall have them.
-pub fn lock_queued_jobs(edit tx: Tx, printer_id: Int) -> List<LockedJobs> {
-  lock_jobs(edit tx, Jobs.whole().shared().where("printer_id = {printer_id} and state = 'queued'"))
 }
 
 pub fn quotas_with_overdue_jobs() -> owned.Due<Quotas, auth.MemberMarker> {

@@ -30,6 +30,6 @@ pub fn run() {
 data InTerm is Row { term_id: Int }
 
 fn expire(user: auth.Owner, edit tx: Tx, quota: InTerm, _was_cut_short: Bool) -> ()? {
-  ledger_store.expire_term(edit tx, user, quota.term_id)
+  ledger_store.lock_and_expire_term(edit tx, user, quota.term_id)
   none
 }

@@ -28,7 +28,7 @@ data NewGrant is Json { pages: Count, reason: Reason, term_id: Int? }
 
 fn add_grant(staff: Staff<Text>, edit tx: Tx, id: Str, new: NewGrant) -> Created<GrantView> {
   // Nobody adds pages to their own quota.
-  claim before ledger_store.update_term(_, owner, _, _) { owner.id != staff.id }
+  claim before ledger_store.lock_and_update_term(_, owner, _, _) { owner.id != staff.id }
 
   user = access.user_for_staff(edit tx, staff, id)
   if user.id == staff.id {
@@ -43,7 +43,10 @@ fn add_grant(staff: Staff<Text>, edit tx: Tx, id: Str, new: NewGrant) -> Created
 
   grant = Grant { pages: new.pages, reason: new.reason, granted_by: staff.id, granted_at: now }
   grant_id = db_group.next_id(edit tx, "page_grant (id)")
-  _ = ledger_store.update_term(edit tx, user, term, (ledger, _) => ledger.grant(grant_id, grant))
+  _ = ledger_store.lock_and_update_term(edit tx, user, term, (ledger, _) => {
+    ledger.grant(grant_id, grant)
+  })
+
   Created(GrantView { id: Id(grant_id), term_id: term.id.value, grant: Flat(grant) })
 }
 

@@ -55,8 +55,10 @@ fn send(user: SignedIn<Text>, edit tx: Tx, new: NewJob) -> Created<JobView> {
   if new.printer_id is some(printer_id) { queues.join(edit tx, printer_id) }
   term = terms.running_at(edit tx, Clock.now())
   id = db_group.next_id(edit tx, "print_job (id)")
-  saved =
-    ledger_store.update_term(edit tx, user.owner(), term, (ledger, at) => ledger.send(id, new, at))
+  saved = ledger_store.lock_and_update_term(edit tx, user.owner(), term, (ledger, now) => {
+    ledger.send(id, new, now)
+  })
+
   Created(view(StoredJob { id, term_id: term.id.value, job: saved.jobs[id] }))
 }
 
@@ -97,7 +99,7 @@ fn show_job(user: MaybeStaff<Text>, edit tx: Tx, id: Int) -> JobView {
 
 fn cancel(user: MaybeStaff<Text>, edit tx: Tx, id: Int) -> JobView {
   owner = access.job_owner(edit tx, user, id)
-  view(ledger_store.update_job(edit tx, owner, id, (ledger, _) => ledger.cancel(id)))
+  view(ledger_store.lock_and_update_job(edit tx, owner, id, (ledger, _) => ledger.cancel(id)))
 }
 
 // The job's user, who has to be the caller. The help desk can see anyone's job, so they get 403
@@ -118,22 +120,27 @@ data Destination is Json { printer_id: Int }
 
 fn release(user: MaybeStaff<Text>, edit tx: Tx, id: Int, to: Destination) -> JobView {
   // Whoever chooses the printer can read the pages, so nobody does that for someone else.
-  claim before ledger_store.update_job(_, owner, _, _) { owner.id == user.caller.id }
+  claim before ledger_store.lock_and_update_job(_, owner, _, _) { owner.id == user.caller.id }
 
   owner = owner_if_caller(edit tx, user, id, "only its user can release a job")
   queues.join(edit tx, to.printer_id)
-  view(
-    ledger_store.update_job(edit tx, owner, id, (ledger, _) => ledger.release(id, to.printer_id))
-  )
+  saved = ledger_store.lock_and_update_job(edit tx, owner, id, (ledger, _) => {
+    ledger.release(id, to.printer_id)
+  })
+
+  view(saved)
 }
 
 data JobChanges is Json { copies: Count }
 
 fn set_copies(user: MaybeStaff<Text>, edit tx: Tx, id: Int, changes: JobChanges) -> JobView {
   // More copies spend the user's pages, so nobody changes them for someone else.
-  claim before ledger_store.update_job(_, owner, _, _) { owner.id == user.caller.id }
+  claim before ledger_store.lock_and_update_job(_, owner, _, _) { owner.id == user.caller.id }
 
   owner = owner_if_caller(edit tx, user, id, "only its user can change a job's copies")
-  copies = changes.copies
-  view(ledger_store.update_job(edit tx, owner, id, (ledger, _) => ledger.set_copies(id, copies)))
+  saved = ledger_store.lock_and_update_job(edit tx, owner, id, (ledger, _) => {
+    ledger.set_copies(id, changes.copies)
+  })
+
+  view(saved)
 }

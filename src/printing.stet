@@ -26,20 +26,19 @@ fn list_open_jobs(caller: SignedIn<Text>, paging: Paging) -> Page<JobView> {
 fn pick_up(caller: SignedIn<Text>, edit tx: Tx, id: Int) -> JobView {
   printer = access.lock_printer(edit tx, caller)
   owner = access.job_owner_at(edit tx, printer, id)
-  jobs.view(
-    ledger_store.update_job(edit tx, owner, id, (ledger, at) => ledger.pick_up(id, printer.id, at))
-  )
+  saved = ledger_store.lock_and_update_job(edit tx, owner, id, (ledger, now) => {
+    ledger.pick_up(id, printer.id, now)
+  })
+
+  jobs.view(saved)
 }
 
 fn report(caller: SignedIn<Text>, edit tx: Tx, id: Int, sent: Report) -> JobView {
   printer = access.lock_printer(edit tx, caller)
   owner = access.job_owner_at(edit tx, printer, id)
-  jobs.view(
-    ledger_store.update_job(
-      edit tx,
-      owner,
-      id,
-      (ledger, at) => ledger.report(id, printer.id, sent, at),
-    )
-  )
+  saved = ledger_store.lock_and_update_job(edit tx, owner, id, (ledger, now) => {
+    ledger.report(id, printer.id, sent, now)
+  })
+
+  jobs.view(saved)
 }

@@ -4,6 +4,7 @@ import error
 import sql { Row }
 import server/db { Tx }
 import ./access { Card, SignedInPrinter }
+import ./locks
 
 const max_remembered = 100
 const lifetime = 24h
@@ -20,8 +21,7 @@ pub fn once(
   release: fn(edit Tx) -> Int fails error.Error,
 ) -> Int {
   // A printer's keyed taps take turns, so a repeat waits for a first try that's still running.
-  lock_name = "taps {printer.id}"
-  tx.execute("select pg_advisory_xact_lock(hashtextextended({lock_name}, 0))")
+  locks.lock_taps(edit tx, printer.id)
 
   (taps, key_and_card) = (access.taps_at(printer), concat([key, card.bytes]))
   earlier = tx.one<EarlierTap>("""
