@@ -18,8 +18,10 @@ limits src/main.stet
   only src/ledger_rules may use src/ledger.Ledger.expire
 
   // Only a job's user or their card chooses its printer, and only a recall takes that away.
-  only src/jobs, src/queues may use src/ledger.Ledger.release
-  only src/queues may use src/ledger.Ledger.recall, src/ledger_store.lock_and_update_jobs, src/access.lock_user_with
+  only src/jobs, src/taps may use src/ledger.Ledger.release
+  only src/taps may use src/access.profile_with, src/access.lock_if_enabled
+  only src/queues may use src/ledger.Ledger.recall
+  only src/queues, src/taps may use src/ledger_store.lock_and_update_jobs
 
   // Only a job's user changes its copies.
   only src/jobs may use src/ledger.Ledger.set_copies

@@ -82,6 +82,11 @@ pub fn profiles_for_staff(staff: Staff<Text>) -> sql.Writable<Users, sql.Everyon
   Users.whole().for_staff(staff)
 }
 
+// A printer reaches only the user whose card it has been shown.
+pub fn profile_with(_printer: SignedInPrinter, card: Card) -> sql.Writable<Users, sql.Everyone> {
+  Users.whole().shared().where("card = {card}")
+}
+
 pub data User is Json, sql.Row { id: Text, name: Text, kind: Kind, has_card: Bool }
 
 pub fn users(staff: Staff<Text>) -> sql.Rows<User> {
@@ -101,6 +106,12 @@ pub fn standings(edit tx: Tx, _staff: Staff<Text>, ids: [Text]) -> Map<Text, Sta
     db.unchecked("select id, role, disabled from st_member where id = any({ids})")
   )
   Map.of(rows, row => (row.id, Standing { role: Role.all[row.role], disabled: row.disabled }))
+}
+
+// Returns whether this user is enabled. If so, disabling them waits for the commit.
+pub fn lock_if_enabled(edit tx: Tx, id: Str) -> Bool {
+  tx.one<Text>(db.unchecked("select id from st_member where id = {id} and not disabled for share"))
+    is not none
 }
 
 pub type Allowance = Int where 0 <= it <= 1_000_000
@@ -243,22 +254,6 @@ pub fn jobs_to_move(which: JobsToMove) -> sql.Writable<Jobs, sql.Everyone> {
 
 pub fn all_quotas() -> sql.Writable<Quotas, sql.Everyone> { Quotas.whole().shared() }
 pub fn owner_of_quota(user_id: Str) -> auth.Owner { http.any_owner(user_id) }
-
-// The id of whoever has this card. Changing their card, or disabling them, then waits for the
-// commit, so a card that's been stopped releases nothing more.
-pub fn lock_user_with(edit tx: Tx, _printer: SignedInPrinter, card: Card) -> Text {
-  user_id = tx.one<Text>(
-    "select id from {Users.whole().shared()} where card = {card} for no key update"
-  ) else fail unknown_card()
-  _ = tx.one<Text>(
-    db.unchecked("select id from st_member where id = {user_id} and not disabled for share")
-  ) else fail unknown_card()
-  user_id
-}
-
-fn unknown_card() -> error.Error {
-  error.new(404, "that card isn't known", code: "unknown_card")
-}
 
 pub fn quotas_with_overdue_jobs() -> owned.Due<Quotas, auth.MemberMarker> {
   Quotas.whole().due_when("""

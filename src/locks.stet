@@ -3,7 +3,7 @@
 // 1. A printer's key, in `access.lock_printer`.
 // 2. That printer's remembered taps, in `lock_taps`.
 // 3. A printer's queue, in `lock_queue`.
-// 4. A card's user, in `access.lock_user_with`.
+// 4. A card's user, in `taps.lock_user_with`.
 // 5. Ledgers, in ledger_store.stet. A job's row is only written under its ledger's lock.
 import server/db { Tx }
 

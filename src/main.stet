@@ -20,6 +20,7 @@ import ./printers
 import ./printing
 import ./queues
 import ./quotas
+import ./taps
 import ./terms
 import ./users
 
@@ -34,6 +35,7 @@ fn add_routes(edit router: http.Router<Text>) {
   jobs.add_routes(edit router)
   printing.add_routes(edit router)
   queues.add_routes(edit router)
+  taps.add_routes(edit router)
   router.background(expiry.run)
   grants.add_routes(edit router)
   router.health("/healthz", () => true)

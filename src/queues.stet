@@ -3,19 +3,17 @@
 import error
 import json { Json }
 import server/db { Tx }
-import server/http { Request, SignedIn, Staff }
+import server/http { SignedIn, Staff }
 import server/verbs { Verbs }
-import ./access { Card, Printer, SignedInPrinter }
+import ./access { Printer }
 import ./ledger_store
 import ./locks
-import ./taps
 
 // These succeed however often they're repeated, so keeping each key would let a caller fill the
-// disk. A tap keeps only its printer's latest keys, in taps.stet.
+// disk.
 pub fn add_routes(edit router: http.Router<Text>) {
   router.change("POST /printers/:id/recall", recall_for_staff, key: :ignored)
   router.with(access.for_printers, group => {
-    group.change("POST /printer/release", tap, key: :ignored)
     group.change("POST /printer/recall", recall_for_printer, key: :ignored)
   })
 }
@@ -32,34 +30,6 @@ pub fn recall(edit tx: Tx, printer_id: Int) -> Int {
   locks.lock_queue(edit tx, printer_id, :exclusive)
   ledger_store.lock_and_update_jobs(edit tx, :queued_at(printer_id), (ledger, id) => {
     ledger.recall(id)
-  })
-}
-
-data Tap is Json { card: Card }
-data Released is Json { released: Int }
-
-fn tap(caller: SignedIn<Text>, edit tx: Tx, request: Request, sent: Tap) -> Released {
-  printer = access.lock_printer(edit tx, caller)
-  released = if request.header_bytes("idempotency-key") is some(key) and not key.is_empty() {
-    taps.once(
-      edit tx,
-      printer,
-      key,
-      sent.card,
-      same => release_waiting(edit same, printer, sent.card),
-    )
-  } else {
-    release_waiting(edit tx, printer, sent.card)
-  }
-
-  Released { released }
-}
-
-fn release_waiting(edit tx: Tx, printer: SignedInPrinter, card: Card) -> Int {
-  join(edit tx, printer.id)
-  user_id = access.lock_user_with(edit tx, printer, card)
-  ledger_store.lock_and_update_jobs(edit tx, :waiting_for(user_id), (ledger, id) => {
-    ledger.release(id, printer.id)
   })
 }
 
