@@ -36,6 +36,9 @@ fn add_grant(staff: Staff<Text>, edit tx: Tx, id: Str, new: NewGrant) -> Created
   }
 
   term = terms.named_or_running(edit tx, new.term_id)
+
+  // This goes by the same clock as the choice of the term. The grant is dated by it too, and not by
+  // its change's time, so that none is dated after its term's end. No claim goes by that date.
   now = Clock.now()
   if now >= term.ends_at {
     fail error.conflict("that term has ended", code: "term_ended")

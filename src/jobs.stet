@@ -53,7 +53,7 @@ pub fn view_page(page: Page<StoredJob>) -> Page<JobView> {
 
 fn send(user: SignedIn<Text>, edit tx: Tx, new: NewJob) -> Created<JobView> {
   if new.printer_id is some(printer_id) { queues.join(edit tx, printer_id) }
-  term = terms.running_at(edit tx, Clock.now())
+  term = terms.running(edit tx)
   id = db_group.next_id(edit tx, "print_job (id)")
   saved = ledger_store.lock_and_update_term(edit tx, user.owner(), term, (ledger, now) => {
     ledger.send(id, new, now)

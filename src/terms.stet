@@ -73,13 +73,16 @@ fn delete_term(admin: Admin, edit tx: Tx, id: Int) {
   tx.must_change("delete from {access.terms_for_admin(admin)} where id = {id}")
 }
 
-pub fn running_at(edit tx: Tx, now: Moment) -> Term {
+// The term says which ledger to lock, so it can't go by a change's time, which is read under that
+// lock. A job that waits its turn past the term's end still counts against it.
+pub fn running(edit tx: Tx) -> Term {
+  now = Clock.now()
   tx.one<Term>("select * from {access.terms()} where starts_at <= {now} and {now} < ends_at")
     else fail error.conflict("no term is running", code: "no_term")
 }
 
 pub fn named_or_running(edit tx: Tx, term_id: Int?) -> Term {
-  id = term_id else return running_at(edit tx, Clock.now())
+  id = term_id else return running(edit tx)
   error.found(tx.find<Term>(access.terms(), id))
 }
 
