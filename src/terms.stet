@@ -60,6 +60,8 @@ data Editable is Json { name: Name, starts_at: Moment, ends_at: Moment }
 fn edit_term(admin: Admin, edit tx: Tx, id: Int, patch: http.Patch<Editable>) -> Term {
   terms = access.terms_for_admin(admin)
   Term { name, starts_at, ends_at, .. } = error.found(tx.find_for_update<Term>(terms, id))
+
+  // allow(slow-guard): This counts the characters of one stored name, which has at most 100.
   edited = patch.applied_to(Editable { name, starts_at, ends_at })
   check_dates(edited.starts_at, edited.ends_at)
   save_term(edit tx, """
