@@ -2,8 +2,8 @@
 import keys { KeyChecks }
 import server/scenarios { Reply, TestClient }
 import ./scenes {
-  Campus, Site, outcome, pick_up, place, queue_of, quota_used_and_held, report, send, send_to_wait,
-  set_copies, skip, used_and_held, with_campus, with_site,
+  Campus, outcome, pick_up, place, queue_of, quota_used_and_held, report, send, send_to_wait,
+  set_copies, skip, used_and_held, with_campus,
 }
 
 with scenarios
@@ -37,17 +37,18 @@ test "fewer copies give pages back at once, and the refund goes by the new hold"
 }
 
 test "a job with more copies keeps its place, and is printed by its new hold" {
-  with_site((Site { ann, bo, one, .. }) => {
-    id = send(ann.client, one.id, 10).int_at("id")
-    _ = send(bo.client, one.id, 5)
+  with_campus((Campus { admin, ann, printer, .. }) => {
+    bo = scenes.enrol(admin, "bo")
+    id = send(ann.client, printer.id, 10).int_at("id")
+    _ = send(bo.client, printer.id, 5)
     changed = set_copies(ann.client, id, 3)
     expect changed.status() == 200 and place(changed) == "queued at 1"
     expect changed.int_at("hold") == 30 and available(ann.client) == 70
-    expect queue_of(one) == [30, 5]
+    expect queue_of(printer) == [30, 5]
 
-    expect copies_and_hold(pick_up(one, id)) == (3, 30)
-    expect place(report(one, id, 10)) == "printing at 1"
-    jammed = report(one, id, 25, is_final: true)
+    expect copies_and_hold(pick_up(printer, id)) == (3, 30)
+    expect place(report(printer, id, 10)) == "printing at 1"
+    jammed = report(printer, id, 25, is_final: true)
     expect place(jammed) == "stopped at 1" and jammed.int_at("refund") == 5
     expect used_and_held(ann.client) == (25, 0) and available(ann.client) == 75
     expect used_and_held(bo.client) == (0, 5)
@@ -89,10 +90,12 @@ test "a job that's begun keeps its copies, whatever the number" {
 }
 
 test "only its user changes a job's copies, and nothing else about it" {
-  with_site((Site { root, dee, ann, bo, one, .. }) => {
+  with_campus((Campus { admin, ann, printer, .. }) => {
+    bo = scenes.enrol(admin, "bo")
+    dee = scenes.enrol_at_help_desk(admin, "dee").client
     sent = send_to_wait(ann.client, 10, copies: 2)
     id = sent.int_at("id")
-    expect [bo.client, dee, root, one.client].map(client => set_copies(client, id, 1).status())
+    expect [bo.client, dee, admin, printer.client].map(client => set_copies(client, id, 1).status())
       == [404, 403, 403, 401]
     expect [ann.client, dee].map(client => set_copies(client, 99, 1).status()) == [404, 404]
 
@@ -119,12 +122,13 @@ test "only its user changes a job's copies, and nothing else about it" {
 }
 
 test "changing a job's copies gives it no more time, wherever it has been" {
-  with_site((Site { dee, ann, one, .. }) => {
+  with_campus((Campus { admin, ann, printer, .. }) => {
+    dee = scenes.enrol_at_help_desk(admin, "dee").client
     id = send_to_wait(ann.client, 5, copies: 4).int_at("id")
     skip(11h)
-    _ = scenes.release(ann.client, id, one.id)
+    _ = scenes.release(ann.client, id, printer.id)
     expect place(set_copies(ann.client, id, 2)) == "queued at 1"
-    _ = scenes.recall(dee, one.id)
+    _ = scenes.recall(dee, printer.id)
     expect place(set_copies(ann.client, id, 3)) == "waiting at null"
 
     skip(14h)

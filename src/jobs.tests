@@ -110,13 +110,16 @@ test "a job with no printer waits, holds its pages, and is hidden from printers"
 }
 
 test "a list of jobs can be limited to one state" {
-  scenes.with_site((scenes.Site { root, dee, ann, bo, one, two }) => {
+  with_campus((Campus { admin, ann, printer, .. }) => {
+    bo = scenes.enrol(admin, "bo")
+    dee = enrol_at_help_desk(admin, "dee").client
+    lab = scenes.add_printer(admin, "Lab")
     ids = [5, 10, 15].map(pages => scenes.send_to_wait(ann.client, pages).int_at("id"))
-    _ = scenes.send(ann.client, one.id, 20)
+    _ = scenes.send(ann.client, printer.id, 20)
     _ = scenes.send_to_wait(bo.client, 8)
     _ = ann.client.post("/jobs/{ids[1]}/cancel", "")
-    _ = scenes.set_card(root, ann.id, "A-1001")
-    _ = scenes.tap(two, "A-1001")
+    _ = scenes.set_card(admin, ann.id, "A-1001")
+    _ = scenes.tap(lab, "A-1001")
 
     expect holds(ann.client.get("/jobs?state=queued")) == [20, 15, 5]
     expect holds(ann.client.get("/jobs?state=cancelled")) == [10]
@@ -132,7 +135,8 @@ test "a list of jobs can be limited to one state" {
 }
 
 test "a send that's repeated under its key gets its first reply, and the key is its user's own" {
-  scenes.with_site((scenes.Site { dee, ann, .. }) => {
+  with_campus((Campus { admin, ann, .. }) => {
+    dee = enrol_at_help_desk(admin, "dee").client
     keyed = scenes.with_idempotency_key(ann.client)
     first = scenes.send_to_wait(keyed, 10)
     id = first.int_at("id")
@@ -150,7 +154,8 @@ test "a send that's repeated under its key gets its first reply, and the key is 
 }
 
 test "a job's title and a grant's reason have 1 to 200 characters" {
-  scenes.with_site((scenes.Site { dee, ann, .. }) => {
+  with_campus((Campus { admin, ann, .. }) => {
+    dee = enrol_at_help_desk(admin, "dee").client
     for (text, status) in [("é".repeat(200), 201), ("é".repeat(201), 400), ("", 400)] {
       sent = ann.client.post("/jobs", json.object().put("title", text).put("pages", 1).finish())
       body = json.object().put("pages", 5).put("reason", text).finish()

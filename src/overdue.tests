@@ -3,8 +3,8 @@ import keys { KeyChecks }
 import tasks
 import server/scenarios { Reply, becomes_true, wait }
 import ./scenes {
-  Campus, Site, jump_to_expiry, outcome, pick_up, place, queue_of, report, send, send_to_wait,
-  set_copies, used_and_held, with_campus, with_site,
+  Campus, jump_to_expiry, outcome, pick_up, place, queue_of, report, send, send_to_wait, set_copies,
+  used_and_held, with_campus,
 }
 
 with scenarios
@@ -69,20 +69,21 @@ test "a report that comes after a job's time charges nothing more" {
 
 test "a job that's due can't be moved or cancelled, and its pages can go to more copies" {
   first = each(0..5)
-  with_site((Site { root, ann, one, two, .. }) => {
-    _ = scenes.set_card(root, ann.id, "A")
+  with_campus((Campus { admin, ann, printer, .. }) => {
+    lab = scenes.add_printer(admin, "Lab")
+    _ = scenes.set_card(admin, ann.id, "A")
     waiting = send_to_wait(ann.client, 60).int_at("id")
-    queued = send(ann.client, one.id, 30).int_at("id")
+    queued = send(ann.client, printer.id, 30).int_at("id")
     scenes.skip(1h)
     later = send_to_wait(ann.client, 10).int_at("id")
     jump_to_expiry(queued)
 
     for turn in first..first + 5 {
       match turn % 5 {
-        0 => expect outcome(scenes.release(ann.client, waiting, one.id)) == "409 ended"
+        0 => expect outcome(scenes.release(ann.client, waiting, printer.id)) == "409 ended"
         1 => expect outcome(ann.client.post("/jobs/{waiting}/cancel", "")) == "409 ended"
-        2 => expect one.client.post("/printer/recall", "").body == `{"recalled":0}`
-        3 => expect scenes.tap(two, "A").body == `{"released":1}`
+        2 => expect printer.client.post("/printer/recall", "").body == `{"recalled":0}`
+        3 => expect scenes.tap(lab, "A").body == `{"released":1}`
         else => expect set_copies(ann.client, later, 10).int_at("hold") == 100
       }
     }

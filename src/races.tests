@@ -157,14 +157,15 @@ test "a job that's moved, recalled or sent at the same moment as another step en
 }
 
 test "if two printers send one card at once, each waiting job goes to just one of them" {
-  scenes.with_site((scenes.Site { root, ann, one, two, .. }) => {
-    _ = scenes.set_card(root, ann.id, "A-1001")
+  with_campus((Campus { admin, ann, printer, .. }) => {
+    lab = scenes.add_printer(admin, "Lab")
+    _ = scenes.set_card(admin, ann.id, "A-1001")
     for pages in [5, 10, 15] { _ = scenes.send_to_wait(ann.client, pages) }
     counts = simulate(only: [], () => {
-      tasks.map([one, two], printer => scenes.tap(printer, "A-1001").int_at("released"))
+      tasks.map([printer, lab], it => scenes.tap(it, "A-1001").int_at("released"))
     })
 
-    queues = [scenes.queue_of(one), scenes.queue_of(two)]
+    queues = [scenes.queue_of(printer), scenes.queue_of(lab)]
     expect counts == queues.map(queue => queue.size)
     expect (queues[0] + queues[1]).sorted() == [5, 10, 15]
   })

@@ -148,26 +148,11 @@ pub fn with_campus(settings: [Str] = [], scene: fn(Campus)) {
   })
 }
 
-pub data Site {
-  root: TestClient,
-  dee: TestClient,
-  ann: Person,
-  bo: Person,
-  one: Device,
-  two: Device,
-}
-
-// A campus with Dee on the help desk, Bo as a second student, and printers 1 and 2.
-pub fn with_site(scene: fn(Site)) {
-  with_campus((Campus { admin, ann, printer, .. }) => {
-    scene(Site {
-      dee: enrol_at_help_desk(admin, "dee").client,
-      bo: enrol(admin, "bo"),
-      two: add_printer(admin, "Lab"),
-      one: printer,
-      root: admin,
-      ann,
-    })
+// A campus where Ann has this card.
+pub fn with_card(card: Str, scene: fn(Campus)) {
+  with_campus(campus => {
+    expect set_card(campus.admin, campus.ann.id, card).status() == 204
+    scene(campus)
   })
 }
 

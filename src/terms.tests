@@ -1,7 +1,7 @@
 import keys { KeyChecks }
 import tasks
 import server/scenarios
-import ./scenes { enrol_at_help_desk, log_in, with_server }
+import ./scenes { Campus, enrol_at_help_desk, log_in, with_campus, with_server }
 
 with scenarios
 with Keys, KeyChecks = scenes.database_password()
@@ -41,9 +41,10 @@ test "any user sees the terms, and only an admin changes them" {
 }
 
 test "terms are listed by date, and one that has ended or doesn't exist takes no grant" {
-  scenes.with_site((scenes.Site { root, dee, ann, .. }) => {
-    next = scenes.add_term(root, "2028-01-10", "2028-04-01").int_at("id")
-    last = scenes.add_term(root, "2026-01-10", "2026-04-01").int_at("id")
+  with_campus((Campus { admin, ann, .. }) => {
+    dee = enrol_at_help_desk(admin, "dee").client
+    next = scenes.add_term(admin, "2028-01-10", "2028-04-01").int_at("id")
+    last = scenes.add_term(admin, "2026-01-10", "2026-04-01").int_at("id")
     listed = ann.client.get("/terms")
     expect List.filled_by(listed.int_at("items.size"), at => listed.int_at("items.{at}.id"))
       == [last, 1, next]
@@ -57,13 +58,14 @@ test "terms are listed by date, and one that has ended or doesn't exist takes no
 }
 
 test "between terms, no job is taken, and a grant has to name its term" {
-  scenes.with_site((scenes.Site { root, dee, ann, one, .. }) => {
-    next = scenes.add_term(root, "2028-01-10", "2028-04-01").int_at("id")
-    expect root.patch("/terms/1", `{"ends_at": "2027-03-01T08:00:00Z"}`).status() == 200
+  with_campus((Campus { admin, ann, printer, .. }) => {
+    dee = enrol_at_help_desk(admin, "dee").client
+    next = scenes.add_term(admin, "2028-01-10", "2028-04-01").int_at("id")
+    expect admin.patch("/terms/1", `{"ends_at": "2027-03-01T08:00:00Z"}`).status() == 200
 
     misdirected = scenes.send(ann.client, 99, 1)
     expect misdirected.status() == 400 and misdirected.text_at("field") == "printer_id"
-    expect scenes.outcome(scenes.send(ann.client, one.id, 1)) == "409 no_term"
+    expect scenes.outcome(scenes.send(ann.client, printer.id, 1)) == "409 no_term"
     expect scenes.outcome(scenes.send_to_wait(ann.client, 1)) == "409 no_term"
     expect scenes.outcome(scenes.grant(dee, ann.id, 5)) == "409 no_term"
 

@@ -1,6 +1,8 @@
 import keys { KeyChecks }
 import server/scenarios { anonymous }
-import ./scenes { use_code, enrol_at_help_desk, password_of, try_log_in, with_server }
+import ./scenes {
+  Campus, enrol_at_help_desk, password_of, try_log_in, use_code, with_campus, with_server,
+}
 
 with scenarios
 with Keys, KeyChecks = scenes.database_password()
@@ -102,8 +104,9 @@ test "a code for a disabled user is refused, and the reply says why" {
 }
 
 test "a search for a name has no wildcards" {
-  scenes.with_site((scenes.Site { root, dee, .. }) => {
-    id = scenes.enrol(root, "a_n").id
+  with_campus((Campus { admin, .. }) => {
+    dee = enrol_at_help_desk(admin, "dee").client
+    id = scenes.enrol(admin, "a_n").id
     for part in ["a_n", "A_"] {
       found = dee.get("/users?name={part}")
       expect found.int_at("items.size") == 1 and found.text_at("items.0.id") == id
@@ -114,15 +117,16 @@ test "a search for a name has no wildcards" {
 }
 
 test "a user who's disabled before they use their code loses it, and can still be granted pages" {
-  scenes.with_site((scenes.Site { root, dee, .. }) => {
-    added = root.post("/users", `{"name": "cy", "kind": "student"}`)
+  with_campus((Campus { admin, .. }) => {
+    dee = enrol_at_help_desk(admin, "dee").client
+    added = admin.post("/users", `{"name": "cy", "kind": "student"}`)
     id = added.text_at("id")
-    expect scenes.take_step(root, id, scenes.disabling).status() == 204
+    expect scenes.take_step(admin, id, scenes.disabling).status() == 204
     expect scenes.grant(dee, id, 5).status() == 201
-    expect scenes.take_step(root, id, scenes.enabling).status() == 204
+    expect scenes.take_step(admin, id, scenes.enabling).status() == 204
 
     expect scenes.outcome(use_code(added.text_at("code"), password_of("cy"))) == "403 bad_code"
-    code = scenes.take_step(root, id, :gives_code).text_at("code")
+    code = scenes.take_step(admin, id, :gives_code).text_at("code")
     expect use_code(code, password_of("cy")).status() == 204
     expect scenes.log_in("cy").get("/quota").int_at("quota") == 105
   })
