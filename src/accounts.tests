@@ -27,8 +27,8 @@ fn as_root(root: TestClient, id: Str, step: Step) -> Reply {
   scenes.take_step(root, id, step, password_of("root"))
 }
 
-fn take_step(root: TestClient, id: Str, step: Step) {
-  // A refusal has to name something about the account that stands in the way.
+// Root takes the step. A refusal has to name something about the account that stands in the way.
+fn expect_fair_answer(root: TestClient, id: Str, step: Step) {
   expect ["201", "204", "409 disabled"].has(scenes.outcome(as_root(root, id, step)))
 }
 
@@ -61,7 +61,7 @@ test "no two steps lock a user out for good" {
   set_time_limit(5m)
   pair = [each(steps), each(steps)]
   with_ann(each(Start.all), (root, id) => {
-    for step in pair { take_step(root, id, step) }
+    for step in pair { expect_fair_answer(root, id, step) }
   })
 }
 
@@ -69,6 +69,6 @@ test "nor does making them an admin during another step" {
   set_time_limit(5m)
   pair = [promotion, each(steps)]
   with_ann(:signed_in, (root, id) => {
-    _ = simulate(only: [], () => tasks.map(pair, step => take_step(root, id, step)))
+    _ = simulate(only: [], () => tasks.map(pair, step => expect_fair_answer(root, id, step)))
   })
 }

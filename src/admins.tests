@@ -2,7 +2,7 @@
 import json
 import keys { KeyChecks }
 import tasks
-import server/scenarios { Reply, TestClient, as_user, wait }
+import server/scenarios { Reply, TestClient, as_user }
 import server/test_db
 import ./scenes {
   Campus, Person, Step, demotion, disabling, enabling, enrol_as_admin, enrol_at_help_desk, log_in,
@@ -178,14 +178,14 @@ test "a user who has never signed in can be made an admin, and then let in" {
 
 test "an edit that's retried under its key isn't made again" {
   with_bob((Campus { admin, ann, .. }, bob) => {
-    root = admin.with_header("idempotency-key", "for ann")
+    root = scenes.with_idempotency_key(admin, "for ann")
     expect take_step(root, ann.id, disabling).status() == 204
     expect take_step(admin, ann.id, enabling).status() == 204
     expect take_step(root, ann.id, disabling).status() == 204
     expect standing(admin, "ann") == "user, student"
 
     // No hash is kept of a request that has a password, so it can't be told from another.
-    keyed = admin.with_header("idempotency-key", "for bob")
+    keyed = scenes.with_idempotency_key(admin, "for bob")
     expect take_step(keyed, bob.id, disabling, root_password).status() == 204
     expect take_step(admin, bob.id, enabling, root_password).status() == 204
     for step in [disabling, demotion] {
@@ -237,17 +237,11 @@ const removals: List<Step> = [demotion, disabling, :gives_code]
 
 // Runs the turns in a random order, or else lets each get as far as its save before any is saved.
 fn at_once(count: Size, is_held_up: Bool, turn: concurrent fn(Int) -> Reply) -> List<Reply> {
-  if not is_held_up {
-    return simulate(only: [], () => tasks.map_index(count, turn))
+  if is_held_up {
+    scenes.with_saves_held_up("st_member", count, time: 700ms, turn)
+  } else {
+    simulate(only: [], () => tasks.map_index(count, turn))
   }
-
-  tasks.all(
-    () => scenes.hold_up_saves("st_member", 600ms),
-    () => tasks.map_index(count, index => {
-      wait(50ms + 100ms * index)
-      turn(index)
-    }),
-  ).1
 }
 
 fn is_working_admin(name: Str) -> Bool {

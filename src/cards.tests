@@ -2,8 +2,8 @@ import keys { KeyChecks }
 import tasks
 import server/scenarios { TestClient }
 import ./scenes {
-  Campus, outcome, place, queue_of, send, send_to_wait, set_card, tap, used_and_held, with_campus,
-  with_card,
+  Campus, cancel, outcome, place, queue_of, send, send_to_wait, set_card, tap, used_and_held,
+  with_campus, with_card,
 }
 
 with scenarios
@@ -91,7 +91,7 @@ test "a tap releases its user's waiting jobs, and no others" {
     ids = [5, 10, 15].map(pages => send_to_wait(ann.client, pages).int_at("id"))
     _ = send(ann.client, printer.id, 20)
     bos = send_to_wait(bo.client, 8).int_at("id")
-    cancelled = ann.client.post("/jobs/{ids[1]}/cancel", "")
+    cancelled = cancel(ann.client, ids[1])
     expect cancelled.text_at("state") == "cancelled" and cancelled.int_at("refund") == 10
     expect ann.client.post("/printer/release", `{"card": "A-1001"}`).status() == 401
 
@@ -129,11 +129,9 @@ test "a card that's been replaced or removed, or whose user is disabled, release
 }
 
 test "a tap releases jobs of any term, and each counts against the one in which it was sent" {
-  with_card("A-1001", (Campus { admin, ann, printer, .. }) => {
-    // The scene starts at 09:00.
-    expect admin.patch("/terms/1", `{"ends_at": "2027-03-01T10:00:00Z"}`).status() == 200
-    expect scenes.add_term(admin, "2027-04-01", "2027-07-01").int_at("id") == 2
-    expect admin.patch("/terms/2", `{"starts_at": "2027-03-01T10:00:00Z"}`).status() == 200
+  with_card("A-1001", campus => {
+    Campus { ann, printer, .. } = campus
+    expect scenes.change_terms_at(campus, "2027-03-01T10:00:00Z", pages: 100) == 2
     first = send_to_wait(ann.client, 10).int_at("id")
     scenes.skip(2h)
     second = send_to_wait(ann.client, 5).int_at("id")
@@ -150,18 +148,12 @@ test "stopping a card waits for a tap that's under way" {
   stop = each(`{"card": null}`, `{"disabled": true}`)
   with_card("A-1001", (Campus { admin, ann, printer, .. }) => {
     id = send_to_wait(ann.client, 10).int_at("id")
-    (_, tapped, seen) = tasks.all(
-      () => scenes.hold_up_saves("print_job", 400ms),
-      () => {
-        scenarios.wait(50ms)
-        tap(printer, "A-1001")
-      },
-      () => {
-        scenarios.wait(200ms)
-        expect admin.patch("/users/{ann.id}", stop).status() == 204
-        admin.get("/jobs/{id}")
-      },
-    )
-    expect tapped.body == `{"released":1}` and place(seen) == "queued at 1"
+    replies = scenes.with_saves_held_up("print_job", 2, turn => {
+      if turn == 0 { return tap(printer, "A-1001") }
+      expect admin.patch("/users/{ann.id}", stop).status() == 204
+      admin.get("/jobs/{id}")
+    })
+
+    expect replies[0].body == `{"released":1}` and place(replies[1]) == "queued at 1"
   })
 }

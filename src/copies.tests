@@ -2,8 +2,8 @@
 import keys { KeyChecks }
 import server/scenarios { Reply, TestClient }
 import ./scenes {
-  Campus, outcome, pick_up, place, queue_of, quota_used_and_held, report, send, send_to_wait,
-  set_copies, skip, used_and_held, with_campus,
+  Campus, cancel, outcome, pick_up, place, queue_of, quota_used_and_held, report, send,
+  send_to_wait, set_copies, skip, used_and_held, with_campus,
 }
 
 with scenarios
@@ -31,7 +31,7 @@ test "fewer copies give pages back at once, and the refund goes by the new hold"
     expect again.status() == 200 and again.body == changed.body
     expect used_and_held(ann.client) == (0, 8) and available(ann.client) == 92
 
-    expect ann.client.post("/jobs/{id}/cancel", "").int_at("refund") == 8
+    expect cancel(ann.client, id).int_at("refund") == 8
     expect available(ann.client) == 100
   })
 }
@@ -77,7 +77,7 @@ test "a job that's begun keeps its copies, whatever the number" {
     id = send(ann.client, printer.id, 10, copies: 2).int_at("id")
     _ = pick_up(printer, id)
     for state in ["printing", "cancelling"] {
-      if state == "cancelling" { _ = ann.client.post("/jobs/{id}/cancel", "") }
+      if state == "cancelling" { _ = cancel(ann.client, id) }
       for copies in [1, 2, 3, 1_000_000] {
         expect outcome(set_copies(ann.client, id, copies)) == "409 begun"
         expect used_and_held(ann.client) == (0, 20)
@@ -139,11 +139,9 @@ test "changing a job's copies gives it no more time, wherever it has been" {
 }
 
 test "a job's new copies count against the term in which it was sent" {
-  with_campus((Campus { admin, ann, term_id, .. }) => {
-    turn = "2027-03-01T10:00:00Z"
-    next = scenes.add_term(admin, "2027-04-01", "2027-07-01").int_at("id")
-    expect admin.patch("/terms/{term_id}", "\{\"ends_at\": \"{turn}\"}").status() == 200
-    expect admin.patch("/terms/{next}", "\{\"starts_at\": \"{turn}\"}").status() == 200
+  with_campus(campus => {
+    Campus { ann, term_id, .. } = campus
+    next = scenes.change_terms_at(campus, "2027-03-01T10:00:00Z", pages: 100)
     id = send_to_wait(ann.client, 10, copies: 3).int_at("id")
 
     skip(2h)

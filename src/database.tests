@@ -4,7 +4,7 @@ import sql
 import server/scenarios { becomes_true }
 import server/test_db
 import ./main
-import ./scenes { Campus, grant, report, send, with_campus }
+import ./scenes { Campus, cancel, grant, report, send, with_campus }
 
 with scenarios
 with Keys, KeyChecks = scenes.database_password()
@@ -29,7 +29,7 @@ fn with_jobs(scene: fn()) {
     for pages in [20, 30, 40] { _ = send(ann.client, printer.id, pages) }
     _ = report(printer, 1, 7, is_final: true)
     _ = report(printer, 2, 5)
-    _ = ann.client.post("/jobs/3/cancel", "")
+    _ = cancel(ann.client, 3)
     _ = grant(admin, ann.id, 10)
     _ = scenes.add_printer(admin, "Lab")
     scene()
@@ -99,7 +99,7 @@ test "the database refuses to move a job that's begun, or to give one that moves
     ]
     for move in moves { expect_refused("job_moves_only_until_begun", [move]) }
     expect_refused("held_adds_up", ["update quota set held = 30"])
-    expect ann.post("/jobs/{id}/cancel", "").status() == 200
+    expect cancel(ann, id).status() == 200
   })
 }
 
@@ -133,7 +133,7 @@ test "the database lets a job's copies change only by themselves, and before it'
     expect_refused("held_adds_up", [doubled])
 
     commit([doubled, holding_more])
-    expect ann.post("/jobs/4/cancel", "").int_at("refund") == 20
+    expect cancel(ann, 4).int_at("refund") == 20
   })
 }
 

@@ -1,7 +1,7 @@
 import keys { KeyChecks }
 import server/scenarios { becomes_true, wait }
 import ./scenes {
-  Campus, pick_up, quota_used_and_held, report, send, skip, sleep_through, used_and_held,
+  Campus, cancel, pick_up, quota_used_and_held, report, send, skip, sleep_through, used_and_held,
   with_campus,
 }
 
@@ -35,7 +35,7 @@ test "a pickup or a new page gives the printer another day, and a repeat doesn't
     _ = report(printer, advanced, 4)
     _ = pick_up(printer, stuck)
     _ = report(printer, stuck, 3)
-    expect ann.client.post("/jobs/{advanced}/cancel", "").status() == 200
+    expect cancel(ann.client, advanced).status() == 200
 
     sleep_through(20h)
     wait(10s)
@@ -55,8 +55,8 @@ test "a deleted printer's jobs can be cancelled, and the rest expire" {
     expect report(printer, 3, 30).status() == 401
     expect used_and_held(ann.client) == (0, 100)
 
-    expect ann.client.post("/jobs/1/cancel", "").int_at("refund") == 10
-    expect ann.client.post("/jobs/4/cancel", "").text_at("state") == "cancelling"
+    expect cancel(ann.client, 1).int_at("refund") == 10
+    expect cancel(ann.client, 4).text_at("state") == "cancelling"
     expect send(ann.client, printer.id, 1).text_at("field") == "printer_id"
 
     // One that takes its name doesn't take its jobs.
@@ -80,7 +80,7 @@ test "a disabled user's jobs can be printed or cancelled, and the rest expire" {
 
     expect pick_up(printer, 1).status() == 200
     expect report(printer, 1, 3, is_final: true).int_at("refund") == 7
-    expect admin.post("/jobs/2/cancel", "").int_at("refund") == 20
+    expect cancel(admin, 2).int_at("refund") == 20
 
     skip(25h)
     jobs = [3, 4].map(id => admin.get("/jobs/{id}"))

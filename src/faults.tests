@@ -4,7 +4,7 @@ import keys { KeyChecks }
 import sim { FaultKind }
 import server/scenarios { Reply, becomes_true }
 import server/test_db
-import ./scenes { Campus, grant, pick_up, report, send, with_campus }
+import ./scenes { Campus, cancel, grant, pick_up, report, send, with_campus }
 
 with scenarios
 with Keys, KeyChecks = scenes.database_password()
@@ -61,10 +61,7 @@ test "whatever fails, a grant is added once" {
 
 test "whatever fails, a cancel refunds once" {
   set_time_limit(5m)
-  expect_once(
-    "0 used and 0 held of 100: cancelled",
-    campus => campus.ann.client.post("/jobs/1/cancel", ""),
-  )
+  expect_once("0 used and 0 held of 100: cancelled", campus => cancel(campus.ann.client, 1))
 }
 
 test "whatever fails, a printer that's told to print has the job" {

@@ -40,7 +40,7 @@ test "cancelling a queued job refunds all of it, once" {
   with_campus((Campus { ann, printer, .. }) => {
     id = scenes.send(ann.client, printer.id, 30, copies: 2).int_at("id")
     _ = scenes.send(ann.client, printer.id, 5)
-    for cancelled in tasks.map_index(2, _ => ann.client.post("/jobs/{id}/cancel", "")) {
+    for cancelled in tasks.map_index(2, _ => scenes.cancel(ann.client, id)) {
       expect cancelled.text_at("state") == "cancelled" and cancelled.int_at("refund") == 60
     }
 
@@ -52,8 +52,8 @@ test "cancelling a job again stores nothing, even under a new idempotency key" {
   with_campus((Campus { ann, printer, .. }) => {
     id = scenes.send(ann.client, printer.id, 1).int_at("id")
     for turn in 0..10 {
-      client = ann.client.with_header("idempotency-key", "key {turn}")
-      expect client.post("/jobs/{id}/cancel", "").text_at("state") == "cancelled"
+      client = scenes.with_idempotency_key(ann.client, "key {turn}")
+      expect scenes.cancel(client, id).text_at("state") == "cancelled"
     }
 
     expect test_db.rows("select 1 from acted_once").size == 0
@@ -67,12 +67,12 @@ test "only its owner and the help desk see or cancel a job" {
     expect bo.get("/jobs").int_at("items.size") == 0
     expect bo.get("/jobs/{id}").status() == 404
     expect bo.get("/users/{ann.id}/jobs").status() == 403
-    expect bo.post("/jobs/{id}/cancel", "").status() == 404
+    expect scenes.cancel(bo, id).status() == 404
     expect ann.client.get("/jobs/{id}").text_at("state") == "queued"
 
     expect desk.get("/users/{ann.id}/jobs").int_at("items.0.id") == id
-    expect desk.post("/jobs/{id}/cancel", "").int_at("refund") == 30
-    expect desk.post("/jobs/{id + 1}/cancel", "").status() == 404
+    expect scenes.cancel(desk, id).int_at("refund") == 30
+    expect scenes.cancel(desk, id + 1).status() == 404
     expect used_and_held(ann.client) == (0, 0)
   })
 }
@@ -103,7 +103,7 @@ test "a job with no printer waits, holds its pages, and is hidden from printers"
     expect scenes.pick_up(printer, id).status() == 404
     expect scenes.report(printer, id, 5).status() == 404
 
-    cancelled = ann.client.post("/jobs/{id}/cancel", "")
+    cancelled = scenes.cancel(ann.client, id)
     expect scenes.place(cancelled) == "cancelled at null" and cancelled.int_at("refund") == 20
     expect used_and_held(ann.client) == (0, 0)
   })
@@ -117,7 +117,7 @@ test "a list of jobs can be limited to one state" {
     ids = [5, 10, 15].map(pages => scenes.send_to_wait(ann.client, pages).int_at("id"))
     _ = scenes.send(ann.client, printer.id, 20)
     _ = scenes.send_to_wait(bo.client, 8)
-    _ = ann.client.post("/jobs/{ids[1]}/cancel", "")
+    _ = scenes.cancel(ann.client, ids[1])
     _ = scenes.set_card(admin, ann.id, "A-1001")
     _ = scenes.tap(lab, "A-1001")
 
@@ -140,7 +140,7 @@ test "a send that's repeated under its key gets its first reply, and the key is 
     keyed = scenes.with_idempotency_key(ann.client)
     first = scenes.send_to_wait(keyed, 10)
     id = first.int_at("id")
-    expect ann.client.post("/jobs/{id}/cancel", "").text_at("state") == "cancelled"
+    expect scenes.cancel(ann.client, id).text_at("state") == "cancelled"
 
     again = scenes.send_to_wait(keyed, 10)
     expect again.status() == 201 and again.body == first.body

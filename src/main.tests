@@ -8,7 +8,7 @@ import server/scenarios { Reply, TestClient }
 import server/test_db
 import server/two_worlds
 import ./scenes {
-  Campus, grant, pick_up, report, send, sleep_through, used_and_held, with_campus,
+  Campus, cancel, grant, pick_up, report, send, sleep_through, used_and_held, with_campus,
   with_idempotency_key, with_server,
 }
 
@@ -30,7 +30,7 @@ test "a cancel, two reports, a grant and a new job at once leave the totals righ
         1 => report(printer, id, 25, is_final: true).status()
         2 => send(ann.client, printer.id, 40).status()
         3 => grant(admin, ann.id, 5).status()
-        else => ann.client.post("/jobs/{id}/cancel", "").status()
+        else => cancel(ann.client, id).status()
       }
     }))
 

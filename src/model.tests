@@ -4,7 +4,7 @@ import json
 import keys { KeyChecks }
 import random
 import server/scenarios { Reply, TestClient }
-import ./scenes { Campus, Device, Person, stored_rows, with_campus }
+import ./scenes { Device, Person, recall, set_copies, stored_rows, with_campus }
 
 with scenarios
 with Keys, KeyChecks = scenes.database_password()
@@ -313,7 +313,7 @@ pub fn with_world(scene: fn(edit World)) {
     var world = World {
       users: [campus.ann, scenes.enrol(campus.admin, "bo")],
       printers: [campus.printer, scenes.add_printer(campus.admin, "Lab")],
-      term_ids: [campus.term_id, scenes.change_terms_at(campus, "2027-03-02T12:00:00Z")],
+      term_ids: [campus.term_id, scenes.change_terms_at(campus, "2027-03-02T12:00:00Z", pages: 70)],
       admin: campus.admin,
     }
 
@@ -332,7 +332,7 @@ pub fn World.request(self, action: Action) -> Reply? {
       scenes.send(@users[Int(user)].client, @printers[Int(printer)].id, tens * 10, copies)
     :cancels(caller, slot) => {
       job = try @jobs.get(last - slot)
-      @users[(Int(job.user) + Int(caller)) % 2].client.post("/jobs/{job.id}/cancel", "")
+      scenes.cancel(@users[(Int(job.user) + Int(caller)) % 2].client, job.id)
     }
     :releases(caller, slot, printer) => {
       job = try @jobs.get(last - slot)
@@ -341,9 +341,9 @@ pub fn World.request(self, action: Action) -> Reply? {
     }
     :sets_copies(caller, slot, copies) => {
       job = try @jobs.get(last - slot)
-      scenes.set_copies(@users[(Int(job.user) + Int(caller)) % 2].client, job.id, copies)
+      set_copies(@users[(Int(job.user) + Int(caller)) % 2].client, job.id, copies)
     }
-    :desk_cancels(slot) => @admin.post("/jobs/{(try @jobs.get(last - slot)).id}/cancel", "")
+    :desk_cancels(slot) => scenes.cancel(@admin, (try @jobs.get(last - slot)).id)
     :picks_up(printer, slot) =>
       scenes.pick_up(@printers[Int(printer)], (try @jobs.get(last - slot)).id)
     :reports(printer, slot, tens, is_final) =>
@@ -359,8 +359,8 @@ pub fn World.request(self, action: Action) -> Reply? {
     :taps(printer, user) => scenes.tap(@printers[Int(printer)], "card of {user}")
     :taps_under(key, printer, user) =>
       scenes.tap(@printers[Int(printer)], "card of {user}", key.name)
-    :desk_recalls(printer) => scenes.recall(@admin, @printers[Int(printer)].id)
-    :recalls(printer) => @printers[Int(printer)].client.post("/printer/recall", "")
+    :desk_recalls(printer) => recall(@admin, @printers[Int(printer)].id)
+    :recalls(printer) => scenes.recall_own(@printers[Int(printer)])
     :deletes_lab => @admin.delete("/printers/{@printers[Int(Printer.lab)].id}")
     :waits(shifts) => {
       scenes.skip(5h * shifts)
@@ -498,12 +498,10 @@ test "it agrees when taps are repeated under a few keys, whatever happens in bet
 
 // From now on, each user and printer sends this idempotency key.
 fn World.use_key(edit self, key: Str) {
-  for edit user in @users {
-    user.client = user.client.with_header("idempotency-key", key)
-  }
+  for edit user in @users { user.client = scenes.with_idempotency_key(user.client, key) }
 
   for edit printer in @printers {
-    printer.client = printer.client.with_header("idempotency-key", key)
+    printer.client = scenes.with_idempotency_key(printer.client, key)
   }
 }
 

@@ -3,8 +3,8 @@ import keys { KeyChecks }
 import tasks
 import server/scenarios { Reply, becomes_true, wait }
 import ./scenes {
-  Campus, jump_to_expiry, outcome, pick_up, place, queue_of, report, send, send_to_wait, set_copies,
-  used_and_held, with_campus,
+  Campus, cancel, jump_to_expiry, outcome, pick_up, place, queue_of, report, send, send_to_wait,
+  set_copies, used_and_held, with_campus,
 }
 
 with scenarios
@@ -59,7 +59,7 @@ test "a report that comes after a job's time charges nothing more" {
   with_campus((Campus { ann, printer, .. }) => {
     id = send(ann.client, printer.id, 10).int_at("id")
     _ = report(printer, id, 1)
-    if state == "cancelled" { _ = ann.client.post("/jobs/{id}/cancel", "") }
+    if state == "cancelled" { _ = cancel(ann.client, id) }
     jump_to_expiry(id)
 
     expect report(printer, id, 5).int_at("printed") == 1
@@ -81,8 +81,8 @@ test "a job that's due can't be moved or cancelled, and its pages can go to more
     for turn in first..first + 5 {
       match turn % 5 {
         0 => expect outcome(scenes.release(ann.client, waiting, printer.id)) == "409 ended"
-        1 => expect outcome(ann.client.post("/jobs/{waiting}/cancel", "")) == "409 ended"
-        2 => expect printer.client.post("/printer/recall", "").body == `{"recalled":0}`
+        1 => expect outcome(cancel(ann.client, waiting)) == "409 ended"
+        2 => expect scenes.recall_own(printer).body == `{"recalled":0}`
         3 => expect scenes.tap(lab, "A").body == `{"released":1}`
         else => expect set_copies(ann.client, later, 10).int_at("hold") == 100
       }

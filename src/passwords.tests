@@ -65,7 +65,7 @@ test "changing a password again and again stores nothing more" {
     var client = ann.client, password = password_of("ann")
     for turn in 0..25 {
       new = "secret number {turn}"
-      changed = change_password(client.with_header("idempotency-key", "key {turn}"), password, new)
+      changed = change_password(scenes.with_idempotency_key(client, "key {turn}"), password, new)
       client = as_user("ann").with_login(changed)
       password = new
     }

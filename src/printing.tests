@@ -2,7 +2,7 @@ import json
 import keys { KeyChecks }
 import tasks
 import server/scenarios
-import ./scenes { Campus, send, used_and_held, with_campus }
+import ./scenes { Campus, cancel, send, used_and_held, with_campus }
 
 with scenarios
 with Keys, KeyChecks = scenes.database_password()
@@ -22,7 +22,7 @@ test "a job is held while it prints, and charged when its last page is out" {
     expect done.text_at("state") == "completed" and done.int_at("refund") == 0
     expect used_and_held(ann.client) == (20, 0)
     expect printer.client.get("/printer/jobs").int_at("items.size") == 0
-    expect ann.client.post("/jobs/{id}/cancel", "").text_at("code") == "ended"
+    expect cancel(ann.client, id).text_at("code") == "ended"
   })
 }
 
@@ -58,7 +58,7 @@ test "a job that's cancelled while it prints pays for what came out" {
   with_campus((Campus { ann, printer, .. }) => {
     id = send(ann.client, printer.id, 20).int_at("id")
     _ = scenes.pick_up(printer, id)
-    expect ann.client.post("/jobs/{id}/cancel", "").text_at("state") == "cancelling"
+    expect cancel(ann.client, id).text_at("state") == "cancelling"
     expect scenes.report(printer, id, 5).text_at("state") == "cancelling"
     expect used_and_held(ann.client) == (0, 20)
 
@@ -77,7 +77,7 @@ test "if a cancel and a pickup race, the job is either refunded or printed" {
       tasks.all(
         () => {
           scenarios.wait(head_start)
-          ann.client.post("/jobs/{id}/cancel", "")
+          cancel(ann.client, id)
         },
         () => scenes.pick_up(printer, id),
       )
@@ -100,7 +100,7 @@ test "only the printer that a job was sent to sees it or reports on it" {
         == 401
     }
 
-    expect printer.client.post("/jobs/{id}/cancel", "").status() == 401
+    expect cancel(printer.client, id).status() == 401
     expect ann.client.get("/jobs/{id}").text_at("state") == "queued"
   })
 }

@@ -46,8 +46,8 @@ test "a printer recalls its own jobs, and so does deleting it" {
     expect scenes.recall(dee, printer.id).body == `{"recalled":1}`
     expect release(bo.client, id, printer.id).status() == 200
     expect bo.client.post("/printer/recall", "").status() == 401
-    expect lab.client.post("/printer/recall", "").body == `{"recalled":0}`
-    expect printer.client.post("/printer/recall", "").body == `{"recalled":1}`
+    expect scenes.recall_own(lab).body == `{"recalled":0}`
+    expect scenes.recall_own(printer).body == `{"recalled":1}`
 
     expect release(bo.client, id, printer.id).status() == 200
     expect admin.delete("/printers/{printer.id}").status() == 204

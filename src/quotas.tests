@@ -1,8 +1,8 @@
 import keys { KeyChecks }
 import server/scenarios { TestClient }
 import ./scenes {
-  Campus, Person, enrol_at_help_desk, quota_used_and_held, report, send, skip, sleep_through,
-  used_and_held, with_campus,
+  Campus, Person, cancel, enrol_at_help_desk, quota_used_and_held, report, send, skip,
+  sleep_through, used_and_held, with_campus,
 }
 
 with scenarios
@@ -40,7 +40,7 @@ test "each term starts afresh, and nothing is sent between terms" {
 test "a job that ends after its term is charged to that term, and the next is left alone" {
   with_campus(campus => {
     Campus { term_id, ann, printer, .. } = campus
-    _ = scenes.change_terms_at(campus, "2027-03-01T12:00:00Z")
+    _ = scenes.change_terms_at(campus, "2027-03-01T12:00:00Z", pages: 70)
     for pages in [5, 10, 15, 20, 25] { _ = send(ann.client, printer.id, pages) }
     _ = report(printer, 5, 1)
 
@@ -54,11 +54,11 @@ test "a job that ends after its term is charged to that term, and the next is le
     expect report(printer, 2, 4, is_final: true).int_at("refund") == 6
     expect_late_totals(campus, 9, 60)
 
-    expect ann.client.post("/jobs/3/cancel", "").int_at("refund") == 15
+    expect cancel(ann.client, 3).int_at("refund") == 15
     expect_late_totals(campus, 9, 45)
 
     expect scenes.pick_up(printer, 4).int_at("term_id") == term_id
-    expect ann.client.post("/jobs/4/cancel", "").text_at("state") == "cancelling"
+    expect cancel(ann.client, 4).text_at("state") == "cancelling"
     expect report(printer, 4, 2, is_final: true).int_at("refund") == 18
     expect_late_totals(campus, 11, 25)
 
@@ -86,7 +86,7 @@ test "jobs still end when no term is running" {
     skip(2h)
     expect ann.client.get("/quota").text_at("code") == "no_term"
     expect report(printer, 1, 4, is_final: true).int_at("refund") == 6
-    expect ann.client.post("/jobs/2/cancel", "").int_at("refund") == 20
+    expect cancel(ann.client, 2).int_at("refund") == 20
     expect quota_used_and_held(ann.client, "/quota?term_id={term_id}") == (100, 4, 30)
 
     skip(23h)

@@ -53,16 +53,8 @@ fn expect_either_order(world: World, model: Model, pair: [Action], answers: List
   }
 }
 
-// A random order seldom stops one request between its load and its save, so this forces that.
 fn with_first_held_up(world: World, pair: [Action]) -> List<Answer?> {
-  (_, answers) = tasks.all(
-    () => scenes.hold_up_saves("print_job, page_grant", 400ms),
-    () => tasks.map_index(2, turn => {
-      wait(50ms + 150ms * turn)
-      answer_to(world, pair[turn])
-    }),
-  )
-  answers
+  scenes.with_saves_held_up("print_job, page_grant", 2, turn => answer_to(world, pair[turn]))
 }
 
 test "any two requests at once end as if they had taken turns" {

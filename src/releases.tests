@@ -2,8 +2,8 @@
 import keys { KeyChecks }
 import server/scenarios
 import ./scenes {
-  Campus, outcome, pick_up, place, queue_of, release, report, send, send_to_wait, used_and_held,
-  with_campus,
+  Campus, cancel, outcome, pick_up, place, queue_of, release, report, send, send_to_wait,
+  used_and_held, with_campus,
 }
 
 with scenarios
@@ -75,7 +75,7 @@ test "a queued job can be moved until a printer begins it" {
     expect outcome(release(ann.client, id, printer.id)) == "409 begun"
     expect release(ann.client, id, lab.id).body == picked_up.body
 
-    expect place(ann.client.post("/jobs/{id}/cancel", "")) == "cancelling at 2"
+    expect place(cancel(ann.client, id)) == "cancelling at 2"
     expect outcome(release(ann.client, id, lab.id)) == "409 begun"
     expect used_and_held(ann.client) == (0, 30)
   })

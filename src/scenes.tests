@@ -3,6 +3,7 @@
 import json
 import keys { FakeKeys }
 import sql
+import tasks
 import server/db { Schema }
 import server/scenarios { Reply, TestClient, anonymous, as_user }
 import server/test_db
@@ -177,18 +178,22 @@ pub fn release(client: TestClient, id: Int, printer_id: Int) -> Reply {
   client.post("/jobs/{id}/release", json.object().put("printer_id", printer_id).finish())
 }
 
+pub fn cancel(client: TestClient, id: Int) -> Reply { client.post("/jobs/{id}/cancel", "") }
+
 pub fn set_copies(client: TestClient, id: Int, copies: Int) -> Reply {
   client.patch("/jobs/{id}", json.object().put("copies", copies).finish())
 }
 
 pub fn tap(printer: Device, card: Str, key: Str? = none) -> Reply {
-  client = key.map(text => printer.client.with_header("idempotency-key", text)) else printer.client
+  client = key.map(text => with_idempotency_key(printer.client, text)) else printer.client
   client.post("/printer/release", json.object().put("card", card).finish())
 }
 
 pub fn recall(client: TestClient, printer_id: Int) -> Reply {
   client.post("/printers/{printer_id}/recall", "")
 }
+
+pub fn recall_own(printer: Device) -> Reply { printer.client.post("/printer/recall", "") }
 
 // Such as "queued at 1", or "waiting at null".
 pub fn place(job: Reply) -> Text { "{job.text_at("state")} at {job.json_at("printer_id")}" }
@@ -216,6 +221,23 @@ pub fn hold_up_saves(tables: Sql, time: Duration) {
       while Clock.now() < until { _ = tx.one<Int>("select 1") }
     })
   }
+}
+
+// A random order seldom stops one request between its load and its save, so this forces that. The
+// turns start 150 ms apart, and nothing is saved to these tables until `time` has passed.
+pub fn with_saves_held_up<T: Owned>(
+  tables: Sql,
+  count: Size,
+  time: Duration = 400ms,
+  turn: concurrent fn(Int) -> T,
+) -> List<T> {
+  tasks.all(
+    () => hold_up_saves(tables, time),
+    () => tasks.map_index(count, index => {
+      scenarios.wait(50ms + 150ms * index)
+      turn(index)
+    }),
+  ).1
 }
 
 // Time passes quickest while the server is off.
@@ -254,11 +276,11 @@ pub fn jump_to_expiry(id: Int, early_by: Duration = 0s) {
   scenarios.move_clock(Duration.from_ms(left.to_int() else panic("that's a number")) - early_by)
 }
 
-// Ends the running term at this time, and starts one of 70 pages then. Returns the new one's id.
-pub fn change_terms_at(campus: Campus, time: Str) -> Int {
+// Ends the running term at this time, and starts one with these pages for students. Returns its id.
+pub fn change_terms_at(campus: Campus, time: Str, pages: Int) -> Int {
   ending = json.object().put("ends_at", time).finish()
   expect campus.admin.patch("/terms/{campus.term_id}", ending).status() == 200
-  next = add_term(campus.admin, "2027-04-01", "2027-07-01", pages: 70).int_at("id")
+  next = add_term(campus.admin, "2027-04-01", "2027-07-01", pages).int_at("id")
   starting = json.object().put("starts_at", time).finish()
   expect campus.admin.patch("/terms/{next}", starting).status() == 200
   next
@@ -269,8 +291,8 @@ pub fn quota_used_and_held(client: TestClient, path: Str) -> (Int, Int, Int) {
   (quota.int_at("quota"), quota.int_at("used"), quota.int_at("held"))
 }
 
-pub fn with_idempotency_key(client: TestClient) -> TestClient {
-  client.with_header("idempotency-key", "the same key")
+pub fn with_idempotency_key(client: TestClient, key: Str = "the same key") -> TestClient {
+  client.with_header("idempotency-key", key)
 }
 
 // This counts the libraries' tables too.

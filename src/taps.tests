@@ -17,7 +17,7 @@ test "a repeated tap gets its first reply, and releases nothing" {
     expect tap(printer, "A", key: "first").body == `{"released":1}`
     expect holds(ann.client.get("/jobs?state=waiting")) == [3, 2]
 
-    expect printer.client.post("/printer/recall", "").body == `{"recalled":1}`
+    expect scenes.recall_own(printer).body == `{"recalled":1}`
     scenes.sleep_through(1s)
     expect tap(printer, "A", key: "first").body == `{"released":1}`
     expect holds(ann.client.get("/jobs?state=waiting")) == [3, 2, 1]
