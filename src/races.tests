@@ -2,8 +2,9 @@
 import keys { KeyChecks }
 import tasks
 import server/scenarios { Reply, wait }
-import ./model { Action, Answer, Model, World, answer_in, with_world }
+import ./model { Action, Answer, Model }
 import ./scenes { Campus, report, send, used_and_held, with_campus }
+import ./world { World, answer_to, in_turn, with_first_held_up, with_set_up }
 
 with scenarios
 with Keys, KeyChecks = scenes.database_password()
@@ -27,34 +28,11 @@ const rivals: List<Action> = [
   :grants(:ann, :spring, 2),
 ]
 
-// Their answers, and Ann's account afterward, if these take turns. A slot counts from the set-up's
-// last job, whatever has been sent since.
-fn in_turn(take model: Model, actions: [Action]) -> (List<Answer?>, List<Text>) {
-  answers = actions.map(action => model.act(action, latest: 1))
-  (answers, model.account(:ann))
-}
-
-fn with_set_up(actions: [Action], scene: fn(World, Model)) {
-  with_world(world => {
-    var model = Model {}
-    for action in actions { world.act(edit model, action) }
-    scene(world, model)
-  })
-}
-
-fn answer_to(world: World, action: Action) -> Answer? {
-  world.request(action).map(reply => answer_in(reply, action))
-}
-
 fn expect_either_order(world: World, model: Model, pair: [Action], answers: List<Answer?>) {
   account = world.account(:ann)
   if (answers, account) != in_turn(model, pair) {
     expect (answers.reversed(), account) == in_turn(model, pair.reversed())
   }
-}
-
-fn with_first_held_up(world: World, pair: [Action]) -> List<Answer?> {
-  scenes.with_saves_held_up("print_job, page_grant", 2, turn => answer_to(world, pair[turn]))
 }
 
 test "any two requests at once end as if they had taken turns" {
