@@ -21,6 +21,10 @@ pub type Shifts = Int where 1 <= it <= 5
 // A job's `rightful` caller is its user, and a `stranger` is the other one.
 pub type Caller = rightful | stranger
 
+pub fn Caller.user(self, owner: User) -> User {
+  if self is :rightful { owner } else if owner is :ann { :bo } else { :ann }
+}
+
 pub type Action =
   | sends(User, Printer?, Tens, Copies)
   | cancels(Caller, Slot)
@@ -41,8 +45,12 @@ pub type Action =
   | waits(Shifts)
   | restarts
 
-// ## The model
+// A reply's status, and how many jobs it says have moved, if it's one that counts them.
+pub data Answer { status: Int, moved: Int? = none }
 
+// ## A job
+
+// A method that changes it returns the status of the reply.
 pub data ModelJob {
   user: User,
   printer: Printer?,
@@ -103,6 +111,8 @@ fn ModelJob.report(edit self, hour: Int, printed: Int, is_final: Bool) -> Int {
   200
 }
 
+// ## The whole service
+
 data ModelTap { user: User, hour: Int, answer: Answer }
 
 pub data Model {
@@ -130,144 +140,6 @@ fn Model.totals(self, user: User, term: Term) -> (Int, Int, Int) {
 
 fn Model.is_deleted(self, printer: Printer?) -> Bool { printer is some(:lab) and @is_lab_deleted }
 
-fn Model.user_refusal(self, caller: Caller, job: ModelJob) -> Int? {
-  is_bo = (job.user is :bo) == (caller is :rightful)
-  if @disabled.has(if is_bo { User.bo } else { :ann }) { return 401 }
-  if caller is :stranger { 404 } else { none }
-}
-
-fn Model.printer_refusal(self, printer: Printer, job: ModelJob) -> Int? {
-  if @is_deleted(printer) { 401 } else if job.printer != some(printer) { 404 } else { none }
-}
-
-fn Model.set_copies(edit self, at: Int, copies: Int) -> Int {
-  ModelJob { user, term, copies: before, .. } = @jobs[at]
-  if @jobs[at].state() != "waiting" and @jobs[at].state() != "queued" { return 409 }
-  @jobs[at].copies = copies
-  (quota, used, held) = @totals(user, term)
-  if used + held <= quota { return 200 }
-  @jobs[at].copies = before
-  409
-}
-
-fn Model.recall(edit self, printer: Printer) {
-  for edit job in @jobs {
-    if job.printer == some(printer) and job.state() == "queued" { job.printer = none }
-  }
-}
-
-// Returns the reply's status, or none if the action makes no request. `latest` is the position of
-// the job in slot 0, if others have been sent since the caller looked.
-fn Model.status(edit self, action: Action, latest: Int?) -> Int? {
-  last = latest else (@jobs.size - 1)
-  match action {
-    :sends(user, printer, tens, copies) => {
-      if @disabled.has(user) { return 401 }
-      if tens == 0 or @is_deleted(printer) { return 400 }
-      (term, hold) = (@term(), tens * 10 * copies)
-      (quota, used, held) = @totals(user, term)
-      if used + held + hold > quota { return 409 }
-      @quotas[(user, term)] = quota
-      @jobs.push(ModelJob { user, printer, term, pages: tens * 10, copies, active_at: @hour })
-      201
-    }
-    :cancels(caller, slot) =>
-      @user_refusal(caller, try @jobs.get(last - slot)) else @jobs[last - slot].cancel()
-    :releases(caller, slot, printer) => @user_refusal(caller, try @jobs.get(last - slot))
-      else if @is_deleted(printer) { 400 } else { @jobs[last - slot].release(printer) }
-    :sets_copies(caller, slot, copies) => {
-      refusal = @user_refusal(caller, try @jobs.get(last - slot))
-      if copies == 0 and refusal != some(401) { return 400 }
-      refusal else @set_copies(last - slot, copies)
-    }
-    :desk_cancels(slot) => if slot <= last { @jobs[last - slot].cancel() } else { none }
-    :picks_up(printer, slot) =>
-      @printer_refusal(printer, try @jobs.get(last - slot)) else @jobs[last - slot].pick_up(@hour)
-    :reports(printer, slot, tens, is_final) => @printer_refusal(printer, try @jobs.get(last - slot))
-      else @jobs[last - slot].report(@hour, tens * 10, is_final)
-    :grants(user, term, tens) => {
-      if tens == 0 { return 400 }
-      if term is :spring and @term() is :summer { return 409 }
-      @quotas[(user, term)] = @totals(user, term).0 + tens * 10
-      201
-    }
-    :sets_staff(user, is_staff) => {
-      if is_staff { @staff.add(user) } else { _ = @staff.swap_remove(user) }
-      204
-    }
-    :sets_disabled(user, is_disabled) => {
-      if is_disabled { @disabled.add(user) } else { _ = @disabled.swap_remove(user) }
-      204
-    }
-    :sets_card(user, has_card) => {
-      if has_card { _ = @without_card.swap_remove(user) } else { @without_card.add(user) }
-      204
-    }
-    :taps(printer, user) | :taps_under(_, printer, user) => {
-      if @is_deleted(printer) { return 401 }
-      if @without_card.has(user) or @disabled.has(user) { return 404 }
-      for edit job in @jobs {
-        if job.user == user and job.state() == "waiting" { job.printer = printer }
-      }
-
-      200
-    }
-    :desk_recalls(printer) | :recalls(printer) => {
-      if @is_deleted(printer) {
-        return if action is :recalls(_) { 401 } else { 404 }
-      }
-
-      @recall(printer)
-      200
-    }
-    :deletes_lab => {
-      @recall(:lab)
-      if replace(edit @is_lab_deleted, true) { 404 } else { 204 }
-    }
-    :waits(shifts) => {
-      @hour += shifts * 5
-      for edit job in @jobs {
-        if job.ending is none and @hour >= job.active_at + 24 {
-          job.ending = if job.is_unwanted { "cancelled" } else { "expired" }
-        }
-      }
-
-      none
-    }
-    :restarts => none
-  }
-}
-
-// A reply's status, and how many jobs it says have moved, if it's one that counts them.
-pub data Answer { status: Int, moved: Int? }
-
-pub fn Action.counted_as(self) -> Text? {
-  match self {
-    :taps(_, _) | :taps_under(_, _, _) => "released"
-    :desk_recalls(_) | :recalls(_) => "recalled"
-    else => none
-  }
-}
-
-pub fn Model.act(edit self, action: Action, latest: Int? = none) -> Answer? {
-  if action is :taps_under(key, printer, user)
-      and not @is_deleted(printer)
-      and @taps.get((key, printer)) is some(first)
-      and @hour < first.hour + 24 {
-    return if first.user == user { first.answer } else { Answer { status: 409, moved: none } }
-  }
-
-  before = @jobs.count(job => job.printer is none)
-  status = try @status(action, latest)
-  if status != 200 or action.counted_as() is none { return Answer { status, moved: none } }
-  answer = Answer { status, moved: (@jobs.count(job => job.printer is none) - before).abs() }
-  if action is :taps_under(key, printer, user) {
-    @taps[(key, printer)] = ModelTap { user, hour: @hour, answer }
-  }
-
-  answer
-}
-
 // What the help desk should see of this user, in the form of `World.account`.
 pub fn Model.account(self, user: User) -> List<Text> {
   quotas = Term.all.map(term => {
@@ -283,4 +155,180 @@ pub fn Model.account(self, user: User) -> List<Text> {
   })
 
   quotas + jobs.sorted()
+}
+
+// ## Taking an action
+
+// The answer is none if the action makes no request.
+pub fn Model.act(edit self, action: Action) -> Answer? { @apply(action, @jobs.size) }
+
+// Takes actions that were all chosen beforehand, so no slot counts a job that one of them sends.
+pub fn Model.act_in_turn(edit self, actions: [Action]) -> List<Answer?> {
+  known_jobs = @jobs.size
+  actions.map(action => @apply(action, known_jobs))
+}
+
+// Where a slot's job is in the list, if that many have been sent.
+pub fn position(slot: Slot, known_jobs: Int) -> Int? {
+  if slot < known_jobs { known_jobs - 1 - slot } else { none }
+}
+
+fn Model.apply(edit self, action: Action, known_jobs: Int) -> Answer? {
+  status = match action {
+    :sends(user, printer, tens, copies) => @send(user, printer, tens * 10, copies)
+    :cancels(caller, slot) => @cancel(caller, try position(slot, known_jobs))
+    :desk_cancels(slot) => @jobs[try position(slot, known_jobs)].cancel()
+    :releases(caller, slot, printer) => @release(caller, try position(slot, known_jobs), printer)
+    :sets_copies(caller, slot, copies) =>
+      @set_copies(caller, try position(slot, known_jobs), copies)
+    :picks_up(printer, slot) => @pick_up(printer, try position(slot, known_jobs))
+    :reports(printer, slot, tens, is_final) =>
+      @report(printer, try position(slot, known_jobs), tens * 10, is_final)
+    :grants(user, term, tens) => @grant(user, term, tens * 10)
+    :sets_staff(user, is_staff) => edit_user(edit @staff, user, is_staff)
+    :sets_disabled(user, is_disabled) => edit_user(edit @disabled, user, is_disabled)
+    :sets_card(user, has_card) => edit_user(edit @without_card, user, not has_card)
+    :deletes_lab => @delete_lab()
+
+    // These answers also count the jobs that moved.
+    :taps(printer, user) => return @tap(printer, user)
+    :taps_under(key, printer, user) => return @tap_under(key, printer, user)
+    :desk_recalls(printer) => return @recall(printer)
+    :recalls(printer) => return @recall_own(printer)
+
+    // These make no request.
+    :waits(shifts) => {
+      @wait(shifts * 5)
+      return none
+    }
+    :restarts => return none
+  }
+
+  Answer { status }
+}
+
+// ## A user's requests
+
+fn Model.send(edit self, user: User, printer: Printer?, pages: Int, copies: Int) -> Int {
+  if @disabled.has(user) { return 401 }
+  if pages == 0 or @is_deleted(printer) { return 400 }
+  term = @term()
+  (quota, used, held) = @totals(user, term)
+  if used + held + pages * copies > quota { return 409 }
+  @quotas[(user, term)] = quota
+  @jobs.push(ModelJob { user, printer, term, pages, copies, active_at: @hour })
+  201
+}
+
+fn Model.user_refusal(self, caller: Caller, job: ModelJob) -> Int? {
+  if @disabled.has(caller.user(job.user)) { 401 } else if caller is :stranger { 404 } else { none }
+}
+
+fn Model.cancel(edit self, caller: Caller, at: Int) -> Int {
+  @user_refusal(caller, @jobs[at]) else @jobs[at].cancel()
+}
+
+fn Model.release(edit self, caller: Caller, at: Int, printer: Printer) -> Int {
+  if @user_refusal(caller, @jobs[at]) is some(status) { return status }
+  if @is_deleted(printer) { 400 } else { @jobs[at].release(printer) }
+}
+
+fn Model.set_copies(edit self, caller: Caller, at: Int, copies: Int) -> Int {
+  refusal = @user_refusal(caller, @jobs[at])
+  if copies == 0 and refusal != some(401) { return 400 }
+  if refusal is some(status) { return status }
+  if @jobs[at].state() != "waiting" and @jobs[at].state() != "queued" { return 409 }
+
+  ModelJob { user, term, copies: before, .. } = @jobs[at]
+  @jobs[at].copies = copies
+  (quota, used, held) = @totals(user, term)
+  if used + held <= quota { return 200 }
+  @jobs[at].copies = before
+  409
+}
+
+// ## A printer's requests
+
+fn Model.printer_refusal(self, printer: Printer, job: ModelJob) -> Int? {
+  if @is_deleted(printer) { 401 } else if job.printer != some(printer) { 404 } else { none }
+}
+
+fn Model.pick_up(edit self, printer: Printer, at: Int) -> Int {
+  @printer_refusal(printer, @jobs[at]) else @jobs[at].pick_up(@hour)
+}
+
+fn Model.report(edit self, printer: Printer, at: Int, printed: Int, is_final: Bool) -> Int {
+  @printer_refusal(printer, @jobs[at]) else @jobs[at].report(@hour, printed, is_final)
+}
+
+fn Model.tap(edit self, printer: Printer, user: User) -> Answer {
+  if @is_deleted(printer) { return Answer { status: 401 } }
+  if @without_card.has(user) or @disabled.has(user) { return Answer { status: 404 } }
+  @move_jobs(printer, job => job.user == user and job.state() == "waiting")
+}
+
+// A tap that succeeds is remembered for a day. With only two keys, no printer reaches its 100.
+fn Model.tap_under(edit self, key: TapKey, printer: Printer, user: User) -> Answer {
+  if @is_deleted(printer) { return Answer { status: 401 } }
+  if @taps.get((key, printer)) is some(first) and @hour < first.hour + 24 {
+    return if first.user == user { first.answer } else { Answer { status: 409 } }
+  }
+
+  answer = @tap(printer, user)
+  if answer.status == 200 {
+    @taps[(key, printer)] = ModelTap { user, hour: @hour, answer }
+  }
+
+  answer
+}
+
+fn Model.recall_own(edit self, printer: Printer) -> Answer {
+  if @is_deleted(printer) { Answer { status: 401 } } else { @recall(printer) }
+}
+
+fn Model.move_jobs(edit self, to: Printer?, is_moved: fn(ModelJob) -> Bool) -> Answer {
+  moved = @jobs.count(is_moved)
+  for edit job in @jobs {
+    if is_moved(job) { job.printer = to }
+  }
+
+  Answer { status: 200, moved }
+}
+
+// ## The help desk's and an admin's requests
+
+fn Model.grant(edit self, user: User, term: Term, pages: Int) -> Int {
+  if pages == 0 { return 400 }
+  if term is :spring and @term() is :summer { return 409 }
+  @quotas[(user, term)] = @totals(user, term).0 + pages
+  201
+}
+
+fn Model.recall(edit self, printer: Printer) -> Answer {
+  if @is_deleted(printer) { return Answer { status: 404 } }
+  @move_jobs(none, job => job.printer == some(printer) and job.state() == "queued")
+}
+
+// Puts the user in this set, or takes them out.
+fn edit_user(edit users: Set<User>, user: User, is_in: Bool) -> Int {
+  if is_in { users.add(user) } else { _ = users.swap_remove(user) }
+  204
+}
+
+fn Model.delete_lab(edit self) -> Int {
+  if @is_lab_deleted { return 404 }
+  _ = @recall(:lab)
+  @is_lab_deleted = true
+  204
+}
+
+// ## Time
+
+fn Model.wait(edit self, hours: Int) {
+  @hour += hours
+  for edit job in @jobs {
+    if job.ending is none and @hour >= job.active_at + 24 {
+      job.ending = if job.is_unwanted { "cancelled" } else { "expired" }
+    }
+  }
 }

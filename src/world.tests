@@ -1,7 +1,7 @@
 // Takes the plain model's actions on the real service, and reads back what that shows.
 import json
 import server/scenarios { Reply, TestClient }
-import ./model { Action, Answer, Model, Printer, Term, User }
+import ./model { Action, Answer, Model, Printer, Slot, Term, User, position }
 import ./scenes { Device, Person, with_campus }
 
 pub data SentJob { id: Int, user: User }
@@ -29,32 +29,32 @@ pub fn with_world(scene: fn(edit World)) {
   })
 }
 
+fn World.client_of(self, user: User) -> TestClient { @users[Int(user)].client }
+
+fn World.job_in(self, slot: Slot) -> SentJob? { @jobs[try position(slot, @jobs.size)] }
+
 // The reply is none if the action makes no request.
 pub fn World.request(self, action: Action) -> Reply? {
-  last = @jobs.size - 1
   match action {
-    :sends(user, none, tens, copies) =>
-      scenes.send_to_wait(@users[Int(user)].client, tens * 10, copies)
+    :sends(user, none, tens, copies) => scenes.send_to_wait(@client_of(user), tens * 10, copies)
     :sends(user, some(printer), tens, copies) =>
-      scenes.send(@users[Int(user)].client, @printers[Int(printer)].id, tens * 10, copies)
+      scenes.send(@client_of(user), @printers[Int(printer)].id, tens * 10, copies)
     :cancels(caller, slot) => {
-      job = try @jobs.get(last - slot)
-      scenes.cancel(@users[(Int(job.user) + Int(caller)) % 2].client, job.id)
+      job = try @job_in(slot)
+      scenes.cancel(@client_of(caller.user(job.user)), job.id)
     }
     :releases(caller, slot, printer) => {
-      job = try @jobs.get(last - slot)
-      client = @users[(Int(job.user) + Int(caller)) % 2].client
-      scenes.release(client, job.id, @printers[Int(printer)].id)
+      job = try @job_in(slot)
+      scenes.release(@client_of(caller.user(job.user)), job.id, @printers[Int(printer)].id)
     }
     :sets_copies(caller, slot, copies) => {
-      job = try @jobs.get(last - slot)
-      scenes.set_copies(@users[(Int(job.user) + Int(caller)) % 2].client, job.id, copies)
+      job = try @job_in(slot)
+      scenes.set_copies(@client_of(caller.user(job.user)), job.id, copies)
     }
-    :desk_cancels(slot) => scenes.cancel(@admin, (try @jobs.get(last - slot)).id)
-    :picks_up(printer, slot) =>
-      scenes.pick_up(@printers[Int(printer)], (try @jobs.get(last - slot)).id)
+    :desk_cancels(slot) => scenes.cancel(@admin, (try @job_in(slot)).id)
+    :picks_up(printer, slot) => scenes.pick_up(@printers[Int(printer)], (try @job_in(slot)).id)
     :reports(printer, slot, tens, is_final) =>
-      scenes.report(@printers[Int(printer)], (try @jobs.get(last - slot)).id, tens * 10, is_final)
+      scenes.report(@printers[Int(printer)], (try @job_in(slot)).id, tens * 10, is_final)
     :grants(user, term, tens) =>
       scenes.grant(@admin, @users[Int(user)].id, tens * 10, @term_ids[Int(term)])
     :sets_staff(user, is_staff) =>
@@ -85,8 +85,14 @@ fn World.edit_user(self, user: User, body: Str) -> Reply {
 }
 
 fn answer_in(reply: Reply, action: Action) -> Answer {
-  field = if reply.status() == 200 { action.counted_as() } else { none }
-  Answer { status: reply.status(), moved: field.map(name => reply.int_at(name)) }
+  if reply.status() != 200 { return Answer { status: reply.status() } }
+  moved: Int? = match action {
+    :taps(_, _) | :taps_under(_, _, _) => reply.int_at("released")
+    :desk_recalls(_) | :recalls(_) => reply.int_at("recalled")
+    else => none
+  }
+
+  Answer { status: 200, moved }
 }
 
 // Takes the action here and in the model, which have to give the same answer.
@@ -162,9 +168,8 @@ pub fn with_first_held_up(world: World, pair: [Action]) -> List<Answer?> {
   scenes.with_saves_held_up("print_job, page_grant", 2, turn => answer_to(world, pair[turn]))
 }
 
-// Their answers, and Ann's account afterward, if these take turns. A slot counts from the set-up's
-// last job, whatever has been sent since.
+// Their answers, and Ann's account afterward, if these take turns.
 pub fn in_turn(take model: Model, actions: [Action]) -> (List<Answer?>, List<Text>) {
-  answers = actions.map(action => model.act(action, latest: 1))
+  answers = model.act_in_turn(actions)
   (answers, model.account(:ann))
 }
