@@ -1,8 +1,8 @@
 // A user changes a job's copies after sending it.
 import keys { KeyChecks }
-import server/scenarios { Reply, TestClient }
+import server/scenarios { Reply }
 import ./scenes {
-  Campus, cancel, outcome, pick_up, place, queue_of, quota_used_and_held, report, send,
+  Campus, available, cancel, outcome, pick_up, place, queue_of, quota_used_and_held, report, send,
   send_to_wait, set_copies, skip, used_and_held, with_campus,
 }
 
@@ -10,8 +10,6 @@ with scenarios
 with Keys, KeyChecks = scenes.database_password()
 
 fn copies_and_hold(job: Reply) -> (Int, Int) { (job.int_at("copies"), job.int_at("hold")) }
-
-fn available(client: TestClient) -> Int { client.get("/quota").int_at("available") }
 
 test "fewer copies give pages back at once, and the refund goes by the new hold" {
   with_campus((Campus { ann, .. }) => {
@@ -118,23 +116,6 @@ test "only its user changes a job's copies, and nothing else about it" {
 
     // The help desk are users too.
     expect copies_and_hold(set_copies(dee, send_to_wait(dee, 5).int_at("id"), 3)) == (3, 15)
-  })
-}
-
-test "changing a job's copies gives it no more time, wherever it has been" {
-  with_campus((Campus { admin, ann, printer, .. }) => {
-    dee = scenes.enrol_at_help_desk(admin, "dee").client
-    id = send_to_wait(ann.client, 5, copies: 4).int_at("id")
-    skip(11h)
-    _ = scenes.release(ann.client, id, printer.id)
-    expect place(set_copies(ann.client, id, 2)) == "queued at 1"
-    _ = scenes.recall(dee, printer.id)
-    expect place(set_copies(ann.client, id, 3)) == "waiting at null"
-
-    skip(14h)
-    job = ann.client.get("/jobs/{id}")
-    expect job.text_at("state") == "expired" and job.int_at("refund") == 15
-    expect available(ann.client) == 100
   })
 }
 

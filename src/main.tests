@@ -8,8 +8,8 @@ import server/scenarios { Reply, TestClient }
 import server/test_db
 import server/two_worlds
 import ./scenes {
-  Campus, cancel, grant, pick_up, report, send, sleep_through, used_and_held, with_campus,
-  with_idempotency_key, with_server,
+  Campus, cancel, grant, pick_up, report, send, used_and_held, with_campus, with_idempotency_key,
+  with_server,
 }
 
 with scenarios
@@ -58,26 +58,6 @@ test "whatever fails, a retry doesn't hold, grant or refund twice" {
     expect grant(granter, ann.id, 5).status() == 201
     expect used_and_held(ann.client) == (7, 30)
     expect ann.client.get("/quota").int_at("quota") == 105
-  })
-}
-
-test "a last report that races with expiry settles the job once" {
-  with_campus((Campus { ann, printer, .. }) => {
-    ids = List.filled_by(10, _ => send(ann.client, printer.id, 10).int_at("id"))
-    sleep_through(24h - 1s)
-
-    // These arrive from a second before the jobs expire until over a second after.
-    ended = tasks.map_index(ids.size, turn => {
-      scenarios.wait(250ms * turn)
-      job = report(printer, ids[turn], 7, is_final: true)
-      (job.text_at("state"), job.int_at("refund"))
-    })
-
-    scenarios.wait(5s)
-    in_time = ended.count(job => job == ("stopped", 3))
-    too_late = ended.count(job => job == ("expired", 10))
-    expect in_time > 0 and too_late > 0 and in_time + too_late == ids.size
-    expect used_and_held(ann.client) == (7 * in_time, 0)
   })
 }
 

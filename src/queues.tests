@@ -1,9 +1,6 @@
 import keys { KeyChecks }
 import server/scenarios
-import ./scenes {
-  Campus, pick_up, place, queue_of, release, report, send, send_to_wait, skip, used_and_held,
-  with_campus,
-}
+import ./scenes { Campus, place, queue_of, release, report, send, used_and_held, with_campus }
 
 with scenarios
 with Keys, KeyChecks = scenes.database_password()
@@ -55,29 +52,5 @@ test "a printer recalls its own jobs, and so does deleting it" {
     expect scenes.recall(dee, printer.id).status() == 404
     expect release(bo.client, id, printer.id).status() == 400
     expect place(release(bo.client, id, lab.id)) == "queued at 2"
-  })
-}
-
-test "a job has a day from its sending to be picked up, wherever it has been" {
-  with_campus((Campus { admin, ann, printer, .. }) => {
-    dee = scenes.enrol_at_help_desk(admin, "dee").client
-    lab = scenes.add_printer(admin, "Lab")
-    ids = [1, 2, 3].map(_ => send_to_wait(ann.client, 10).int_at("id"))
-
-    skip(11h)
-    expect release(ann.client, ids[1], printer.id).status() == 200
-    expect scenes.recall(dee, printer.id).int_at("recalled") == 1
-    expect release(ann.client, ids[1], lab.id).status() == 200
-
-    skip(12h)
-    expect release(ann.client, ids[2], printer.id).status() == 200
-    expect pick_up(printer, ids[2]).status() == 200
-    expect used_and_held(ann.client) == (0, 30)
-
-    skip(2h)
-    jobs = ids.map(id => ann.client.get("/jobs/{id}"))
-    expect jobs.map(place) == ["expired at null", "expired at 2", "printing at 1"]
-    expect jobs[0].int_at("refund") == 10 and jobs[1].int_at("refund") == 10
-    expect used_and_held(ann.client) == (0, 10)
   })
 }

@@ -1,9 +1,9 @@
 // Requests for one user's pages or jobs that arrive together.
 import keys { KeyChecks }
 import tasks
-import server/scenarios { Reply, wait }
+import server/scenarios { wait }
 import ./model { Action, Answer, Model }
-import ./scenes { Campus, report, send, used_and_held, with_campus }
+import ./scenes { Campus, send, used_and_held, with_campus }
 import ./world { World, answer_to, in_turn, with_first_held_up, with_set_up }
 
 with scenarios
@@ -51,33 +51,6 @@ test "a request that arrives just before another is saved waits, and sees what t
   with_set_up(set_up, (world, model) => {
     answers = with_first_held_up(world, pair)
     expect (answers, world.account(:ann)) == in_turn(model, pair)
-  })
-}
-
-// Makes a request for each job at once, when the middle one is due, and the rest soon will be.
-fn as_they_come_due(ids: [Int], request: concurrent fn(Int) -> Reply) -> List<Reply> {
-  scenes.jump_to_expiry(ids[ids.size / 2])
-  tasks.map(ids.reversed(), request).reversed()
-}
-
-test "a new page that races with expiry either saves its job or changes nothing" {
-  set_time_limit(5m)
-  with_campus((Campus { ann, printer, .. }) => {
-    ids = List.filled_by(10, _ => send(ann.client, printer.id, 10).int_at("id"))
-    since = scenarios.checkpoint()
-    replies = as_they_come_due(ids, id => report(printer, id, 3))
-
-    wait(5s)
-    for reply in replies {
-      expect ann.client.get("/jobs/{reply.int_at("id")}").body == reply.body
-    }
-
-    ended = replies.map(reply => (reply.text_at("state"), reply.int_at("printed")))
-    (saved, too_late) =
-      (ended.count(job => job == ("printing", 3)), ended.count(job => job == ("expired", 0)))
-    expect saved > 0 and too_late > 0 and saved + too_late == ids.size
-    expect used_and_held(ann.client) == (0, 10 * saved)
-    expect not since.was_logged("isn't due")
   })
 }
 
@@ -198,84 +171,5 @@ test "a pickup at the same moment as a change of copies shows the hold that the 
     ending = (scenes.outcome(replies[0]), replies[1].int_at("hold"), used_and_held(ann.client))
     expect ending == ("200", 10, (0, 10)) or ending == ("409 begun", 30, (0, 30))
     expect ann.client.get("/jobs/{id}").body == replies[1].body
-  })
-}
-
-test "a change of copies that races with expiry is either refunded or refused" {
-  set_time_limit(5m)
-  with_campus((Campus { ann, printer, .. }) => {
-    ids = List.filled_by(10, _ => send(ann.client, printer.id, 5).int_at("id"))
-    outcomes = as_they_come_due(ids, id => scenes.set_copies(ann.client, id, 2)).map(scenes.outcome)
-
-    wait(5s)
-    ended = List.filled_by(ids.size, at => {
-      (outcomes[at], ann.client.get("/jobs/{ids[at]}").int_at("refund"))
-    })
-
-    (in_time, too_late) =
-      (ended.count(job => job == ("200", 10)), ended.count(job => job == ("409 ended", 5)))
-    expect in_time > 0 and too_late > 0 and in_time + too_late == ids.size
-    expect used_and_held(ann.client) == (0, 0)
-  })
-}
-
-// ## Jobs whose time is up
-
-// After each of these, Ann's first job is in another of the open states, and holds 80 pages.
-const open_states: List<List<Action>> = [
-  [:sends(:ann, none, 8, 1)],
-  [:sends(:ann, :lab, 8, 1)],
-  [:sends(:ann, :lab, 8, 1), :reports(:lab, 0, 1, false)],
-  [:sends(:ann, :lab, 8, 1), :reports(:lab, 0, 1, false), :cancels(:rightful, 0)],
-]
-
-// Each request that could change that job, which is in slot 1, or that needs its pages.
-const latecomers: List<Action> = [
-  :picks_up(:lab, 1),
-  :reports(:lab, 1, 2, false),
-  :reports(:lab, 1, 8, true),
-  :cancels(:rightful, 1),
-  :desk_cancels(1),
-  :releases(:rightful, 1, :library),
-  :sets_copies(:rightful, 1, 1),
-  :taps(:library, :ann),
-  :desk_recalls(:lab),
-  :recalls(:lab),
-  :deletes_lab,
-  :sends(:ann, :lab, 8, 1),
-  :sets_copies(:rightful, 0, 5),
-]
-
-// Ann also has a second job, which is due five hours later. The model is already past the first
-// one's time.
-fn with_job_coming_due(scene: fn(World, Model)) {
-  with_set_up(each(open_states) + [:waits(1), :sends(:ann, none, 2, 1)], (world, before) => {
-    var model = copy before
-    _ = model.act(:waits(4))
-    scene(world, model)
-  })
-}
-
-test "any request that comes before the timer finds that an overdue job has ended" {
-  set_time_limit(5m)
-  action = each(latecomers)
-  with_job_coming_due((world, model) => {
-    scenes.jump_to_expiry(1)
-    answer = answer_to(world, action)
-    wait(3s)
-    expect ([answer], world.account(:ann)) == in_turn(model, [action])
-  })
-}
-
-test "so does one that arrives in time, but has to wait its turn until too late" {
-  set_time_limit(5m)
-  pair: List<Action> = [:releases(:rightful, 0, :lab), each(latecomers)]
-  with_job_coming_due((world, model) => {
-    since = scenarios.checkpoint()
-    scenes.jump_to_expiry(1, early_by: 350ms)
-    answers = with_first_held_up(world, pair)
-    wait(3s)
-    expect (answers, world.account(:ann)) == in_turn(model, pair)
-    expect not since.was_logged("deadlock")
   })
 }

@@ -244,6 +244,8 @@ pub fn quota_used_and_held(client: TestClient, path: Str) -> (Int, Int, Int) {
   (quota.int_at("quota"), quota.int_at("used"), quota.int_at("held"))
 }
 
+pub fn available(client: TestClient) -> Int { client.get("/quota").int_at("available") }
+
 pub fn queue_of(printer: Device) -> List<Int> { holds(printer.client.get("/printer/jobs")) }
 
 pub fn id_of(staff: TestClient, name: Str) -> Text {
