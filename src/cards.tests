@@ -1,10 +1,8 @@
+// An admin gives users their cards. What a card does at a printer is in taps.tests.
 import keys { KeyChecks }
 import tasks
 import server/scenarios { TestClient }
-import ./scenes {
-  Campus, cancel, outcome, place, queue_of, send, send_to_wait, set_card, tap, used_and_held,
-  with_campus, with_card,
-}
+import ./scenes { Campus, outcome, set_card, with_campus, with_card }
 
 with scenarios
 with Keys, KeyChecks = scenes.database_password()
@@ -79,81 +77,5 @@ test "if one card is given to two users at once, just one of them gets it" {
 
     expect outcomes.sorted() == ["204", "409 card_taken"]
     expect ["ann", "bo"].map(name => has_card(admin, name)) == outcomes.map(it => it == "204")
-  })
-}
-
-// ## Tapping
-
-test "a tap releases its user's waiting jobs, and no others" {
-  with_card("A-1001", (Campus { admin, ann, printer, .. }) => {
-    bo = scenes.enrol(admin, "bo")
-    lab = scenes.add_printer(admin, "Lab")
-    ids = [5, 10, 15].map(pages => send_to_wait(ann.client, pages).int_at("id"))
-    _ = send(ann.client, printer.id, 20)
-    bos = send_to_wait(bo.client, 8).int_at("id")
-    cancelled = cancel(ann.client, ids[1])
-    expect cancelled.text_at("state") == "cancelled" and cancelled.int_at("refund") == 10
-    expect ann.client.post("/printer/release", `{"card": "A-1001"}`).status() == 401
-
-    expect tap(lab, "A-1001").body == `{"released":2}`
-    expect tap(lab, "A-1001").body == `{"released":0}`
-    expect queue_of(lab) == [5, 15] and queue_of(printer) == [20]
-    expect used_and_held(ann.client) == (0, 40)
-    expect place(bo.client.get("/jobs/{bos}")) == "waiting at null"
-  })
-}
-
-test "a card that's been replaced or removed, or whose user is disabled, releases nothing" {
-  with_card("A-1001", (Campus { admin, ann, printer, .. }) => {
-    id = send_to_wait(ann.client, 10).int_at("id")
-    expect set_card(admin, ann.id, "A-2002").status() == 204
-    unknown = tap(printer, "A-1001")
-    expect outcome(unknown) == "404 unknown_card"
-    for card in ["a-2002", "A-2002 ", "A-200", "%"] {
-      expect tap(printer, card).body == unknown.body
-    }
-
-    for body in [`{"card": null}`, `{"card": ""}`, `{}`] {
-      expect printer.client.post("/printer/release", body).status() == 400
-    }
-
-    expect scenes.take_step(admin, ann.id, scenes.disabling).status() == 204
-    expect tap(printer, "A-2002").body == unknown.body
-    expect place(admin.get("/jobs/{id}")) == "waiting at null"
-
-    expect scenes.take_step(admin, ann.id, scenes.enabling).status() == 204
-    expect tap(printer, "A-2002").body == `{"released":1}`
-    expect admin.patch("/users/{ann.id}", `{"card": null}`).status() == 204
-    expect tap(printer, "A-2002").body == unknown.body
-  })
-}
-
-test "a tap releases jobs of any term, and each counts against the one in which it was sent" {
-  with_card("A-1001", campus => {
-    Campus { ann, printer, .. } = campus
-    expect scenes.change_terms_at(campus, "2027-03-01T10:00:00Z", pages: 100) == 2
-    first = send_to_wait(ann.client, 10).int_at("id")
-    scenes.skip(2h)
-    second = send_to_wait(ann.client, 5).int_at("id")
-
-    expect tap(printer, "A-1001").body == `{"released":2}`
-    expect place(scenes.report(printer, first, 10)) == "completed at 1"
-    expect place(scenes.report(printer, second, 5)) == "completed at 1"
-    expect scenes.quota_used_and_held(ann.client, "/quota?term_id=1") == (100, 10, 0)
-    expect scenes.quota_used_and_held(ann.client, "/quota?term_id=2") == (100, 5, 0)
-  })
-}
-
-test "stopping a card waits for a tap that's under way" {
-  stop = each(`{"card": null}`, `{"disabled": true}`)
-  with_card("A-1001", (Campus { admin, ann, printer, .. }) => {
-    id = send_to_wait(ann.client, 10).int_at("id")
-    replies = scenes.with_saves_held_up("print_job", 2, turn => {
-      if turn == 0 { return tap(printer, "A-1001") }
-      expect admin.patch("/users/{ann.id}", stop).status() == 204
-      admin.get("/jobs/{id}")
-    })
-
-    expect replies[0].body == `{"released":1}` and place(replies[1]) == "queued at 1"
   })
 }

@@ -1,10 +1,12 @@
-// Each change to a ledger, under each single fault. A simulation tries only so many faults, so each
-// of these has one step, and tries the lost messages apart from the other faults.
+// Each change to a ledger, under each single fault. A simulation tries only so many faults, so most
+// of these have one step, and try the lost messages apart from the other faults.
 import keys { KeyChecks }
 import sim { FaultKind }
 import server/scenarios { Reply, becomes_true }
 import server/test_db
-import ./scenes { Campus, cancel, grant, pick_up, report, send, with_campus }
+import ./scenes {
+  Campus, cancel, grant, pick_up, report, send, used_and_held, with_campus, with_idempotency_key,
+}
 
 with scenarios
 with Keys, KeyChecks = scenes.database_password()
@@ -48,14 +50,14 @@ fn expect_once(after: Str, step: fn(Campus) -> Reply) {
 test "whatever fails, a job's pages are held once" {
   set_time_limit(5m)
   expect_once("0 used and 50 held of 100: queued, queued", campus => {
-    send(scenes.with_idempotency_key(campus.ann.client), campus.printer.id, 30)
+    send(with_idempotency_key(campus.ann.client), campus.printer.id, 30)
   })
 }
 
 test "whatever fails, a grant is added once" {
   set_time_limit(5m)
   expect_once("0 used and 20 held of 105: queued", campus => {
-    grant(scenes.with_idempotency_key(campus.admin), campus.ann.id, 5)
+    grant(with_idempotency_key(campus.admin), campus.ann.id, 5)
   })
 }
 
@@ -114,6 +116,25 @@ test "whatever fails, a job that's due expires once" {
     })
 
     expect becomes_true(5m, () => account() == "7 used and 0 held of 100: expired")
+  })
+}
+
+test "whatever fails, a retry doesn't hold, grant or refund twice" {
+  set_time_limit(5m)
+  with_campus((Campus { admin, ann, printer, .. }) => {
+    id = send(ann.client, printer.id, 20).int_at("id")
+    (sender, granter) = (with_idempotency_key(ann.client), with_idempotency_key(admin))
+    simulate(() => {
+      _ = send(sender, printer.id, 30)
+      _ = report(printer, id, 7, is_final: true)
+      _ = grant(granter, ann.id, 5)
+    })
+
+    expect send(sender, printer.id, 30).status() == 201
+    expect report(printer, id, 7, is_final: true).int_at("refund") == 13
+    expect grant(granter, ann.id, 5).status() == 201
+    expect used_and_held(ann.client) == (7, 30)
+    expect ann.client.get("/quota").int_at("quota") == 105
   })
 }
 

@@ -1,67 +1,15 @@
-// Tests of the whole service, across its routes.
+// Tests that call every route, as every kind of caller, to see who can reach or learn what.
 import json
 import keys { KeyChecks }
-import tasks
 import server/access_test { Customer }
 import server/request_search
 import server/scenarios { Reply, TestClient }
 import server/test_db
 import server/two_worlds
-import ./scenes {
-  Campus, cancel, grant, pick_up, report, send, used_and_held, with_campus, with_idempotency_key,
-  with_server,
-}
+import ./scenes { grant, pick_up, report, send, with_server }
 
 with scenarios
 with Keys, KeyChecks = scenes.database_password()
-
-// ## Races and failures
-
-test "a cancel, two reports, a grant and a new job at once leave the totals right" {
-  set_time_limit(5m)
-  leader = each(0..=5)  // The last of these is nobody, so they all start together.
-  with_campus((Campus { admin, ann, printer, .. }) => {
-    id = send(ann.client, printer.id, 60).int_at("id")
-    _ = pick_up(printer, id)
-    statuses = simulate(only: [], () => tasks.map_index(5, turn => {
-      if turn != leader { scenarios.wait(10ms) }
-      match turn {
-        0 => report(printer, id, 10).status()
-        1 => report(printer, id, 25, is_final: true).status()
-        2 => send(ann.client, printer.id, 40).status()
-        3 => grant(admin, ann.id, 5).status()
-        else => cancel(ann.client, id).status()
-      }
-    }))
-
-    job = ann.client.get("/jobs/{id}")
-    was_cancelled_first = job.text_at("state") == "cancelled"
-    expect statuses == [200, 200, 201, 201, if was_cancelled_first { 200 } else { 409 }]
-    expect job.int_at("refund") == 35 and used_and_held(ann.client) == (25, 40)
-    expect ann.client.get("/quota").int_at("available") == 40
-  })
-}
-
-test "whatever fails, a retry doesn't hold, grant or refund twice" {
-  set_time_limit(5m)
-  with_campus((Campus { admin, ann, printer, .. }) => {
-    id = send(ann.client, printer.id, 20).int_at("id")
-    (sender, granter) = (with_idempotency_key(ann.client), with_idempotency_key(admin))
-    simulate(() => {
-      _ = send(sender, printer.id, 30)
-      _ = report(printer, id, 7, is_final: true)
-      _ = grant(granter, ann.id, 5)
-    })
-
-    expect send(sender, printer.id, 30).status() == 201
-    expect report(printer, id, 7, is_final: true).int_at("refund") == 13
-    expect grant(granter, ann.id, 5).status() == 201
-    expect used_and_held(ann.client) == (7, 30)
-    expect ann.client.get("/quota").int_at("quota") == 105
-  })
-}
-
-// ## Access
 
 fn with_term(scene: fn()) {
   with_server(() => {

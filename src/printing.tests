@@ -1,6 +1,5 @@
 import json
 import keys { KeyChecks }
-import tasks
 import server/scenarios
 import ./scenes { Campus, cancel, send, used_and_held, with_campus }
 
@@ -66,25 +65,6 @@ test "a job that's cancelled while it prints pays for what came out" {
     expect ended.text_at("state") == "cancelled" and ended.int_at("refund") == 14
     expect scenes.report(printer, id, 20, is_final: true).body == ended.body
     expect used_and_held(ann.client) == (6, 0)
-  })
-}
-
-test "if a cancel and a pickup race, the job is either refunded or printed" {
-  head_start = each(0ms, 5ms, 10ms, 20ms)  // A pickup has more to do before it takes the lock.
-  with_campus((Campus { ann, printer, .. }) => {
-    id = send(ann.client, printer.id, 20).int_at("id")
-    (cancelled, picked_up) = simulate(only: [], () => {
-      tasks.all(
-        () => {
-          scenarios.wait(head_start)
-          cancel(ann.client, id)
-        },
-        () => scenes.pick_up(printer, id),
-      )
-    })
-
-    outcome = (cancelled.text_at("state"), picked_up.status(), used_and_held(ann.client))
-    expect outcome == ("cancelled", 409, (0, 0)) or outcome == ("cancelling", 200, (0, 20))
   })
 }
 

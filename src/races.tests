@@ -1,13 +1,23 @@
-// Requests for one user's pages or jobs that arrive together.
+// Different requests for one user's pages or jobs that arrive together. A race with expiry is in
+// expiry.tests, and one over a card or a tap's key is in taps.tests.
 import keys { KeyChecks }
 import tasks
 import server/scenarios { wait }
 import ./model { Action, Answer, Model }
-import ./scenes { Campus, send, used_and_held, with_campus }
+import ./scenes { Campus, cancel, grant, pick_up, report, send, used_and_held, with_campus }
 import ./world { World, answer_to, in_turn, with_first_held_up, with_set_up }
 
 with scenarios
 with Keys, KeyChecks = scenes.database_password()
+
+fn expect_either_order(world: World, model: Model, pair: [Action], answers: List<Answer?>) {
+  account = world.account(:ann)
+  if (answers, account) != in_turn(model, pair) {
+    expect (answers.reversed(), account) == in_turn(model, pair.reversed())
+  }
+}
+
+// ## Holding and refunding pages
 
 // After these, Ann has a job of 50 pages that's printing, a later one of 30 that's queued, and 20
 // pages left.
@@ -28,13 +38,6 @@ const rivals: List<Action> = [
   :grants(:ann, :spring, 2),
 ]
 
-fn expect_either_order(world: World, model: Model, pair: [Action], answers: List<Answer?>) {
-  account = world.account(:ann)
-  if (answers, account) != in_turn(model, pair) {
-    expect (answers.reversed(), account) == in_turn(model, pair.reversed())
-  }
-}
-
 test "any two requests at once end as if they had taken turns" {
   set_time_limit(5m)
   first = each(0..rivals.size)
@@ -51,6 +54,50 @@ test "a request that arrives just before another is saved waits, and sees what t
   with_set_up(set_up, (world, model) => {
     answers = with_first_held_up(world, pair)
     expect (answers, world.account(:ann)) == in_turn(model, pair)
+  })
+}
+
+test "a cancel, two reports, a grant and a new job at once leave the totals right" {
+  set_time_limit(5m)
+  leader = each(0..=5)  // The last of these is nobody, so they all start together.
+  with_campus((Campus { admin, ann, printer, .. }) => {
+    id = send(ann.client, printer.id, 60).int_at("id")
+    _ = pick_up(printer, id)
+    statuses = simulate(only: [], () => tasks.map_index(5, turn => {
+      if turn != leader { wait(10ms) }
+      match turn {
+        0 => report(printer, id, 10).status()
+        1 => report(printer, id, 25, is_final: true).status()
+        2 => send(ann.client, printer.id, 40).status()
+        3 => grant(admin, ann.id, 5).status()
+        else => cancel(ann.client, id).status()
+      }
+    }))
+
+    job = ann.client.get("/jobs/{id}")
+    was_cancelled_first = job.text_at("state") == "cancelled"
+    expect statuses == [200, 200, 201, 201, if was_cancelled_first { 200 } else { 409 }]
+    expect job.int_at("refund") == 35 and used_and_held(ann.client) == (25, 40)
+    expect ann.client.get("/quota").int_at("available") == 40
+  })
+}
+
+test "if a cancel and a pickup race, the job is either refunded or printed" {
+  head_start = each(0ms, 5ms, 10ms, 20ms)  // A pickup has more to do before it takes the lock.
+  with_campus((Campus { ann, printer, .. }) => {
+    id = send(ann.client, printer.id, 20).int_at("id")
+    (cancelled, picked_up) = simulate(only: [], () => {
+      tasks.all(
+        () => {
+          wait(head_start)
+          cancel(ann.client, id)
+        },
+        () => pick_up(printer, id),
+      )
+    })
+
+    ending = (cancelled.text_at("state"), picked_up.status(), used_and_held(ann.client))
+    expect ending == ("cancelled", 409, (0, 0)) or ending == ("cancelling", 200, (0, 20))
   })
 }
 
@@ -99,30 +146,6 @@ test "a job that's moved, recalled or sent at the same moment as another step en
   })
 }
 
-test "if two printers send one card at once, each waiting job goes to just one of them" {
-  with_campus((Campus { admin, ann, printer, .. }) => {
-    lab = scenes.add_printer(admin, "Lab")
-    _ = scenes.set_card(admin, ann.id, "A-1001")
-    for pages in [5, 10, 15] { _ = scenes.send_to_wait(ann.client, pages) }
-    counts = simulate(only: [], () => {
-      tasks.map([printer, lab], it => scenes.tap(it, "A-1001").int_at("released"))
-    })
-
-    queues = [scenes.queue_of(printer), scenes.queue_of(lab)]
-    expect counts == queues.map(queue => queue.size)
-    expect (queues[0] + queues[1]).sorted() == [5, 10, 15]
-  })
-}
-
-test "a tap that's repeated while the first is being saved waits for it, and releases nothing" {
-  set_time_limit(5m)
-  pair: List<Action> = [:taps_under(:red, :lab, :ann), :taps_under(:red, :lab, each(:ann, :bo))]
-  with_set_up(unbegun, (world, model) => {
-    answers = with_first_held_up(world, pair)
-    expect (answers, world.account(:ann)) == in_turn(model, pair)
-  })
-}
-
 // ## Changing copies
 
 // After these, Ann has a waiting job of 20 pages, a later one of 10 pages × 3 copies that's queued
@@ -165,7 +188,7 @@ test "a pickup at the same moment as a change of copies shows the hold that the 
     id = send(ann.client, printer.id, 10, copies: 3).int_at("id")
     replies = simulate(only: [], () => tasks.map_index(2, turn => {
       if turn != leader { wait(10ms) }
-      if turn == 0 { scenes.set_copies(ann.client, id, 1) } else { scenes.pick_up(printer, id) }
+      if turn == 0 { scenes.set_copies(ann.client, id, 1) } else { pick_up(printer, id) }
     }))
 
     ending = (scenes.outcome(replies[0]), replies[1].int_at("hold"), used_and_held(ann.client))
