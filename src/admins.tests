@@ -1,4 +1,4 @@
-// What admins can do to each other.
+// What admins can do to each other, and when that needs their own password.
 import json
 import keys { KeyChecks }
 import tasks
@@ -193,41 +193,6 @@ test "an edit that's retried under its key isn't made again" {
     }
 
     expect standing(admin, "bob") == "admin, staff"
-  })
-}
-
-// ## Getting back in
-
-fn restart_with_admin(name: Str, password: Str) {
-  scenarios.kill()
-  scenarios.start(["ADMIN_NAME={name}", "ADMIN_PASSWORD={password}"])
-}
-
-test "if every admin's password is lost, a new name in the settings lets them back in" {
-  with_campus((Campus { admin, .. }) => {
-    root_id = scenes.id_of(admin, "root")
-    for name in ["root", "ann"] {
-      restart_with_admin(name, "a second password")
-      expect try_log_in(name, "a second password").status() == 401
-    }
-
-    restart_with_admin("spare", password_of("spare"))
-    code = take_step(log_in("spare"), root_id, :gives_code, password_of("spare")).text_at("code")
-    expect use_code(code, "a second password").status() == 204
-    root = admin.with_login(try_log_in("root", "a second password"))
-    expect take_step(root, scenes.id_of(root, "spare"), disabling, "a second password").status()
-      == 204
-    expect standing(root, "ann") == "user, student"
-  })
-}
-
-test "a restart doesn't bring back a first admin who has been removed" {
-  with_bob((Campus { admin, .. }, bob) => {
-    leaving: Step = :edits(`"role": "user", "disabled": true`)
-    expect take_step(bob.client, scenes.id_of(admin, "root"), leaving, password_of("bob")).status()
-      == 204
-    restart_with_admin("root", root_password)
-    expect standing(bob.client, "root") == "user, staff, disabled"
   })
 }
 

@@ -1,8 +1,8 @@
+// Enrolling, finding and disabling users, and signing in. The other tests of users.stet are in
+// passwords.tests, admins.tests, lockouts.tests and cards.tests, whose headers say what each has.
 import keys { KeyChecks }
 import server/scenarios { anonymous }
-import ./scenes {
-  Campus, enrol_at_help_desk, password_of, try_log_in, use_code, with_campus, with_server,
-}
+import ./scenes { Campus, enrol_at_help_desk, password_of, try_log_in, with_campus, with_server }
 
 with scenarios
 with Keys, KeyChecks = scenes.database_password()
@@ -50,20 +50,6 @@ test "the list of users shows each one's role, and whether they're disabled" {
   })
 }
 
-test "a new code ends the old password, and works once" {
-  with_server(() => {
-    admin = scenes.log_in("root")
-    ann = scenes.enrol(admin, "ann")
-    code = admin.post("/users/{ann.id}/code", "").text_at("code")
-    expect ann.client.post("/logout", "").status() == 401
-    expect try_log_in("ann", password_of("ann")).status() == 401
-
-    expect use_code(code, "a second password").status() == 204
-    expect use_code(code, "a third password").status() == 403
-    expect try_log_in("ann", "a second password").status() == 200
-  })
-}
-
 test "a disabled user is kept out until they're enabled" {
   with_server(() => {
     admin = scenes.log_in("root")
@@ -71,33 +57,6 @@ test "a disabled user is kept out until they're enabled" {
     expect admin.patch("/users/{ann.id}", `{"disabled": true}`).status() == 204
     expect ann.client.post("/logout", "").status() == 401
     expect try_log_in("ann", password_of("ann")).status() == 403
-    expect admin.patch("/users/{ann.id}", `{"disabled": false}`).status() == 204
-    expect try_log_in("ann", password_of("ann")).status() == 200
-  })
-}
-
-test "a code stops working after a week" {
-  with_server(() => {
-    admin = scenes.log_in("root")
-    [early, late] = [`{"name": "ann", "kind": "student"}`, `{"name": "bo", "kind": "student"}`].map(
-      user => admin.post("/users", user).text_at("code")
-    ) else panic("there are two")
-    scenes.skip(24h * 7 - 1m)
-    expect use_code(early, "a first password").status() == 204
-    scenes.skip(2m)
-    expect use_code(late, "a first password").status() == 403
-  })
-}
-
-test "a code for a disabled user is refused, and the reply says why" {
-  with_server(() => {
-    admin = scenes.log_in("root")
-    ann = scenes.enrol(admin, "ann")
-    expect admin.patch("/users/{ann.id}", `{"disabled": true}`).status() == 204
-    refused = admin.post("/users/{ann.id}/code", "")
-    expect refused.status() == 409 and refused.text_at("code") == "disabled"
-
-    // Her password is as it was.
     expect admin.patch("/users/{ann.id}", `{"disabled": false}`).status() == 204
     expect try_log_in("ann", password_of("ann")).status() == 200
   })
@@ -113,21 +72,5 @@ test "a search for a name has no wildcards" {
     }
 
     expect dee.get("/users?name=%25").int_at("items.size") == 0
-  })
-}
-
-test "a user who's disabled before they use their code loses it, and can still be granted pages" {
-  with_campus((Campus { admin, .. }) => {
-    dee = enrol_at_help_desk(admin, "dee").client
-    added = admin.post("/users", `{"name": "cy", "kind": "student"}`)
-    id = added.text_at("id")
-    expect scenes.take_step(admin, id, scenes.disabling).status() == 204
-    expect scenes.grant(dee, id, 5).status() == 201
-    expect scenes.take_step(admin, id, scenes.enabling).status() == 204
-
-    expect scenes.outcome(use_code(added.text_at("code"), password_of("cy"))) == "403 bad_code"
-    code = scenes.take_step(admin, id, :gives_code).text_at("code")
-    expect use_code(code, password_of("cy")).status() == 204
-    expect scenes.log_in("cy").get("/quota").int_at("quota") == 105
   })
 }

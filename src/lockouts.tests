@@ -1,13 +1,17 @@
-// Whatever an admin does to an account, its user can still be let in.
+// Nobody is locked out for good, whatever an admin does to their account, and even if every admin's
+// password is lost.
 import keys { KeyChecks }
 import tasks
 import server/scenarios { Reply, TestClient }
 import ./scenes {
-  Step, disabling, enabling, password_of, promotion, try_log_in, use_code, with_server,
+  Campus, Step, disabling, enabling, log_in, password_of, promotion, standing, take_step,
+  try_log_in, use_code, with_campus, with_server,
 }
 
 with scenarios
 with Keys, KeyChecks = scenes.database_password()
+
+// ## With an admin's help
 
 // Ann has never used her first code, or else she has signed in and may since have signed out.
 type Start = invited | signed_in | signed_out
@@ -24,7 +28,7 @@ const steps: List<Step> = [
 ]
 
 fn as_root(root: TestClient, id: Str, step: Step) -> Reply {
-  scenes.take_step(root, id, step, password_of("root"))
+  take_step(root, id, step, password_of("root"))
 }
 
 // Root takes the step. A refusal has to name something about the account that stands in the way.
@@ -35,7 +39,7 @@ fn expect_fair_answer(root: TestClient, id: Str, step: Step) {
 // After the scene, Ann has to be able to sign in, with an admin's help if she needs it.
 fn with_ann(start: Start, scene: fn(TestClient, Str)) {
   with_server(() => {
-    root = scenes.log_in("root")
+    root = log_in("root")
     id = if start is :invited {
       root.post("/users", `{"name": "ann", "kind": "staff"}`).text_at("id")
     } else {
@@ -70,5 +74,41 @@ test "nor does making them an admin during another step" {
   pair = [promotion, each(steps)]
   with_ann(:signed_in, (root, id) => {
     _ = simulate(only: [], () => tasks.map(pair, step => expect_fair_answer(root, id, step)))
+  })
+}
+
+// ## By the settings for a first admin
+
+fn restart_with_admin(name: Str, password: Str) {
+  scenarios.kill()
+  scenarios.start(["ADMIN_NAME={name}", "ADMIN_PASSWORD={password}"])
+}
+
+test "if every admin's password is lost, a new name in the settings lets them back in" {
+  with_campus((Campus { admin, .. }) => {
+    root_id = scenes.id_of(admin, "root")
+    for name in ["root", "ann"] {
+      restart_with_admin(name, "a second password")
+      expect try_log_in(name, "a second password").status() == 401
+    }
+
+    restart_with_admin("spare", password_of("spare"))
+    code = take_step(log_in("spare"), root_id, :gives_code, password_of("spare")).text_at("code")
+    expect use_code(code, "a second password").status() == 204
+    root = admin.with_login(try_log_in("root", "a second password"))
+    expect take_step(root, scenes.id_of(root, "spare"), disabling, "a second password").status()
+      == 204
+    expect standing(root, "ann") == "user, student"
+  })
+}
+
+test "a restart doesn't bring back a first admin who has been removed" {
+  with_campus((Campus { admin, .. }) => {
+    bob = scenes.enrol_as_admin(admin, "bob")
+    leaving: Step = :edits(`"role": "user", "disabled": true`)
+    expect take_step(bob.client, scenes.id_of(admin, "root"), leaving, password_of("bob")).status()
+      == 204
+    restart_with_admin("root", password_of("root"))
+    expect standing(bob.client, "root") == "user, staff, disabled"
   })
 }
