@@ -1,7 +1,9 @@
-// Each change to a ledger, under each single fault. A simulation tries only so many faults, so most
-// of these have one step, and try the lost messages apart from the other faults.
+// What happens when the network, the database or the server itself fails.
 import keys { KeyChecks }
 import sim { FaultKind }
+import sql
+import tasks
+import server/db
 import server/scenarios { Reply, becomes_true }
 import server/test_db
 import ./scenes {
@@ -11,7 +13,11 @@ import ./scenes {
 with scenarios
 with Keys, KeyChecks = scenes.database_password()
 
-// A fault can be of several kinds, so two lists for `except` could both leave it out.
+// ## Each change to a ledger
+
+// A simulation tries only so many faults, so give this one step. It tries the lost messages apart
+// from the other faults. A fault can be of several kinds, so two lists for `except` could both
+// leave it out.
 fn with_faults<T: Owned>(step: fn() -> T) -> T {
   lost: List<FaultKind> = [:lost_request, :lost_reply]
   if each(true, false) { simulate(only: lost, step) } else { simulate(except: lost, step) }
@@ -138,16 +144,34 @@ test "whatever fails, a retry doesn't hold, grant or refund twice" {
   })
 }
 
-test "a copy still starts if its connection is reset as it looks for the first admin" {
-  with_campus(campus => {
-    _ = report(campus.printer, send(campus.ann.client, campus.printer.id, 20).int_at("id"), 7)
-    faults = "random_fault(step, 1), random_fault(step, 3), random_fault(step, 4), "
-      + "random_fault(step, 5), order(4083029824), dice(752322)"
-    simulate(replay: faults, () => {
-      scenarios.move_clock(25h)
-      scenarios.wait(1s)
+// ## Starting
+
+// Locks the table of accounts until someone waits for it, and then ends their connection.
+fn cut_off_next_reader_of_accounts() {
+  give_up = Clock.now() + 5s
+  with db.Pool = db.new_pool(), db.Db = test_db.of_scene() {
+    db.transaction(tx => {
+      _ = tx.execute_and_count(db.unchecked("lock table st_member"))
+      cut_off: Sql = """
+        select pg_terminate_backend(pid) from pg_locks
+        where relation = 'st_member'::regclass and not granted
+        """
+      while tx.all<Bool>(db.unchecked(cut_off)).is_empty() { expect Clock.now() < give_up }
+    })
+  }
+}
+
+// That look is a starting copy's first read of the accounts. Without the retry in `main`, it exits.
+test "a copy still starts if it loses its connection as it looks for the first admin" {
+  scenes.with_server(() => {
+    scenarios.kill()
+    since = scenarios.checkpoint()
+    _ = tasks.all(cut_off_next_reader_of_accounts, () => {
+      scenarios.wait(200ms)
+      scenarios.start([])
     })
 
-    expect becomes_true(5m, () => account() == "7 used and 0 held of 100: expired")
+    expect since.exit_codes().is_empty()
+    expect scenes.log_in("root").get("/users").status() == 200
   })
 }
