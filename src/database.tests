@@ -1,4 +1,5 @@
-// What the database refuses by itself, when it's written without going through a ledger.
+// What the database refuses by itself, when it's written without going through a ledger, and that
+// an earlier build's database still opens.
 import keys { KeyChecks }
 import sql
 import server/scenarios { becomes_true }
@@ -137,6 +138,15 @@ test "the database lets a job's copies change only by themselves, and before it'
   })
 }
 
+// ## Databases from earlier builds
+
+// The migrations up to the one that adds this constraint. A step's own name can't be read.
+fn steps_before_constraint(name: Str) -> [db.Step] {
+  adding = "add constraint {name} "
+  at = Migrations.steps.find_where(step => step.statement().with_placeholders().contains(adding))
+  Migrations.steps[..(at else panic("no step adds that"))]
+}
+
 test "the rules can be added to a database that has jobs and grants" {
   rows: List<Sql> = [
     "insert into st_member (id, name, stamp) values ('m1', 'bo', '')",
@@ -152,8 +162,8 @@ test "the rules can be added to a database that has jobs and grants" {
         ('m1', 1, 1, 'Forgotten', 15, 2, 30, 5, 'printing', now(), now())
       """,
   ]
-  first_release = Migrations.steps[..17]
-  test_db.run(main.main, first_release, inserts: rows, () => {
+  before_the_rules = steps_before_constraint("known_state")
+  test_db.run(main.main, before_the_rules, inserts: rows, () => {
     expect becomes_true(
       5s,
       () => test_db.rows("select 1 from quota where used = 12 and held = 0").size == 1,
@@ -176,8 +186,8 @@ test "jobs from before there were releases can be recalled, unless they're begun
         ('m1', 1, 1, 'Queued', 30, 1, 30, 0, 'queued', now(), now() + interval '1 day')
       """,
   ]
-  settings: List<Str> = ["ADMIN_NAME=root", "ADMIN_PASSWORD=the password of root"]
-  test_db.run(main.main, Migrations.steps[..27], settings: settings, inserts: rows, () => {
+  before_waiting = steps_before_constraint("waits_without_printer")
+  test_db.run(main.main, before_waiting, settings: scenes.first_admin, inserts: rows, () => {
     root = scenes.log_in("root")
     expect scenes.recall(root, 1).int_at("recalled") == 1
     expect [1, 2].map(id => scenes.place(root.get("/jobs/{id}")))

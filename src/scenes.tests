@@ -15,8 +15,10 @@ import ./main
 // The test database accepts any client, so its password is empty.
 pub fn database_password() -> FakeKeys { FakeKeys.with_keys([("DATABASE_URL", "".bytes)]) }
 
+pub const first_admin: List<Str> = ["ADMIN_NAME=root", "ADMIN_PASSWORD=the password of root"]
+
 pub fn with_server(more_settings: [Str] = [], scene: fn()) {
-  var settings: List<Str> = ["ADMIN_NAME=root", "ADMIN_PASSWORD=the password of root"]
+  var settings = copy first_admin
   settings.extend(more_settings)
   test_db.run(main.main, database.Migrations.steps, settings: settings, scene)
 }
