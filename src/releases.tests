@@ -90,3 +90,13 @@ test "a printer's list is in the order of sending, and not of release" {
     expect queue_of(printer) == [5, 8]
   })
 }
+
+test "a release that's retried after a recall queues its job again, even under the same key" {
+  with_campus((Campus { ann, printer, .. }) => {
+    id = send_to_wait(ann.client, 5).int_at("id")
+    keyed = scenes.with_idempotency_key(ann.client)
+    expect place(release(keyed, id, printer.id)) == "queued at 1"
+    expect scenes.recall_own(printer).body == `{"recalled":1}`
+    expect release(keyed, id, printer.id).status() == 200 and queue_of(printer) == [5]
+  })
+}
