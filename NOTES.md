@@ -48,7 +48,3 @@ These are the ones that neither SPEC.md nor README.md gives.
 - An admin who tries to change their own role or `disabled`, or to give themselves a code, gets 403. If two admins remove each other at once, at most one succeeds.
 - A step that needs the admin's `password` needs it even if it would change nothing. It's 400 if that's missing, and 403 `bad_password` if it's wrong. Other edits need none, but one that's sent is checked. A refused request changes nothing.
 - An edit to a user that has a `password` isn't made again if it's retried under the same `Idempotency-Key`, but gets 409 `already_done` in place of its first reply.
-
-### Limits
-- A user's 32 open requests are counted over all of their sessions. One that gets 429 changes nothing.
-- A user can send 5,000 jobs in a term, counting cancelled ones. A job's pages and copies, a grant and a term's starting quota can each be up to 1,000,000, and a whole quota up to 1,000,000,000. A title or a reason can have 200 characters, and a card 1 to 64.

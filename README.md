@@ -1,20 +1,14 @@
 # Print job page quotas
 
-An HTTP service on Postgres that holds print jobs against each user's page quota for the term. Sending a job holds pages × copies at once. It goes to a named printer, or waits until its user releases it at any printer, by a request or by their card. Until a printer begins it, they can change its copies. Printers report what came out, and when a job ends, its unprinted pages go back to the user. The help desk can grant extra pages. The service counts pages, and never sees the documents.
+This is an HTTP service that keeps a university's printing within each user's page quota for the term. Sending a job holds its pages × copies at once, so two jobs can't squeeze into the same pages. Printers report what came out, and when a job ends, its unprinted pages go back to the user. The help desk can grant extra pages. The service keeps its counts in Postgres, and never sees the documents.
 
-## Running it
+## Try it
 
-It needs Postgres 14 or later to be installed. This serves it on port 8080, with a development database and a first admin:
+You need Stet, Postgres 14 or later, curl and jq. This starts the service on port 8080, with a development database and a first admin:
 
     ADMIN_NAME=root ADMIN_PASSWORD='choose a long one' stet run
 
-`stet release` builds it into out/. That runs on the database that `DATABASE_URL` names, and any number of copies can share it. `HOST`, `PORT` and `HOSTS` say where it listens and which names it answers to.
-
-Builds from before jobs could wait can't read a waiting one. So stop those copies before you start this one. They won't start again once it has migrated the database. Replace any other older copies too, since they let an overdue job be printed, and don't remember taps.
-
-Each copy lets one user, or one printer, have 32 requests open at once, and answers the next with 429. Nobody else is refused for that, but a copy has only 16 database connections, so others may wait for one. `SQL_POOL=40` leaves some over, if Postgres's `max_connections` has room for that many for every copy. While one user with 5,000 jobs flooded a copy, other people's requests took about 150 ms with 16, and under 10 ms with 40.
-
-With curl and jq, set up a term, a printer and a student, and then print a job that jams:
+In another terminal, set up a term, a printer and a student called Ann. She then sends a job of 20 pages, which jams after 7. The ids are those of a new database, and each comment shows part of a reply.
 
 ```sh
 call() { curl -s "127.0.0.1:8080$2" -H "Authorization: Bearer $1" ${3:+--json "$3"}; }
@@ -35,7 +29,7 @@ call $printer /printer/jobs/1/report '{"printed": 7, "is_final": true}'         
 call $ann /quota                                       # "used":7,"held":0,"available":93
 ```
 
-Ann can also send jobs with no printer, and release them once she's standing at one:
+Ann can also send a job with no printer. It waits until she releases it at one, by a request or by tapping her card:
 
 ```sh
 call $ann /jobs '{"title": "Marks", "pages": 2}'          # "printer_id":null, "state":"waiting"
@@ -53,55 +47,66 @@ Until a printer begins a job, she can change its copies, and it keeps its place:
 curl -s -X PATCH 127.0.0.1:8080/jobs/2 -H "Authorization: Bearer $ann" --json '{"copies": 3}'  # "hold":6
 ```
 
-**Admins and printers are trusted with everyone's waiting jobs.** Setting a card needs no password, so an admin can give anyone a card that the admin holds. A printer's taps aren't limited, so it can guess at cards. And a recall, which has 30 seconds, makes all of a printer's queued jobs wait, where a card can release them.
+## The life of a job
 
-**Admins and the help desk are trusted with quotas and storage too.** An admin may change their own `kind`, and so their starting quota. No user or printer can fill the database by repeating a request, but that doesn't cover what only those two roles can do, such as making grants.
+A job is `waiting` while it has no printer, `queued` once it has one, and `printing` once that printer has picked it up. Cancelling a waiting or queued job ends it at once. Cancelling a printing one makes it `cancelling` until the printer's last report. In those four states a job is open, and keeps its whole hold.
 
-### Connecting a printer
+A job that has ended pays for the pages that were reported, and shows its `refund`. It's in one of these states:
 
-**A printer has to stop at the job's `hold`,** counting every copy, however long the document turns out to be. The page count is the sender's word, since this service never sees the document, and pages beyond the hold aren't charged. So on a printer that doesn't stop, a job sent as one page prints any number for the price of one.
+| State | Why it ended |
+|-|-|
+| `completed` | Every page came out. |
+| `stopped` | The printer's final report came short, as after a jam. |
+| `cancelled` | It was cancelled before its last page. |
+| `expired` | It wasn't picked up within 24 hours of its sending, or its printer reported no new page for as long. |
 
-It should also report as it goes, and stop once a reply shows that the job is `cancelling` or has ended. Pages that are reported after a job has ended aren't charged, and a job expires after 24 hours without a new page.
+From its `expires_at`, every change treats a job as `expired`, or as `cancelled` if it was `cancelling`, however busy the service is. A request for it gets the answer for an ended job, and a tap or a recall neither moves nor counts it. Its refund is available for a new job or more copies in its term.
 
-**Print a job only once its pickup has succeeded.** Until then it can be moved or recalled, even if it was just listed, and the pickup gets 404. A released job takes its place in the order of sending, which may be ahead of those already seen, so read the list from its start each time.
+## What's proved, and what's only tested
 
-**Take `copies` and `hold` from the pickup's reply,** since the list may be out of date. A user can change a job's copies until its pickup, and never after.
+The rules for counting pages are proved. Locking and saving, the clock, who may call a route and what it replies are only tested. `stet prove` checks the proofs, and `stet test --scripts` runs the tests.
 
-**Go on from the pickup's `printed`, and count on from there.** A job that's been begun stays in the list, and a second pickup succeeds, as after a restart. If that shows 40 of 150, start at page 41, and report it as 41. Starting again would print those pages twice, and counting from 0 would leave pages uncharged.
+### Proved
 
-**Cards.** When someone taps, send `POST /printer/release` with the `card`, spelled exactly as the admin entered it, down to its case and spaces. Their waiting jobs join the printer's list, and `released` says how many, which may be 0. Jobs that they've queued elsewhere stay there. An unknown card, or a disabled user's, gets 404 `unknown_card`. Don't log or keep cards, since a copy of one releases its user's jobs too.
+If a user's quota and jobs for a term keep these rules, they still do after any change that a route or the timer makes. Each change begins by ending exactly the overdue jobs, which counts here as a step of its own.
 
-**Retrying a tap.** Send a new `Idempotency-Key` with each tap, and the same one with its retries. A repeat of a successful tap then gets the first reply and releases nothing, and another card under that key gets 409 `key_reused`. That lasts for a day, and only for the printer's latest 100 successful taps that had keys. After that, a repeat is a new tap. A tap that's refused, or has no key, isn't remembered. **Don't retry once the user may have left,** since the first try may never have arrived, and the retry would then release their jobs with nobody there.
+- The pages used plus the pages held never exceed the quota. The held total is the sum of the open jobs' holds, and the used total is the sum of the ended jobs' printed pages.
+- A job's hold is its pages × copies, and it's never charged more, so no refund is negative.
+- A job that has ended never changes. One that's begun keeps its printer, copies and hold, and never waits or is queued again.
+- Moving a job leaves the quota, its hold and its time to expire as they were. Changing its copies leaves the pages used and the other jobs as they were.
+- An open job is due to expire 24 hours after it was sent, was picked up or last had a new page, and never expires sooner. From then, any change that's saved leaves it ended, with no more pages charged and none held.
+- Once a first job or grant has fixed a quota, it never shrinks, and grows only by its recorded grants.
 
-**Jams.** Send the final report for the job that jammed, which refunds its unprinted pages. Then send `POST /printer/recall`, so that the jobs behind it are `waiting`, and can be released at another printer. A recall leaves any job that was picked up, so pick up one at a time. It doesn't stop new jobs from arriving, so repeat it while the jam lasts. If the printer can't, the help desk can.
+As long as those rules hold, it's also proved that:
 
-### When an admin leaves
+- A job for a known printer, or for none, in a running term is accepted exactly if its pages fit, and the user has sent fewer than 5,000 that term.
+- When a job ends, its user gets back exactly its hold minus its printed pages.
+- A release queues any `waiting` or `queued` job. For one that's already `printing` at that printer, it succeeds and changes nothing. A recall takes a job exactly if it's `queued`.
+- A change of copies succeeds exactly if the job is `waiting` or `queued` and the extra pages are available, so fewer copies always fit. Asking for the number that it already has changes nothing.
+- A pickup succeeds exactly if the job is `queued` or `printing` at the printer that asks.
+- A report succeeds exactly if the job is at the printer that asks, or ended there. For an ended job, it changes nothing. For an open one, it raises the printed pages to its number, up to the hold, and never lowers them. It ends the job exactly if it's final or reaches the hold.
+- The route for grants never asks to change its caller's own quota. The routes for releasing a job and changing its copies never ask to change anyone's job but their caller's.
 
-Another admin takes these steps, sending their own `password` with the first two:
+### Checked at run time
 
-1. `PATCH /users/:id` with `"role": "user"`, and `"disabled": true` unless they're to go on printing.
-2. `POST /printers/:id/key` for each printer whose key they made or saw, and put the new key in the printer. The old keys work until then.
-3. Look through `GET /users` for accounts and roles that shouldn't be there. Grants that they made stay.
-4. Give a new code to anyone who hasn't used one that they handed out, since it works for a week, for whoever has it.
-5. Watch for passwords and cards that stop working. **Nothing records who set a card or used a code.** They may have given someone a card that they hold, which still releases that user's jobs, or used someone's code themselves, and so still have that account and its role.
+The server checks the totals before each save. Postgres also refuses any commit, whoever makes it, that goes over a quota, has totals that aren't the sums of their rows, or charges a job more than its hold. Nor does it let anyone change an ended job, a grant or a starting quota, or a begun job's printer or copies. src/database.stet has all of its rules.
 
-If in doubt, go on to these:
+### Only tested
 
-6. Give everyone with a role a new code, admins first, and hand it over in person. That ends their passwords and sessions. Give one to anyone who's disabled as soon as they're enabled. You can't give one to yourself, so change your own password.
-7. Take steps 2 to 4 again, for whatever they could have done from those accounts.
-8. Set the cards again, from the university's own records. First remove every card with `"card": null`, since one may be on the wrong account, or on one that should have none.
+The proofs are about one user's quota and jobs for one term, in memory, and go by the time that a change is given. The tests cover the rest, by running the real service on Postgres:
 
-If an admin's password is stolen and they're staying, give them a code in place of step 1. That ends the password and the thief's sessions. Disabling them isn't enough, since the password works again once they're enabled.
-
-**Whoever's account is stolen, its open jobs need cancelling.** Neither a code nor disabling it stops them, so its owner would pay for the thief's jobs. The help desk can list them with `GET /users/:id/jobs`, and cancel each.
-
-### If every admin's password is lost
-
-Start a copy with an `ADMIN_NAME` that has never been used, and a new `ADMIN_PASSWORD`. That adds an admin, who can give each of the others a code. One of them can then disable the spare. A name that has been used before does nothing, so these settings never reset a password, or bring back an admin who was removed.
+- **Each route takes the right step,** with the right user, term, job, printer, numbers and time. Its replies are compared with a plain model, which also says which jobs a tap or a recall moves, and which starting quota a user gets.
+- **Requests that arrive together end as if they had taken turns.** Sends, cancels, pickups, reports, grants, releases, taps, recalls and changes of copies each race with other requests. Two real servers also race on one database.
+- **A change reads the time once its quota is locked, and overdue jobs end on time.** Requests meet an overdue job before the timer does, and as it comes due. Jobs also expire among another user's 5,000, and under repeated requests. slow/backlog.sh, which you run by hand, spreads those 5,000 over three minutes.
+- **A failure or a retry counts no page twice.** A send, a grant, a cancel, a pickup, a final report, a tap, a recall, a change of copies and an expiry each run under simulated faults. Several faults at once are only sampled, and Postgres itself is never crashed.
+- **Users and printers are kept apart.** Every route is tried as someone else, and the replies are compared for anything that depends on another user's pages. How long a reply takes isn't compared.
+- **A stopped card or a remembered tap releases nothing,** and no reply shows a card.
+- **Nobody is locked out for good.** One admin is left when admins remove each other at once, and a step that needs a password changes nothing without it. A new password ends every earlier session. The steps for an admin who leaves stop a card that they set, and take back an account whose code they used.
+- **One caller can't crowd out the rest, or fill the database.** The tests reach the limits on open requests, jobs and remembered taps, and count the rows that other requests store.
 
 ## Routes
 
-Bodies are JSON, and callers send a bearer token. An admin may do all that the help desk does, and both are users too. A list takes `limit` and `after`, which is the last page's `next`. To retry a job or a grant safely, send an `Idempotency-Key` header, which is remembered for a day. A tap takes one too, within the limits above.
+Bodies are JSON, and callers send a bearer token. An admin may do all that the help desk does, and both are users too. A list takes `limit` and `after`, which is the last page's `next`.
 
 | Who | Route | Body or query |
 |-|-|-|
@@ -133,82 +138,84 @@ Bodies are JSON, and callers send a bearer token. An admin may do all that the h
 | | `POST /printers`, `DELETE /printers/:id` | `name`. Deleting one recalls its jobs |
 | | `POST /printers/:id/key` | The admin's `password`. The printer's old key stops working |
 
-A job is open, and keeps its whole hold, while it's `waiting`, `queued`, `printing` or `cancelling`. A printer that sees `cancelling` in a reply should stop and send its final report. An ended job shows its `refund`, and is one of these:
+To retry a job or a grant safely, send an `Idempotency-Key` header, which is remembered for a day. A tap takes one too, as the next section says.
 
-| State | Why it ended |
-|-|-|
-| `completed` | Every page came out |
-| `stopped` | The printer's final report came short, as after a jam |
-| `cancelled` | It was cancelled before its last page |
-| `expired` | It wasn't picked up within 24 hours of its sending, or its printer reported no new page for as long |
+A release isn't remembered, even under a key. **Don't retry `POST /jobs/:id/release` once the user may have left,** since a late retry queues the job again after a recall, and it would then print with nobody there.
 
-From its `expires_at`, every change treats a job as `expired`, or as `cancelled` if it was `cancelling`, however busy the service is. A request for it gets the answer for an ended job, a tap or a recall neither moves nor counts it, and its refund is available for a new job or more copies in its term.
+## Connecting a printer
 
-Jobs, lists and quotas show that within 10 seconds, even if one user's 5,000 jobs come due, or someone keeps repeating a request. **They can lag further when thousands of users' jobs come due together.** On two copies, it took about 3 s for 3,000 users, and 30 to 50 s for 30,000. The users whose jobs a large recall is moving also wait for that to finish.
+**A printer has to stop at the job's `hold`,** counting every copy, however long the document turns out to be. The page count is the sender's word, since this service never sees the document, and pages beyond the hold aren't charged. So on a printer that doesn't stop, a job sent as one page prints any number for the price of one.
 
-A tap or a recall moves all of its jobs or none, and has 30 seconds. It took about 2 s for one user's 5,000 jobs, and a recall about 7 s for 6,000 jobs of 3,000 users. Jobs that are sent to a printer wait for its recall to finish.
+It should also report as it goes, and stop once a reply shows that the job is `cancelling` or has ended. A `cancelling` job still needs its final report. Pages that are reported after a job has ended aren't charged, and a job expires after 24 hours without a new page.
 
-## What's proved, and what's tested
+**Print a job only once its pickup has succeeded.** Until then it can be moved or recalled, even if it was just listed, and the pickup gets 404. A released job takes its place in the order of sending, which may be ahead of those already seen, so read the list from its start each time.
 
-### Proved
+**Take `copies` and `hold` from the pickup's reply,** since the list may be out of date. A user can change a job's copies until its pickup, and never after.
 
-If a user's quota and jobs for a term keep these rules, they still do after any change that a route or the timer makes. Each change begins by ending exactly the jobs that are overdue, which never fails, and counts here as a step of its own:
-- The pages used plus the pages held never exceed the quota.
-- The held total is the sum of the open jobs' holds, and the used total is the sum of the ended jobs' printed pages.
-- A job's hold is its pages × copies, and it's never charged more, so no refund is negative.
-- A job's pages never change. Its copies and hold change only while it's `waiting` or `queued`, and that leaves the rest of the job, the pages used and the other jobs as they were.
-- A job that has ended never changes.
-- A job starts as `waiting` or `queued`, and never goes back to either once it's begun or has ended.
-- An open job is `waiting` exactly if it has no printer. A waiting job has to be queued before it's begun.
-- A job changes printer only while it's `waiting` or `queued`, and that leaves its hold, its time to expire and the quota as they were.
-- A `cancelling` job can only become `cancelled` or `completed`, and a job is `completed` exactly if all of its pages were counted.
-- An open job is due to expire 24 hours after it was sent, was picked up or last had a new page. Nothing else moves that time, and no job becomes `expired` before it.
-- From that time, any change that's saved leaves the job `expired`, or `cancelled` if it was `cancelling`, with its printer, copies and printed pages as they were and nothing held.
-- Once a first job or grant has fixed a quota, it never shrinks, and grows only by its recorded grants.
+**Go on from the pickup's `printed`, and count on from there.** A job that's been begun stays in the list, and a second pickup succeeds, as after a restart. If that shows 40 of 150, start at page 41, and report it as 41. Starting again would print those pages twice, and counting from 0 would leave pages uncharged.
 
-As long as those rules hold, each step does this:
-- A job for a known printer, or for none, in a running term is accepted exactly if its pages fit, and the user has sent fewer than 5,000 jobs that term.
-- When a cancel, a report or an expiry ends a job, the user gets back exactly its hold minus its printed pages, and their other jobs don't change.
-- A release to a known printer queues a `waiting` or `queued` job there, and changes nothing else. For a job that's already `printing` there, it succeeds and changes nothing. Any other is refused.
-- A change of copies succeeds exactly if the job is `waiting` or `queued` and the extra pages are available. The held total moves by just the difference, and fewer copies always fit. A refusal changes nothing, and nor does asking for the number that the job already has.
-- Recalling a job succeeds exactly if it's `queued`. The job is then `waiting` with no printer, and nothing else changes.
-- A cancel ends a waiting or queued job at once. It makes a printing one `cancelling`, and refunds nothing yet.
-- A pickup succeeds exactly if the job is `queued` or `printing` at the printer that asks, so a second pickup succeeds too. A report succeeds exactly if the job is at that printer, or ended there. If either is refused, nothing changes.
-- A report for a job that has ended changes nothing. For an open job, it raises the printed pages to the number reported, up to the hold, and never lowers them.
-- A report that reaches the hold ends the job as `completed`. A final one that falls short ends it as `stopped`, or as `cancelled` if it was `cancelling`. No other report ends it.
+**When someone taps their card, send `POST /printer/release`** with the `card`, spelled exactly as the admin entered it, down to its case and spaces. Their waiting jobs join the printer's list, and `released` says how many, which may be 0. Jobs that they've queued elsewhere stay there. An unknown card, or a disabled user's, gets 404 `unknown_card`. Don't log or keep cards, since a copy of one releases its user's jobs too.
 
-Three routes also have a proof of whose pages they ask to change:
-- The route for grants never asks to change its caller's own quota. That it grants to anyone else is only tested.
-- The routes for releasing a job and changing its copies never ask to change anyone's job but their caller's.
+**Send a new `Idempotency-Key` with each tap,** and the same one with its retries. A repeat of a successful tap then gets the first reply and releases nothing, and another card under that key gets 409 `key_reused`. That lasts for a day, and only for the printer's latest 100 successful taps that had keys. After that, a repeat is a new tap. A tap that's refused, or has no key, isn't remembered. **Don't retry once the user may have left,** since the first try may never have arrived, and the retry would then release their jobs with nobody there.
 
-**What the proofs leave out.**
-- **The clock and the timer.** The proofs go by the time that a change is given. That it's read once the quota is locked is only tested, and so is how soon a job that nobody changes shows as ended.
-- **The database.** The proofs are about one user's quota and jobs for one term, in memory. Locking, loading and saving those is only tested, and so is what happens when two requests come at once.
-- **The rest of each route.** Who may call it and what it replies are only tested. So is that it takes the right step, with the right user, term, job, printer, numbers and time, and which jobs a tap or a recall finds.
+**After a jam, send the job's final report,** which refunds its unprinted pages. Then send `POST /printer/recall`, so that the jobs behind it are `waiting`, and can be released at another printer. A recall leaves any job that was picked up, so pick up one at a time. It doesn't stop new jobs from arriving, so repeat it while the jam lasts. If the printer can't, the help desk can.
 
-### Checked at run time
+## For admins
 
-Postgres refuses any commit, whoever makes it, in which:
-- used plus held is over the quota, or the held, used or granted total isn't the sum of its rows;
-- a job's hold isn't its pages × copies, or it's charged more than that;
-- an ended job, a grant or a starting quota is changed, or a job or a grant is deleted;
-- an open job changes its user, term or pages, loses a printed page, or has no time to expire;
-- a job's copies change once it's begun, or along with its state, printer or time to expire;
-- a job that's begun changes printer or goes back to `waiting` or `queued`, or one that moves gets a new time to expire;
-- a waiting job has a printer, another open job has none, or two users have one card.
+**Admins and printers are trusted with everyone's waiting jobs.** Setting a card needs no password, so an admin can give anyone a card that the admin holds. A printer's taps aren't limited, so it can guess at cards. And a recall, which has 30 seconds, makes all of a printer's queued jobs wait, where a card can release them.
 
-Checking the sums adds about 1.5 ms to a write, and about 8 ms in a term of 5,000 jobs. The server also checks the totals before each save.
+**Admins and the help desk are trusted with quotas and storage too.** An admin may change their own `kind`, and so their starting quota. No user or printer can fill the database by repeating a request, but that doesn't cover what only those two roles can do, such as making grants.
 
-### Only tested
+### When an admin leaves
 
-- **Routes and replies,** against a plain model with two users, two printers and two terms. That covers which jobs a tap, a recall or deleting a printer moves, which term and starting quota a user gets, jobs that outlast their term, their printer or their user's account, and that a job which is due does expire.
-- **Locking.** Each pair of eight competing requests runs in several orders, and again with one held up just before its save. Each pair of eleven that move, begin, add or cancel a job runs with one held up, and five of those pairs in several orders too. Two taps of one card race each other. Three changes of copies each run just before and after one another and eight other requests, and one races a pickup in several orders. Reports and changes of copies race with expiry, and two real servers race on one database, where a printer is also deleted under a stream of jobs.
-- **Overdue jobs.** Thirteen requests each meet an overdue job in each open state before the timer does, and again when it comes due while they wait their turn. On two real servers, jobs end on time among another user's 5,000, and under repeated changes of copies and reports. slow/backlog.sh, which the gate doesn't run, spreads those 5,000 over three minutes.
-- **Failures and retries.** A send, a grant, a cancel, a pickup, a final report, a tap, a recall, a change of copies and an expiry each meet every single fault that the simulator offers. Several faults at once are only sampled, and Postgres itself is never crashed.
-- **Access.** Every route is tried as another user and another printer, and their replies are compared for anything that depends on someone else's pages. How long a reply takes isn't compared.
-- **Cards.** A card that's replaced or removed, or whose user is disabled, releases nothing, and stopping one waits for a tap that's under way. No reply shows a card.
-- **Repeated taps.** That a remembered tap releases nothing is compared with the model, and tried while the first is still being saved, after a restart and on two real servers. Its limits of a day and 100 taps are tested too.
-- **Accounts.** No two steps by an admin lock a user out for good, and nor does a promotion that races with another step. A change of password ends every earlier session, and can't get round a code that's given at the same moment.
-- **Admins.** Each step that needs a password is tried with none, with a wrong one and on oneself, and changes nothing. One admin is left after each pair of a demotion, a disabling and a code at once, and after three admins each remove the next. The steps for an admin who leaves stop a card that they set, and take back an account whose code they used.
-- **Open requests.** A user's or a printer's 33rd gets 429 and other callers' don't, whether the 32 are waiting for their bodies or to be saved.
-- **Storage.** A send that's refused, a cancel, a pickup, a report, a release, a recall and a change of copies or of password add no row to any table. A successful tap that has a key adds one, up to 100 for each printer.
+Another admin takes these steps, sending their own `password` with the first two:
+
+1. `PATCH /users/:id` with `"role": "user"`, and `"disabled": true` unless they're to go on printing.
+2. `POST /printers/:id/key` for each printer whose key they made or saw, and put the new key in the printer. The old keys work until then.
+3. Look through `GET /users` for accounts and roles that shouldn't be there. Grants that they made stay.
+4. Give a new code to anyone who hasn't used one that they handed out, since it works for a week, for whoever has it.
+5. Watch for passwords and cards that stop working. **Nothing records who set a card or used a code.** They may have given someone a card that they hold, which still releases that user's jobs, or used someone's code themselves, and so still have that account and its role.
+
+If in doubt, go on to these:
+
+6. Give everyone with a role a new code, admins first, and hand it over in person. That ends their passwords and sessions. Give one to anyone who's disabled as soon as they're enabled. You can't give one to yourself, so change your own password.
+7. Take steps 2 to 4 again, for whatever they could have done from those accounts.
+8. Set the cards again, from the university's own records. First remove every card with `"card": null`, since one may be on the wrong account, or on one that should have none.
+
+If an admin's password is stolen and they're staying, give them a code in place of step 1. That ends the password and the thief's sessions. Disabling them isn't enough, since the password works again once they're enabled.
+
+**Whoever's account is stolen, its open jobs need cancelling.** Neither a code nor disabling it stops them, so its owner would pay for the thief's jobs. The help desk can list them with `GET /users/:id/jobs`, and cancel each.
+
+### If every admin's password is lost
+
+Start a copy with an `ADMIN_NAME` that has never been used, and a new `ADMIN_PASSWORD`. That adds an admin, who can give each of the others a code. One of them can then disable the spare. A name that has been used before does nothing, so these settings never reset a password, or bring back an admin who was removed.
+
+## Deploying, upgrading, limits and timings
+
+### Deploying
+
+`stet release` builds the service into out/. That runs on the database that `DATABASE_URL` names, and any number of copies can share it. `HOST`, `PORT` and `HOSTS` say where it listens and which names it answers to.
+
+### Upgrading
+
+Builds from before jobs could wait can't read a waiting one, so stop those copies before you start this one. They won't start again once it has migrated the database. Replace any copies from before taps were remembered too, since they let an overdue job be printed.
+
+### Limits
+
+- A user can send 5,000 jobs in a term, counting cancelled ones.
+- A job's pages, its copies, a grant and a term's starting quota can each be up to 1,000,000, and a whole quota up to 1,000,000,000.
+- A title or a reason has 1 to 200 characters, and a card 1 to 64. A page of a list has up to 100 items.
+- Each printer's latest 100 successful taps that had keys are remembered, for a day.
+- A tap or a recall moves all of its jobs or none, and has 30 seconds. Jobs that are sent to a printer wait for its recall to finish.
+- Each copy lets one user, over all of their sessions, or one printer have 32 requests open at once. The next gets 429, and changes nothing.
+- Nobody else is refused for that, but a copy has only 16 database connections, so others may wait for one. `SQL_POOL=40` leaves some over, if Postgres's `max_connections` has room for that many for every copy.
+
+### Timings
+
+Jobs, lists and quotas show an expiry within 10 seconds, even if one user's 5,000 jobs come due, or someone keeps repeating a request. **They can lag further when thousands of users' jobs come due together.** On two copies, it took about 3 s for 3,000 users, and 30 to 50 s for 30,000. The users whose jobs a large recall is moving also wait for that to finish.
+
+A tap or a recall took about 2 s for one user's 5,000 jobs, and a recall about 7 s for 6,000 jobs of 3,000 users.
+
+While one user with 5,000 jobs flooded a copy, other people's requests took about 150 ms with 16 connections, and under 10 ms with 40.
+
+Postgres's check of the sums adds about 1.5 ms to a write, and about 8 ms in a term of 5,000 jobs.
