@@ -73,7 +73,7 @@ If a user's quota and jobs for a term keep these rules, they still do after any 
 - The pages used plus the pages held never exceed the quota. The held total is the sum of the open jobs' holds, and the used total is the sum of the ended jobs' printed pages.
 - A job's hold is its pages × copies, and it's never charged more, so no refund is negative.
 - A job that has ended never changes. One that's begun keeps its printer, copies and hold, and never waits or is queued again.
-- Moving a job leaves the quota, its hold and its time to expire as they were. Changing its copies leaves the pages used and the other jobs as they were.
+- Moving a job leaves the quota, its hold and its time to expire as they were. Changing its copies and hold leaves the rest of the job, the pages used and the other jobs as they were.
 - An open job is due to expire 24 hours after it was sent, was picked up or last had a new page, and never expires sooner. From then, any change that's saved leaves it ended, with no more pages charged and none held.
 - Once a first job or grant has fixed a quota, it never shrinks, and grows only by its recorded grants.
 
@@ -81,7 +81,7 @@ As long as those rules hold, it's also proved that:
 
 - A job for a known printer, or for none, in a running term is accepted exactly if its pages fit, and the user has sent fewer than 5,000 that term.
 - When a job ends, its user gets back exactly its hold minus its printed pages.
-- A release queues any `waiting` or `queued` job. For one that's already `printing` at that printer, it succeeds and changes nothing. A recall takes a job exactly if it's `queued`.
+- A release to a known printer queues any `waiting` or `queued` job there. For one that's already `printing` there, it succeeds and changes nothing. A recall takes a job exactly if it's `queued`.
 - A change of copies succeeds exactly if the job is `waiting` or `queued` and the extra pages are available, so fewer copies always fit. Asking for the number that it already has changes nothing.
 - A pickup succeeds exactly if the job is `queued` or `printing` at the printer that asks.
 - A report succeeds exactly if the job is at the printer that asks, or ended there. For an ended job, it changes nothing. For an open one, it raises the printed pages to its number, up to the hold, and never lowers them. It ends the job exactly if it's final or reaches the hold.
